@@ -1,0 +1,46 @@
+// These tests run the real main on a simulated machine.
+import server/scenarios { CommandResult, run_command, start_command }
+
+const small = """
+  \{
+    "title": "Small Parade",
+    "start": "10:30",
+    "groups": [
+      \{"name": "Queen", "kind": "carriage", "length": 20, "pace": 120, "rank": 1},
+      \{"name": "Guests", "kind": "walkers", "length": 40, "pace": 60, "rank": 2}
+    ],
+    "streets": [\{"name": "Mews", "length": 60, "junction": 30}]
+  }
+  """
+
+fn with_tool(scene: fn()) {
+  scenarios.run(main, autostart: false, files: [("small.json", small)], scene)
+}
+
+test "the ceremony comes from a file or from standard input" with scenarios {
+  with_tool(() => {
+    from_file = run_command("small.json")
+    expect from_file.exit_code == 0 and from_file.stdout.contains("Queen")
+    expect run_command("", input: small) == from_file
+    expect run_command("-", input: small) == from_file
+  })
+}
+
+test "input that can't be read or understood exits with 2" with scenarios {
+  with_tool(() => {
+    expect run_command("x")
+      == CommandResult { exit_code: 2, stderr: "procession: \"x\": no such file or folder\n" }
+    expect run_command("", input: small.replace("10:30", "25:00")) == CommandResult {
+      exit_code: 2,
+      stderr: "procession: start: must be a time of day, such as 10:30 or 10:30:15\n",
+    }
+  })
+}
+
+test "a reader that goes away ends the tool with 141" with scenarios {
+  with_tool(() => {
+    process = start_command("small.json")
+    process.close_output()
+    expect process.wait_for_exit(1m) == 141
+  })
+}
