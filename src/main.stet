@@ -5,6 +5,7 @@ import cli
 import io
 import system
 import ./ceremony_file
+import ./plan
 
 // Orders a procession, parks its groups in side streets and times their departures.
 data Options {
@@ -14,6 +15,7 @@ data Options {
 Options is cli.Cli { file as "FILE" }
 
 table Exit    | code: u8 {
+  impossible  | 1
   bad_input   | 2
   output_lost | 3
 }
@@ -29,7 +31,14 @@ fn run(options: Options) {
     fail Failure { exit: :bad_input, message: e.message }
   }
 
-  output = ceremony.groups.map(group => "{group.name}\n").join("")
+  planned = plan.make(ceremony) catch e {
+    fail Failure {
+      exit: :impossible,
+      message: "the precedence contradicts itself: {e.reasons.join("; ")}",
+    }
+  }
+
+  output = planned.order.map(group => "{ceremony.groups[group].name}\n").join("")
   io.with_stdout(print => print(output)) catch e {
     fail Failure { exit: :output_lost, message: "the output is incomplete: {e}" }
   }

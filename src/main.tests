@@ -37,6 +37,18 @@ test "input that can't be read or understood exits with 2" with scenarios {
   })
 }
 
+test "precedence that contradicts itself exits with 1" with scenarios {
+  input = small.replace(`"groups"`, `"rules": [{"last": "Queen"}], "groups"`)
+  with_tool(() => {
+    expect run_command("", input: input) == CommandResult {
+      exit_code: 1,
+      stderr: "procession: the precedence contradicts itself: "
+        + `"Queen" goes before "Guests" by rank; "Queen" goes last by rules[0]`
+        + "\n",
+    }
+  })
+}
+
 test "a reader that goes away ends the tool with 141" with scenarios {
   with_tool(() => {
     process = start_command("small.json")

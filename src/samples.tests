@@ -1,0 +1,88 @@
+// Small ceremonies for the other tests, and a slow model of precedence.
+import ./ceremony { Ceremony, Group, Kind, Rule, Seniors, Street }
+
+pub fn walkers(name: Str, length: Int = 10, rank: Int? = none) -> Group {
+  Group { name, kind: :walkers, length, pace: 60, rank }
+}
+
+pub fn ceremony_of(groups: [Group], rules: [Rule] = []) -> Ceremony {
+  Ceremony {
+    title: "Test",
+    start: 36_000,
+    groups: copy groups,
+    rules: copy rules,
+    streets: [Street { name: "Mall", length: 1_000_000, junction: 0 }],
+  }
+}
+
+// Generated ceremonies use few values, so that ties and clashes are common.
+pub type Small = Int where 0 <= it <= 5
+pub data DrawnGroup { kind: Kind, size: Small, speed: Small, rank: Small?, is_nervous: Bool }
+pub type DrawnGroups = List<DrawnGroup> where 1 <= it.size <= 6
+
+pub type DrawnRule =
+  | first(Small)
+  | last(Small)
+  | before(Small, Small)
+  | directly_before(Small, Small)
+
+pub type DrawnRules = List<DrawnRule> where it.size <= 4
+pub data Drawn { groups: DrawnGroups, rules: DrawnRules, seniors: Seniors }
+
+pub fn Drawn.ceremony(self) -> Ceremony {
+  var groups = List<Group>()
+  for at, drawn in @groups {
+    groups.push(Group {
+      name: "G{at}",
+      kind: drawn.kind,
+      length: 5 + 17 * drawn.size,
+      pace: 37 + 29 * drawn.speed,
+      rank: drawn.rank.map(rank => 1 + rank % 3),
+      is_nervous: drawn.is_nervous and drawn.kind.has_horses,
+    })
+  }
+
+  count = groups.size
+  var rules = List<Rule>()
+  for rule in @rules {
+    match rule {
+      :first(a) => rules.push(:first(a % count))
+      :last(a) => rules.push(:last(a % count))
+      :before(a, b) => if a % count != b % count { rules.push(:before(a % count, b % count)) }
+      :directly_before(a, b) => if a % count != b % count {
+        rules.push(:directly_before(a % count, b % count))
+      }
+    }
+  }
+
+  Ceremony { ..ceremony_of(groups, rules), seniors: @seniors }
+}
+
+pub fn all_orders(count: Size) -> List<List<Size>> {
+  if count == 0 { return [[]] }
+  var orders = List<List<Size>>()
+  for shorter in all_orders(count - 1) {
+    for at in 0..count {
+      var order = copy shorter
+      order.insert(at, count - 1)
+      orders.push(order)
+    }
+  }
+
+  orders
+}
+
+pub fn model_allows(ceremony: Ceremony, order: [Size]) -> Bool {
+  var ranks = order.filter_map(group => ceremony.groups[group].rank)
+  if ceremony.seniors == :last { ranks.reverse() }
+  ranks.is_sorted() and ceremony.rules.all(rule => match rule {
+    :first(a) => order[0] == a
+    :last(a) => order[order.size - 1] == a
+    :before(a, b) => order[position(order, a)..].has(b)
+    :directly_before(a, b) => order.get(position(order, a) + 1) == b
+  })
+}
+
+fn position(order: [Size], group: Size) -> Size {
+  order.find(group) else panic("an order has every group")
+}
