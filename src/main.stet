@@ -6,6 +6,7 @@ import io
 import system
 import ./ceremony_file
 import ./plan
+import ./report
 
 // Orders a procession, parks its groups in side streets and times their departures.
 data Options {
@@ -38,7 +39,7 @@ fn run(options: Options) {
     }
   }
 
-  output = planned.order.map(group => "{ceremony.groups[group].name}\n").join("")
+  output = report.render(ceremony, planned)
   io.with_stdout(print => print(output)) catch e {
     fail Failure { exit: :output_lost, message: "the output is incomplete: {e}" }
   }

@@ -1,14 +1,37 @@
 // Makes the whole plan for a ceremony.
 import ./blocks
-import ./ceremony { Ceremony }
+import ./ceremony { Ceremony, Group }
 import ./precedence
+import ./spacing { Crowding }
 
-pub data Plan { order: List<Size> }
+// The lists from `order` on have one item for each place in the column, from head to tail.
+pub data Plan {
+  crowding: List<Crowding>,
+  order: List<Size>,  // indexes into the ceremony's groups
+  groups: List<Group>,
+  offsets: List<Int>,  // meters behind the head of the column
+}
 
 pub fn make(ceremony: Ceremony) -> Plan {
-  claim if succeeds { precedence.keeps_precedence(ceremony, result.order) }
+  claim if succeeds {
+    precedence.keeps_precedence(ceremony, result.order)
+      and result.groups == result.order.map(group => ceremony.groups[group])
+      and spacing.are_offsets(result.groups, ceremony.spacing.gap, result.offsets)
+      and spacing.lists_all_crowding(
+        ceremony.spacing, result.groups, result.offsets, result.crowding,
+      )
+  }
 
   order = blocks.build(ceremony).members.join([])
   if not precedence.is_valid(ceremony, order) { panic("the chosen order keeps the precedence") }
-  Plan { order }
+
+  groups = order.map(group => ceremony.groups[group])
+  offsets = spacing.offsets(groups, ceremony.spacing.gap)
+  crowding = spacing.find_crowding(ceremony.spacing, groups, offsets)
+  Plan { crowding, order, groups, offsets }
+}
+
+pub fn Plan.length(self) -> Int {
+  last = @groups.size - 1
+  @offsets[last] + @groups[last].length
 }

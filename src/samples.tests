@@ -5,6 +5,14 @@ pub fn walkers(name: Str, length: Int = 10, rank: Int? = none) -> Group {
   Group { name, kind: :walkers, length, pace: 60, rank }
 }
 
+pub fn band(name: Str, length: Int = 10, rank: Int? = none) -> Group {
+  Group { ..walkers(name, length, rank), kind: :band }
+}
+
+pub fn nervous_horses(name: Str, length: Int = 10, rank: Int? = none) -> Group {
+  Group { ..walkers(name, length, rank), kind: :horses, is_nervous: true }
+}
+
 pub fn ceremony_of(groups: [Group], rules: [Rule] = []) -> Ceremony {
   Ceremony {
     title: "Test",

@@ -1,0 +1,12 @@
+import ./samples { band, ceremony_of, nervous_horses, walkers }
+
+test "a pair that's too close is warned of" {
+  ceremony = ceremony_of([nervous_horses("Greys", rank: 1), band("Pipes", rank: 2)])
+  expect render(ceremony, plan.make(ceremony))
+    .contains("! No. 2 Pipes marches 10 m behind No. 1 Greys, and should be 100 m away.\n")
+}
+
+test "a well-spaced plan has no warnings" {
+  ceremony = ceremony_of([walkers("Guests"), band("Pipes")])
+  expect not render(ceremony, plan.make(ceremony)).contains("Warnings")
+}

@@ -1,0 +1,93 @@
+// Where groups stand in the column, and which of them are too close together.
+import ./ceremony { Distance, Group, Spacing }
+
+// Returns how far each group's head is behind the head of the column.
+pub fn offsets(groups: [Group], gap: Distance) -> List<Int> {
+  claim are_offsets(groups, gap, result)
+
+  var heads = List<Int>(), next_head = 0
+  for group in groups {
+    heads.push(next_head)
+    next_head += group.length + gap
+  }
+
+  heads
+}
+
+pub spec fn are_offsets(groups: [Group], gap: Int, heads: [Int]) -> Bool {
+  heads.size == groups.size and every at in 0..groups.size {
+    heads[at] == if at == 0 { 0 } else { heads[at - 1] + groups[at - 1].length + gap }
+  }
+}
+
+// How far apart two groups should be, whichever is ahead. It's 0 if it doesn't matter.
+pub fn wanted_between(spacing: Spacing, a: Group, b: Group) -> Distance {
+  if a.kind == :band and b.kind == :band { return spacing.between_bands }
+  is_frightening = (a.kind == :band and b.is_nervous) or (a.is_nervous and b.kind == :band)
+  if is_frightening { spacing.band_to_nervous_horses } else { 0 }
+}
+
+// Two groups that are closer than they should be, by their indexes in a file of groups.
+pub data Crowding { ahead: Size, behind: Size, distance: Int, wanted: Distance }
+
+// Returns the pairs that are too close in one file of groups, whose heads are at `heads`.
+pub fn find_crowding(spacing: Spacing, groups: [Group], heads: [Int]) -> List<Crowding> {
+  require heads.size == groups.size
+  claim lists_all_crowding(spacing, groups, heads, result)
+
+  var found = List<Crowding>()
+  for behind in 0..groups.size {
+    invariant every b in 0..behind {
+      every a in 0..b { is_listed_if_close(spacing, groups, heads, found, a, b) }
+    }
+
+    for ahead in 0..behind {
+      invariant every b in 0..behind {
+        every a in 0..b { is_listed_if_close(spacing, groups, heads, found, a, b) }
+      }
+
+      invariant every a in 0..ahead { is_listed_if_close(spacing, groups, heads, found, a, behind) }
+
+      distance = heads[behind] - heads[ahead] - groups[ahead].length
+      wanted = wanted_between(spacing, groups[ahead], groups[behind])
+      if distance < wanted { found.push(Crowding { ahead, behind, distance, wanted }) }
+    }
+  }
+
+  found
+}
+
+spec fn is_too_close(spacing: Spacing, ahead: Group, behind: Group, heads_apart: Int) -> Bool {
+  distance = heads_apart - ahead.length
+  (ahead.kind == :band and behind.kind == :band and distance < spacing.between_bands)
+    or (ahead.kind == :band and behind.is_nervous and distance < spacing.band_to_nervous_horses)
+    or (ahead.is_nervous and behind.kind == :band and distance < spacing.band_to_nervous_horses)
+}
+
+spec fn is_listed_if_close(
+  spacing: Spacing,
+  groups: [Group],
+  heads: [Int],
+  found: [Crowding],
+  ahead: Int,
+  behind: Int,
+) -> Bool {
+  if is_too_close(spacing, groups[ahead], groups[behind], heads[behind] - heads[ahead]) {
+    found.any(pair => pair.ahead == ahead and pair.behind == behind)
+  } else {
+    true
+  }
+}
+
+pub spec fn lists_all_crowding(
+  spacing: Spacing,
+  groups: [Group],
+  heads: [Int],
+  found: [Crowding],
+) -> Bool {
+  every behind in 0..groups.size {
+    every ahead in 0..behind {
+      is_listed_if_close(spacing, groups, heads, found, ahead, behind)
+    }
+  }
+}
