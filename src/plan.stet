@@ -1,12 +1,13 @@
 // Makes the whole plan for a ceremony.
-import ./blocks
 import ./ceremony { Ceremony, Group }
+import ./ordering
 import ./precedence
 import ./spacing { Crowding }
 
 // The lists from `order` on have one item for each place in the column, from head to tail.
 pub data Plan {
   crowding: List<Crowding>,
+  is_best_order: Bool,
   order: List<Size>,  // indexes into the ceremony's groups
   groups: List<Group>,
   offsets: List<Int>,  // meters behind the head of the column
@@ -22,13 +23,14 @@ pub fn make(ceremony: Ceremony) -> Plan {
       )
   }
 
-  order = blocks.build(ceremony).members.join([])
+  choice = ordering.choose(ceremony)
+  order = choice.order
   if not precedence.is_valid(ceremony, order) { panic("the chosen order keeps the precedence") }
 
   groups = order.map(group => ceremony.groups[group])
   offsets = spacing.offsets(groups, ceremony.spacing.gap)
   crowding = spacing.find_crowding(ceremony.spacing, groups, offsets)
-  Plan { crowding, order, groups, offsets }
+  Plan { crowding, is_best_order: choice.is_best, order, groups, offsets }
 }
 
 pub fn Plan.length(self) -> Int {

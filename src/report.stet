@@ -16,8 +16,20 @@ pub fn render(ceremony: Ceremony, plan: Plan) -> Text {
 }
 
 fn list_warnings(plan: Plan) -> List<Text> {
-  plan.crowding.map(
-    pair => "{label(plan, pair.behind)} marches {meters(pair.distance)} behind {label(plan, pair.ahead)}, "
+  var warnings = plan.crowding.map(pair => {
+    "{label(plan, pair.behind)} marches {meters(pair.distance)} behind {label(plan, pair.ahead)}, "
       + "and should be {meters(pair.wanted)} away."
-  )
+  })
+
+  if not warnings.is_empty() {
+    warnings.push(
+      if plan.is_best_order {
+        "No order that keeps the precedence is better spaced."
+      } else {
+        "This is the best-spaced order that was found. There were too many to try them all."
+      }
+    )
+  }
+
+  warnings
 }

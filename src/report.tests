@@ -2,8 +2,10 @@ import ./samples { band, ceremony_of, nervous_horses, walkers }
 
 test "a pair that's too close is warned of" {
   ceremony = ceremony_of([nervous_horses("Greys", rank: 1), band("Pipes", rank: 2)])
-  expect render(ceremony, plan.make(ceremony))
-    .contains("! No. 2 Pipes marches 10 m behind No. 1 Greys, and should be 100 m away.\n")
+  expect render(ceremony, plan.make(ceremony)).contains("""
+    ! No. 2 Pipes marches 10 m behind No. 1 Greys, and should be 100 m away.
+    ! No order that keeps the precedence is better spaced.
+    """)
 }
 
 test "a well-spaced plan has no warnings" {

@@ -1,0 +1,63 @@
+import ./samples { Drawn, all_orders, band, ceremony_of, model_allows, nervous_horses, walkers }
+
+fn names(ceremony: Ceremony) -> Text {
+  choose(ceremony).order.map(group => ceremony.groups[group].name).join(" ")
+}
+
+// The score that README.md describes, worked out pair by pair.
+fn model_strain(ceremony: Ceremony, order: [Size]) -> Int {
+  groups = order.map(group => ceremony.groups[group])
+  spacing = ceremony.spacing
+  var total = 0
+  for i, ahead in groups {
+    var distance: Int = spacing.gap
+    for behind in groups[i + 1..] {
+      bands = [ahead, behind].count(group => group.kind == :band)
+      if bands == 2 and distance < spacing.between_bands {
+        total += (spacing.between_bands - distance).pow(2)
+      }
+
+      is_nervous = ahead.is_nervous or behind.is_nervous
+      if bands == 1 and is_nervous and distance < spacing.band_to_nervous_horses {
+        total += 4 * (spacing.band_to_nervous_horses - distance).pow(2)
+      }
+
+      distance += behind.length + spacing.gap
+    }
+  }
+
+  total
+}
+
+test "an order that's well spaced as it's listed is kept" {
+  expect names(ceremony_of([walkers("V"), band("A"), walkers("W", 200), band("B")])) == "V A W B"
+}
+
+test "other groups go between bands and nervous horses" {
+  groups = [band("A"), band("B"), nervous_horses("H"), walkers("V", 130), walkers("W", 80)]
+  expect names(ceremony_of(groups)) == "A V B W H"
+}
+
+test "precedence isn't broken to improve spacing" {
+  expect names(ceremony_of([band("A", rank: 1), band("B", rank: 2), walkers("W", 200, rank: 3)]))
+    == "A B W"
+  expect names(ceremony_of([band("A"), band("B"), walkers("W", 200)], [:directly_before(0, 1)]))
+    == "A B W"
+}
+
+test "a small ceremony gets the best order that the precedence allows" (drawn: Drawn) {
+  ceremony = drawn.ceremony()
+  allowed = all_orders(ceremony.groups.size).filter(order => model_allows(ceremony, order))
+  choice = choose(ceremony) catch _ {
+    expect allowed.is_empty()
+    return
+  }
+
+  expect choice.is_best and allowed.has(choice.order)
+  expect allowed.map(order => model_strain(ceremony, order)).min()
+    == model_strain(ceremony, choice.order)
+}
+
+test "a search that's cut short doesn't call its order the best" {
+  expect not choose(ceremony_of(List.filled_by(14, at => band("B{at}", 10 + at)))).is_best
+}
