@@ -1,7 +1,8 @@
 // Chooses the best-spaced order among those that keep the precedence.
+import ./annealing
 import ./blocks { Blocks }
 import ./ceremony { Ceremony }
-import ./strain { Gauge, Strain }
+import ./strain { Candidate, Gauge, Strain }
 
 // About a tenth of a second's work.
 const exhaustive_steps = 30_000_000
@@ -11,15 +12,19 @@ pub data Choice {
   is_best: Bool,      // false if there were too many orders to rule out a better one
 }
 
-// An order of blocks that keeps the precedence.
-data Candidate { order: List<Size>, strain: Strain }
-
 pub fn choose(ceremony: Ceremony) -> Choice {
   column = blocks.build(ceremony)
   var gauge = Gauge.new(ceremony, column)
   listed = List.filled_by(column.count(), block => Size(block))
   var best = Candidate { order: listed, strain: gauge.measure(listed) }
-  is_best = try_every_order(column, edit gauge, edit best, exhaustive_steps)
+  var is_best = try_every_order(column, edit gauge, edit best)
+  if not is_best {
+    annealing.improve(column, edit gauge, edit best)
+
+    // A better order to beat prunes more of the search, so it may finish this time.
+    is_best = try_every_order(column, edit gauge, edit best)
+  }
+
   Choice { order: column.groups_of(best.order), is_best }
 }
 
@@ -31,8 +36,8 @@ type Prefix {
 }
 
 // Improves on `best` if it can, and returns false if the steps ran out first.
-fn try_every_order(column: Blocks, edit gauge: Gauge, edit best: Candidate, steps: Int) -> Bool {
-  var prefix = Prefix { waiting_for: column.predecessor_counts(), steps_left: steps }
+fn try_every_order(column: Blocks, edit gauge: Gauge, edit best: Candidate) -> Bool {
+  var prefix = Prefix { waiting_for: column.predecessor_counts(), steps_left: exhaustive_steps }
   prefix.extend(column, edit gauge, 0, edit best) or best.strain == 0
 }
 

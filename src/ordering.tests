@@ -1,3 +1,4 @@
+import ./ceremony { Group }
 import ./samples { Drawn, all_orders, band, ceremony_of, model_allows, nervous_horses, walkers }
 
 fn names(ceremony: Ceremony) -> Text {
@@ -60,4 +61,20 @@ test "a small ceremony gets the best order that the precedence allows" (drawn: D
 
 test "a search that's cut short doesn't call its order the best" {
   expect not choose(ceremony_of(List.filled_by(14, at => band("B{at}", 10 + at)))).is_best
+}
+
+test "a long column with just enough walkers to part its bands is perfectly spaced" {
+  // Each rank needs a long and a short group, or two of middling length, in each of its gaps.
+  var groups = List<Group>()
+  for rank in 1..=6 {
+    for at in 0..4 { groups.push(band("B{rank}.{at}", 30, rank)) }
+    for at, length in [20, 20, 60, 60, 60, 60, 100, 100] {
+      groups.push(walkers("W{rank}.{at}", length, rank))
+    }
+  }
+
+  ceremony = ceremony_of(groups)
+  choice = choose(ceremony)
+  expect model_allows(ceremony, choice.order)
+  expect choice.is_best and model_strain(ceremony, choice.order) == 0
 }

@@ -5,6 +5,9 @@ import ./ceremony { Ceremony, Spacing }
 
 pub type Strain = i128
 
+// An order of blocks that keeps the precedence, with its score.
+pub data Candidate { order: List<Size>, strain: Strain }
+
 // A frightened horse is a danger, where two tunes at once are only a nuisance.
 const horse_weight = 4
 
@@ -79,6 +82,22 @@ pub fn Gauge.measure(edit self, order: [Size]) -> Strain {
   @marks.clear()
   @length = 0
   total
+}
+
+// Returns the range of places that holds `front..=back` and every block within reach of it.
+pub fn Gauge.surroundings(self, order: [Size], front: Size, back: Size) -> (Int, Int) {
+  var from: Int = front, to = back + 1, meters_ahead = 0, meters_behind = 0
+  while from > 0 and meters_ahead < @reach() {
+    from -= 1
+    meters_ahead += @shapes[order[from]].span
+  }
+
+  while to < order.size and meters_behind < @reach() {
+    meters_behind += @shapes[order[to]].span
+    to += 1
+  }
+
+  (from, to)
 }
 
 fn strain_between(spacing: Spacing, ahead: Mark, behind: Mark) -> Int {
