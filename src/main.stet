@@ -4,9 +4,12 @@
 import cli
 import io
 import system
+import ./blocks { Contradiction }
 import ./ceremony_file
+import ./parking { NoRoom }
 import ./plan
 import ./report
+import ./wording { meters }
 
 // Orders a procession, parks its groups in side streets and times their departures.
 data Options {
@@ -19,9 +22,29 @@ table Exit    | code: u8 {
   impossible  | 1
   bad_input   | 2
   output_lost | 3
+  gave_up     | 4
 }
 
 data Failure { exit: Exit, message: Text }
+
+fn explain_contradiction(contradiction: Contradiction) -> Failure {
+  reasons = contradiction.reasons.join("; ")
+  Failure { exit: :impossible, message: "the precedence contradicts itself: {reasons}" }
+}
+
+fn explain_no_room(reason: NoRoom) -> Failure {
+  message = match reason {
+    :group_too_long(name, length) =>
+      "no street is long enough for \"{name}\", which needs {meters(length)}"
+    :streets_too_short(needed, available) =>
+      "the groups need {meters(needed)} of street, and there is only {meters(available)}"
+    :no_way_to_share => "the streets can't hold every group without splitting one"
+    :gave_up =>
+      "gave up looking for a way to fit the groups into the streets, though there may be one"
+  }
+
+  Failure { exit: if reason == :gave_up { :gave_up } else { :impossible }, message }
+}
 
 fn run(options: Options) {
   source = io.reader_or_stdin(options.file?.path()).read_all() catch e {
@@ -33,9 +56,9 @@ fn run(options: Options) {
   }
 
   planned = plan.make(ceremony) catch e {
-    fail Failure {
-      exit: :impossible,
-      message: "the precedence contradicts itself: {e.reasons.join("; ")}",
+    fail match e {
+      Contradiction(contradiction) => explain_contradiction(contradiction)
+      NoRoom(reason) => explain_no_room(reason)
     }
   }
 

@@ -49,6 +49,25 @@ test "precedence that contradicts itself exits with 1" with scenarios {
   })
 }
 
+test "a lack of room exits with 1" with scenarios {
+  with_tool(() => {
+    expect run_command("", input: small.replace(`"length": 60`, `"length": 39`)) == CommandResult {
+      exit_code: 1,
+      stderr: "procession: no street is long enough for \"Guests\", which needs 40 m\n",
+    }
+
+    expect run_command("", input: small.replace(`"length": 60`, `"length": 59`)) == CommandResult {
+      exit_code: 1,
+      stderr: "procession: the groups need 60 m of street, and there is only 59 m\n",
+    }
+  })
+}
+
+test "giving up isn't reported as impossible" {
+  expect explain_no_room(:gave_up).exit.code == 4
+  expect explain_no_room(:no_way_to_share).exit.code == 1
+}
+
 test "a reader that goes away ends the tool with 141" with scenarios {
   with_tool(() => {
     process = start_command("small.json")

@@ -1,6 +1,7 @@
 // Makes the whole plan for a ceremony.
 import ./ceremony { Ceremony, Group }
 import ./ordering
+import ./parking { Spot }
 import ./precedence
 import ./spacing { Crowding }
 
@@ -11,6 +12,7 @@ pub data Plan {
   order: List<Size>,  // indexes into the ceremony's groups
   groups: List<Group>,
   offsets: List<Int>,  // meters behind the head of the column
+  spots: List<Spot>,
 }
 
 pub fn make(ceremony: Ceremony) -> Plan {
@@ -23,6 +25,10 @@ pub fn make(ceremony: Ceremony) -> Plan {
       )
   }
 
+  claim if succeeds {
+    parking.is_parked(result.groups, ceremony.streets, result.spots)
+  }
+
   choice = ordering.choose(ceremony)
   order = choice.order
   if not precedence.is_valid(ceremony, order) { panic("the chosen order keeps the precedence") }
@@ -30,7 +36,8 @@ pub fn make(ceremony: Ceremony) -> Plan {
   groups = order.map(group => ceremony.groups[group])
   offsets = spacing.offsets(groups, ceremony.spacing.gap)
   crowding = spacing.find_crowding(ceremony.spacing, groups, offsets)
-  Plan { crowding, is_best_order: choice.is_best, order, groups, offsets }
+  spots = parking.park(groups, ceremony.streets)
+  Plan { crowding, is_best_order: choice.is_best, order, groups, offsets, spots }
 }
 
 pub fn Plan.length(self) -> Int {

@@ -11,7 +11,7 @@ pub fn render(ceremony: Ceremony, plan: Plan) -> Text {
     sections.push(heading("Warnings") + warnings.map(warning => "! {warning}\n").join(""))
   }
 
-  sections.push(order_sheet.order_of_march(plan))
+  sections.push(order_sheet.order_of_march(ceremony, plan))
   sections.join("\n")
 }
 

@@ -13,13 +13,17 @@ pub fn nervous_horses(name: Str, length: Int = 10, rank: Int? = none) -> Group {
   Group { ..walkers(name, length, rank), kind: :horses, is_nervous: true }
 }
 
+pub fn street(name: Str, length: Int, junction: Int = 0) -> Street {
+  Street { name, length, junction }
+}
+
 pub fn ceremony_of(groups: [Group], rules: [Rule] = []) -> Ceremony {
   Ceremony {
     title: "Test",
     start: 36_000,
     groups: copy groups,
     rules: copy rules,
-    streets: [Street { name: "Mall", length: 1_000_000, junction: 0 }],
+    streets: [street("Mall", 1_000_000)],
   }
 }
 

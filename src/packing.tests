@@ -1,0 +1,43 @@
+fn fits(lengths: [Int], rooms: [Int], streets: [Size]) -> Bool {
+  var free = copy rooms
+  for group, length in lengths { free[streets[group]] -= length }
+  streets.size == lengths.size and free.all(room => room >= 0)
+}
+
+// Tries every street for every group.
+fn model_can_pack(lengths: [Int], rooms: [Int]) -> Bool {
+  length = lengths.first() else return true
+  for street, room in rooms {
+    var rest = copy rooms
+    rest[street] -= length
+    if room >= length and model_can_pack(lengths[1..], rest) { return true }
+  }
+
+  false
+}
+
+type ShortLength = Int where 1 <= it <= 9
+type FewLengths = List<ShortLength> where it.size <= 8
+type FewWeights = List<ShortLength> where 1 <= it.size <= 4
+type Spare = Int where 0 <= it <= 4
+
+// The streets share out little more than the groups' total, so that most cases are close calls.
+test "it packs whatever can be packed" (drawn: FewLengths, weights: FewWeights, spare: Spare) {
+  lengths = drawn.map(length => Int(length))
+  total = lengths.sum() + spare
+  rooms = weights.map(weight => (total * weight).ceil_div(weights.sum(each => Int(each))))
+  if model_can_pack(lengths, rooms) {
+    expect pack(lengths, rooms) is :packed(streets) and fits(lengths, rooms, streets)
+  } else {
+    expect pack(lengths, rooms) == :impossible
+  }
+}
+
+test "too many long groups are refused without a search" {
+  lengths = List.filled_by(41, at => 340 + at) + [1, 2]
+  expect pack(lengths, List.filled_by(20, at => 990 + at), steps: 1) == :impossible
+}
+
+test "a search that's cut short doesn't say that it's impossible" {
+  expect pack([4, 4, 3, 3, 2, 2], [9, 9], steps: 3) == :undecided
+}

@@ -1,0 +1,97 @@
+// Gives each group a spot in a side street. The groups come in marching order, and each street is
+// filled from its junction back in that order, so nobody is ever blocked in.
+import ./ceremony { Group, Street }
+import ./packing
+
+// `depth` is how many meters the group's head is from the junction.
+pub data Spot { street: Size, depth: Int }
+
+pub type NoRoom =
+  | group_too_long(name: Text, length: Int)
+  | streets_too_short(needed: Int, available: Int)
+  | no_way_to_share
+  | gave_up
+
+pub fn park(groups: [Group], streets: [Street]) -> List<Spot> {
+  claim if succeeds { is_parked(groups, streets, result) }
+
+  line_up(groups, streets, assign(groups, streets))
+}
+
+// Each group is wholly inside a street, and wholly behind all there that march before it.
+pub spec fn is_parked(groups: [Group], streets: [Street], spots: [Spot]) -> Bool {
+  spots.size == groups.size
+    and (every at, spot in spots {
+      spot.street < streets.size
+        and 0 <= spot.depth
+        and spot.depth + groups[at].length <= streets[spot.street].length
+    })
+    and (every behind in 0..spots.size {
+      every ahead in 0..behind {
+        if spots[ahead].street == spots[behind].street {
+          spots[ahead].depth + groups[ahead].length <= spots[behind].depth
+        }
+      }
+    })
+}
+
+fn line_up(groups: [Group], streets: [Street], assigned: [Size]) -> List<Spot> {
+  claim is_parked(groups, streets, result)
+
+  var spots = List<Spot>(), used = List.filled(streets.size, 0)
+  for at, group in groups {
+    street = assigned[at]
+    spots.push(Spot { street, depth: used[street] })
+    used[street] += group.length
+    if used[street] > streets[street].length { panic("a street has room for its groups") }
+  }
+
+  spots
+}
+
+// Returns each group's street.
+fn assign(groups: [Group], streets: [Street]) -> List<Size> {
+  for group in groups {
+    if streets.all(street => street.length < group.length) {
+      fail NoRoom.group_too_long(group.name, group.length)
+    }
+  }
+
+  lengths = groups.map(group => Int(group.length))
+  rooms = streets.map(street => Int(street.length))
+  if lengths.sum() > rooms.sum() { fail NoRoom.streets_too_short(lengths.sum(), rooms.sum()) }
+  if fill_in_turn(groups, streets) is some(assigned) { return assigned }
+
+  match packing.pack(lengths, rooms) {
+    :packed(assigned) => assigned
+    :impossible => fail NoRoom.no_way_to_share
+    :undecided => fail NoRoom.gave_up
+  }
+}
+
+data Occupancy { street: Size, room: Int, has_band: Bool = false, has_nervous: Bool = false }
+
+// The layout that's easiest to marshal: each group in turn takes the street nearest the start line
+// that has room. It passes over one where a band and nervous horses would wait together, if it can.
+fn fill_in_turn(groups: [Group], streets: [Street]) -> List<Size>? {
+  var nearest_first =
+    List.filled_by(streets.size, street => Occupancy { street, room: streets[street].length })
+  nearest_first.sort_by(each => streets[each.street].junction)
+
+  var assigned = List<Size>()
+  for group in groups {
+    calm = nearest_first.find_where(each => each.room >= group.length and not each.upsets(group))
+    at = try (calm else nearest_first.find_where(each => each.room >= group.length))
+    edit chosen = nearest_first[at]
+    chosen.room -= group.length
+    if group.kind == :band { chosen.has_band = true }
+    if group.is_nervous { chosen.has_nervous = true }
+    assigned.push(chosen.street)
+  }
+
+  assigned
+}
+
+fn Occupancy.upsets(self, group: Group) -> Bool {
+  (@has_band and group.is_nervous) or (@has_nervous and group.kind == :band)
+}

@@ -1,0 +1,29 @@
+import ./samples { band, nervous_horses, street, walkers }
+
+fn spots(groups: [Group], streets: [Street]) -> List<(Size, Int)> {
+  park(groups, streets).map(spot => (spot.street, spot.depth))
+}
+
+test "the street nearest the start line fills first" {
+  groups = [walkers("A", 30), walkers("B", 30), walkers("C", 20)]
+  expect spots(groups, [street("Far", 100, 500), street("Near", 50, 40)])
+    == [(1, 0), (0, 0), (1, 30)]
+}
+
+test "a band and nervous horses wait in different streets if there's room" {
+  groups = [band("B"), nervous_horses("H"), band("C")]
+  expect spots(groups, [street("X", 100), street("Y", 100)]) == [(0, 0), (1, 0), (0, 10)]
+  expect spots(groups, [street("X", 100)]) == [(0, 0), (0, 10), (0, 20)]
+}
+
+test "streets are filled to the last meter when they have to be" {
+  groups = [walkers("A", 20), walkers("B", 20), walkers("C", 30), walkers("D", 30)]
+  expect spots(groups, [street("X", 50), street("Y", 50)]) == [(0, 0), (1, 0), (0, 20), (1, 20)]
+}
+
+test "each way to lack room has its reason" {
+  groups = [walkers("A", 20), walkers("B", 20), walkers("C", 20)]
+  expect park(groups, []) fails :group_too_long("A", 20)
+  expect park(groups, [street("X", 59)]) fails :streets_too_short(60, 59)
+  expect park(groups, [street("X", 30), street("Y", 39)]) fails :no_way_to_share
+}
