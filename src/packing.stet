@@ -1,15 +1,23 @@
 // Shares the groups out among the streets when room is short. This is bin packing, so it only deals
 // in lengths: `lengths` are the groups', and `rooms` the streets'.
+import ./trading
 
-// About a second's work.
+// Each is a few seconds' work at most.
 const exhaustive_steps = 200_000_000
+const max_trades = 50_000_000
 
 pub type Outcome =
   | packed(List<Size>)  // each group's street
   | impossible
   | undecided  // The search ran out of steps.
 
-pub fn pack(lengths: [Int], rooms: [Int], steps: Int = exhaustive_steps) -> Outcome {
+pub fn pack(lengths: [Int], rooms: [Int]) -> Outcome {
+  outcome = try_every_packing(lengths, rooms, exhaustive_steps)
+  if outcome != :undecided { return outcome }
+  :packed(trading.find_packing(lengths, rooms, max_trades) else return :undecided)
+}
+
+fn try_every_packing(lengths: [Int], rooms: [Int], steps: Int) -> Outcome {
   longest_first =
     List.filled_by(lengths.size, group => Size(group)).sorted_by(group => -lengths[group])
   sorted = longest_first.map(group => lengths[group])

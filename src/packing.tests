@@ -1,3 +1,5 @@
+import random
+
 fn fits(lengths: [Int], rooms: [Int], streets: [Size]) -> Bool {
   var free = copy rooms
   for group, length in lengths { free[streets[group]] -= length }
@@ -35,9 +37,30 @@ test "it packs whatever can be packed" (drawn: FewLengths, weights: FewWeights, 
 
 test "too many long groups are refused without a search" {
   lengths = List.filled_by(41, at => 340 + at) + [1, 2]
-  expect pack(lengths, List.filled_by(20, at => 990 + at), steps: 1) == :impossible
+  expect try_every_packing(lengths, List.filled_by(20, at => 990 + at), steps: 1) == :impossible
 }
 
 test "a search that's cut short doesn't say that it's impossible" {
-  expect pack([4, 4, 3, 3, 2, 2], [9, 9], steps: 3) == :undecided
+  expect try_every_packing([4, 4, 3, 3, 2, 2], [9, 9], steps: 3) == :undecided
+}
+
+test "trading fills thirty streets to the last meter, where the exhaustive search can't" {
+  var rng = random.new(7)
+  var lengths = List.filled_by(120, _ => rng.between(8, 90))
+  rooms = lengths.chunks(4).map(chunk => chunk.sum())
+  rng.shuffle(edit lengths)
+  expect try_every_packing(lengths, rooms, exhaustive_steps) == :undecided
+  expect pack(lengths, rooms) is :packed(streets) and fits(lengths, rooms, streets)
+}
+
+test "trading never returns an overfull street" (
+  drawn: FewLengths,
+  a: ShortLength,
+  b: ShortLength,
+) {
+  lengths = drawn.map(length => Int(length))
+  rooms = [2 * a, 3 * b]
+  if trading.find_packing(lengths, rooms, 500) is some(streets) {
+    expect fits(lengths, rooms, streets)
+  }
 }

@@ -1,0 +1,62 @@
+// Looks for a packing by trading groups between streets until none is overfull. It often finds one
+// that the exhaustive search would take years to reach, but it can't show that there is none.
+import random
+
+// A street that may hold too much for now, in which case its room is negative.
+data Load { groups: List<Size> = [], room: Int }
+
+// Returns each group's street, or none if it finds no packing in this many trades.
+pub fn find_packing(lengths: [Int], rooms: [Int], trades: Int) -> List<Size>? {
+  require rooms.size >= 2
+
+  var loads = rooms.map(room => Load { room }), rng = random.new(1)
+  for group in List.filled_by(lengths.size, at => Size(at)).sorted_by(at => -lengths[at]) {
+    roomiest = loads.find_max_by(load => load.room) else panic("there are streets")
+    loads[roomiest].groups.push(group)
+    loads[roomiest].room -= lengths[group]
+  }
+
+  var excess = loads.sum(load => overflow(load.room))
+  for _ in 0..trades {
+    if excess == 0 { break }
+    first = rng.below(loads.size)
+    second = (first + 1 + rng.below(loads.size - 1)) % loads.size
+    loads.edit_two(first, second, (a, b) => { excess += trade(edit rng, lengths, edit a, edit b) })
+  }
+
+  if excess > 0 { return none }
+  var streets = List.filled(lengths.size, Size(0))
+  for street, load in loads {
+    for group in load.groups { streets[group] = street }
+  }
+
+  streets
+}
+
+fn overflow(room: Int) -> Int { max(-room, 0) }
+
+// Offers a few groups from each street to the other, and returns the change in their overflow.
+fn trade(edit rng: random.Rng, lengths: [Int], edit a: Load, edit b: Load) -> Int {
+  kept_by_a = a.offer(edit rng)
+  kept_by_b = b.offer(edit rng)
+  shift = a.groups[kept_by_a..].sum(group => lengths[group])
+    - b.groups[kept_by_b..].sum(group => lengths[group])
+  change = overflow(a.room + shift) + overflow(b.room - shift) - overflow(a.room) - overflow(b.room)
+
+  // Trades that change nothing keep the search moving, and a rare bad one gets it out of a rut.
+  if change > 0 and not (change == 1 and rng.chance(0.001)) { return 0 }
+
+  from_a = a.groups.split_off(kept_by_a)
+  a.groups.append(b.groups.split_off(kept_by_b))
+  b.groups.append(from_a)
+  a.room += shift
+  b.room -= shift
+  change
+}
+
+// Moves up to three groups, chosen at random, to the end of the list. Returns how many are not.
+fn Load.offer(edit self, edit rng: random.Rng) -> Int {
+  kept = @groups.size - rng.below(min(@groups.size, 3) + 1)
+  for at in reverse kept..@groups.size { @groups.swap(at, rng.below(at + 1)) }
+  kept
+}
