@@ -31,6 +31,11 @@ pub data Group {
   is_nervous: Bool = false,
 } where kind.has_horses or not is_nervous, "only horses and carriages can be nervous"
 
+// The total length of the groups ahead of this place in a list.
+pub spec fn meters_before(groups: [Group], place: Int) -> Int {
+  groups[..place].sum(group => group.length)
+}
+
 // A side street, which meets the route `junction` meters before the start line.
 pub data Street { name: Name, length: Length, junction: Distance }
 

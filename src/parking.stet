@@ -1,6 +1,6 @@
 // Gives each group a spot in a side street. The groups come in marching order, and each street is
 // filled from its junction back in that order, so nobody is ever blocked in.
-import ./ceremony { Group, Street }
+import ./ceremony { Group, Street, meters_before }
 import ./packing
 
 // `depth` is how many meters the group's head is from the junction.
@@ -13,7 +13,9 @@ pub type NoRoom =
   | gave_up
 
 pub fn park(groups: [Group], streets: [Street]) -> List<Spot> {
-  claim if succeeds { is_parked(groups, streets, result) }
+  claim if succeeds {
+    is_parked(groups, streets, result) and is_closed_up(groups, result)
+  }
 
   line_up(groups, streets, assign(groups, streets))
 }
@@ -35,11 +37,28 @@ pub spec fn is_parked(groups: [Group], streets: [Street], spots: [Spot]) -> Bool
     })
 }
 
+// Two groups in a street are parted by no more than the groups that march between them.
+pub spec fn is_closed_up(groups: [Group], spots: [Spot]) -> Bool {
+  every behind in 0..spots.size {
+    every ahead in 0..behind {
+      if spots[ahead].street == spots[behind].street {
+        spots[behind].depth - spots[ahead].depth
+          <= meters_before(groups, behind) - meters_before(groups, ahead)
+      }
+    }
+  }
+}
+
 fn line_up(groups: [Group], streets: [Street], assigned: [Size]) -> List<Spot> {
   claim is_parked(groups, streets, result)
+  claim is_closed_up(groups, result)
 
   var spots = List<Spot>(), used = List.filled(streets.size, 0)
   for at, group in groups {
+    invariant every ahead, spot in spots {
+      used[spot.street] - spot.depth <= meters_before(groups, at) - meters_before(groups, ahead)
+    }
+
     street = assigned[at]
     spots.push(Spot { street, depth: used[street] })
     used[street] += group.length

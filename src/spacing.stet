@@ -1,5 +1,5 @@
 // Where groups stand in the column, and which of them are too close together.
-import ./ceremony { Distance, Group, Spacing }
+import ./ceremony { Distance, Group, Spacing, meters_before }
 
 // Returns how far each group's head is behind the head of the column.
 pub fn offsets(groups: [Group], gap: Distance) -> List<Int> {
@@ -15,9 +15,8 @@ pub fn offsets(groups: [Group], gap: Distance) -> List<Int> {
 }
 
 pub spec fn are_offsets(groups: [Group], gap: Int, heads: [Int]) -> Bool {
-  heads.size == groups.size and every at in 0..groups.size {
-    heads[at] == if at == 0 { 0 } else { heads[at - 1] + groups[at - 1].length + gap }
-  }
+  heads.size == groups.size
+    and every at in 0..groups.size { heads[at] == meters_before(groups, at) + at * gap }
 }
 
 // How far apart two groups should be, whichever is ahead. It's 0 if it doesn't matter.
