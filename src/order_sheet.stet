@@ -19,6 +19,5 @@ pub fn order_of_march(ceremony: Ceremony, plan: Plan) -> Text {
   }
 
   heading("Order of march")
-    + "The column has {plan.groups.size.with_noun("group")}, and is {meters(plan.length())} long.\n\n"
     + unicode.format_table(rows, [:right, :left, :left, :right, :right, :right])
 }

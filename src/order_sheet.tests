@@ -5,8 +5,6 @@ test "the order of march lists each group and its place" {
   expect order_of_march(ceremony, plan.make(ceremony)) == """
     Order of march
     ==============
-    The column has 2 groups, and is 1,245 m long.
-
     No.  Group  Kind              Rank   Length  From head  Waits in
       1  Greys  horses (nervous)     1  1,200 m        0 m  Mall
       2  Pipes  band                 -     35 m    1,210 m  Mall

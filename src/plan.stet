@@ -64,3 +64,8 @@ pub fn Plan.length(self) -> Int {
   last = @groups.size - 1
   @offsets[last] + @groups[last].length
 }
+
+pub fn Plan.places(self) -> List<Size> { List.filled_by(@groups.size, place => Size(place)) }
+
+// Returns the second in which a point this far behind the head crosses the start line.
+pub fn Plan.time_to_pass(self, offset: Int) -> Int { offset * 60 / @pace }

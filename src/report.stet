@@ -1,18 +1,31 @@
 // Puts the printed sheets together.
 import ./ceremony { Ceremony }
+import ./cue_cards
 import ./order_sheet
 import ./plan { Plan }
-import ./wording { heading, label, meters }
+import ./wording { clock, heading, label, meters, speed }
 
 pub fn render(ceremony: Ceremony, plan: Plan) -> Text {
-  var sections: List<Text> = ["{ceremony.title}\n"]
+  var sections: List<Text> = [summary(ceremony, plan)]
   warnings = list_warnings(plan)
   if not warnings.is_empty() {
     sections.push(heading("Warnings") + warnings.map(warning => "! {warning}\n").join(""))
   }
 
   sections.push(order_sheet.order_of_march(ceremony, plan))
+  sections.push(cue_cards.cue_sheet(ceremony, plan))
+  sections.push(cue_cards.cards(ceremony, plan))
   sections.join("\n")
+}
+
+fn summary(ceremony: Ceremony, plan: Plan) -> Text {
+  end = plan.time_to_pass(plan.length())
+  """
+    {ceremony.title}
+    {plan.groups.size.with_noun("group")} in a column of {meters(plan.length())}, at {speed(plan.pace)}.
+    Its head crosses the start line at {clock(ceremony, 0)}, and its tail at {clock(ceremony, end)}.
+
+    """
 }
 
 fn list_warnings(plan: Plan) -> List<Text> {

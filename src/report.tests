@@ -12,3 +12,12 @@ test "a well-spaced plan has no warnings" {
   ceremony = ceremony_of([walkers("Guests"), band("Pipes")])
   expect not render(ceremony, plan.make(ceremony)).contains("Warnings")
 }
+
+test "the report begins with the column's length, pace and times" {
+  ceremony = ceremony_of([walkers("Guests", 1000), band("Pipes", 35)])
+  expect render(ceremony, plan.make(ceremony)).starts_with("""
+    Test
+    2 groups in a column of 1,045 m, at 60 m/min.
+    Its head crosses the start line at 10:00:00, and its tail at 10:17:25.
+    """)
+}

@@ -1,6 +1,6 @@
 // How the printed sheets word the things that they share.
 import unicode
-import ./ceremony { Group }
+import ./ceremony { Ceremony, Group, seconds_per_day }
 import ./plan { Plan }
 
 pub fn heading(title: Str) -> Text { "{title}\n{"=".repeat(unicode.display_width(title))}\n" }
@@ -12,4 +12,17 @@ pub fn label(plan: Plan, place: Size) -> Text { "No. {place + 1} {plan.groups[pl
 
 pub fn kind(group: Group) -> Text {
   if group.is_nervous { "{group.kind.name} (nervous)" } else { group.kind.name }
+}
+
+pub fn speed(meters_per_minute: Int) -> Text { "{meters_per_minute.with_commas()} m/min" }
+
+// Returns the time of day that's this many seconds after the start.
+pub fn clock(ceremony: Ceremony, seconds_after_start: Int) -> Text {
+  moment = ceremony.start + seconds_after_start
+  second = moment.floor_mod(seconds_per_day)
+  time = [second / 3600, second / 60 % 60, second % 60].map(field => field.zero_pad(2)).join(":")
+  match moment.floor_div(seconds_per_day) {
+    0 => time
+    days => "{time} ({days.abs().with_noun("day")} {if days < 0 { "before" } else { "after" }})"
+  }
 }

@@ -1,0 +1,62 @@
+import ./ceremony { Group }
+import ./samples { ceremony_of, street, walkers }
+
+// The column makes 1 m a second. A waits in Near, and the others in Far.
+fn sample() -> Ceremony {
+  groups = [
+    walkers("A", 20),
+    walkers("B", 200),
+    Group { ..walkers("C", 10), pace: 240 },
+    walkers("D", 10),
+  ]
+
+  Ceremony { ..ceremony_of(groups), streets: [street("Near", 20, 15), street("Far", 220, 100)] }
+}
+
+test "the cue sheet is in order of time" {
+  expect cue_sheet(sample(), plan.make(sample())) == """
+    Cue sheet
+    =========
+    Step off  Street  Group
+    09:58:50  Far     No. 2 B
+    09:59:10  Far     No. 3 C
+    09:59:10  Far     No. 4 D
+    09:59:45  Near    No. 1 A
+
+    """
+}
+
+fn sample_card(place: Size) -> Text { card(sample(), plan.make(sample()), place).trim() }
+
+test "the leader's card" {
+  expect sample_card(0) == """
+    No. 1 A
+    Wait      In Near, at the junction.
+    09:59:45  Step off onto the route, and march at 60 m/min.
+              You lead the procession.
+    10:00:00  Cross the start line.
+    """
+}
+
+test "a group is told if the one that it follows hasn't joined yet" {
+  expect sample_card(1) == """
+    No. 2 B
+    Wait      In Far, at the junction.
+    09:58:50  Step off onto the route, and march at 60 m/min.
+              Follow 10 m behind No. 1 A.
+              They join further on, at Near, so don't close up.
+    10:00:30  Cross the start line.
+    """
+}
+
+test "a group that leaves early is given a slower pace" {
+  expect sample_card(2) == """
+    No. 3 C
+    Wait      In Far, 200 m in, behind No. 2 B.
+    09:59:10  Step off early to let out those behind you, at about 64 m/min.
+    10:02:20  Turn onto the route, and march at 60 m/min.
+              Follow 10 m behind No. 2 B.
+    10:04:00  Cross the start line.
+    """
+  expect sample_card(3).contains("09:59:10  Step off at your own pace, 60 m/min.\n10:02:40  Turn")
+}

@@ -1,0 +1,9 @@
+import ./samples { ceremony_of }
+
+test "a time on another day says so" {
+  at_ten = ceremony_of([])
+  expect clock(at_ten, -61) == "09:58:59"
+  expect clock(at_ten, -36_000) == "00:00:00"
+  expect clock(at_ten, -36_001) == "23:59:59 (1 day before)"
+  expect clock(at_ten, 50_400 + 86_400) == "00:00:00 (2 days after)"
+}
