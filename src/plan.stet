@@ -69,3 +69,8 @@ pub fn Plan.places(self) -> List<Size> { List.filled_by(@groups.size, place => S
 
 // Returns the second in which a point this far behind the head crosses the start line.
 pub fn Plan.time_to_pass(self, offset: Int) -> Int { offset * 60 / @pace }
+
+// Returns the places of the groups in this street, from its junction back.
+pub fn Plan.waiting_in(self, street: Size) -> List<Size> {
+  @places().filter(place => @spots[place].street == street)
+}

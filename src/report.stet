@@ -1,4 +1,5 @@
 // Puts the printed sheets together.
+import ./assembly_map
 import ./ceremony { Ceremony }
 import ./cue_cards
 import ./order_sheet
@@ -13,6 +14,7 @@ pub fn render(ceremony: Ceremony, plan: Plan) -> Text {
   }
 
   sections.push(order_sheet.order_of_march(ceremony, plan))
+  sections.push(assembly_map.draw(ceremony, plan))
   sections.push(cue_cards.cue_sheet(ceremony, plan))
   sections.push(cue_cards.cards(ceremony, plan))
   sections.join("\n")
