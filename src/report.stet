@@ -1,14 +1,15 @@
 // Puts the printed sheets together.
 import ./assembly_map
-import ./ceremony { Ceremony }
+import ./ceremony { Ceremony, Spacing }
 import ./cue_cards
 import ./order_sheet
 import ./plan { Plan }
+import ./spacing
 import ./wording { clock, heading, label, meters, speed }
 
 pub fn render(ceremony: Ceremony, plan: Plan) -> Text {
   var sections: List<Text> = [summary(ceremony, plan)]
-  warnings = list_warnings(plan)
+  warnings = marching_warnings(plan) + waiting_warnings(ceremony, plan)
   if not warnings.is_empty() {
     sections.push(heading("Warnings") + warnings.map(warning => "! {warning}\n").join(""))
   }
@@ -30,7 +31,7 @@ fn summary(ceremony: Ceremony, plan: Plan) -> Text {
     """
 }
 
-fn list_warnings(plan: Plan) -> List<Text> {
+fn marching_warnings(plan: Plan) -> List<Text> {
   var warnings = plan.crowding.map(pair => {
     "{label(plan, pair.behind)} marches {meters(pair.distance)} behind {label(plan, pair.ahead)}, "
       + "and should be {meters(pair.wanted)} away."
@@ -44,6 +45,26 @@ fn list_warnings(plan: Plan) -> List<Text> {
         "This is the best-spaced order that was found. There were too many to try them all."
       }
     )
+  }
+
+  warnings
+}
+
+// Two bands may wait side by side, but one that tunes up beside nervous horses is a danger.
+fn waiting_warnings(ceremony: Ceremony, plan: Plan) -> List<Text> {
+  wanted = Spacing { ..ceremony.spacing, between_bands: 0 }
+  var warnings = List<Text>()
+  for index, street in ceremony.streets {
+    places = plan.waiting_in(index)
+    groups = places.map(place => plan.groups[place])
+    depths = places.map(place => plan.spots[place].depth)
+    for pair in spacing.find_crowding(wanted, groups, depths) {
+      (ahead, behind) = (label(plan, places[pair.ahead]), label(plan, places[pair.behind]))
+      warnings.push(
+        "{behind} waits {meters(pair.distance)} behind {ahead} in {street.name}. "
+          + "Keep the band silent there."
+      )
+    }
   }
 
   warnings

@@ -1,4 +1,4 @@
-import ./samples { band, ceremony_of, nervous_horses, walkers }
+import ./samples { band, ceremony_of, nervous_horses, street, walkers }
 
 test "a pair that's too close is warned of" {
   ceremony = ceremony_of([nervous_horses("Greys", rank: 1), band("Pipes", rank: 2)])
@@ -20,4 +20,29 @@ test "the report begins with the column's length, pace and times" {
     2 groups in a column of 1,045 m, at 60 m/min.
     Its head crosses the start line at 10:00:00, and its tail at 10:17:25.
     """)
+}
+
+test "a band that has to wait beside nervous horses is warned of" {
+  groups = [band("Pipes"), walkers("Guests", 200), nervous_horses("Greys")]
+  ceremony = Ceremony {
+    ..ceremony_of(groups),
+    streets: [street("Mews", 20), street("Mall", 200, 50)],
+  }
+
+  expect render(ceremony, plan.make(ceremony)).contains("""
+    ========
+    ! No. 3 Greys waits 0 m behind No. 1 Pipes in Mews. Keep the band silent there.
+
+
+    """)
+}
+
+test "two bands may wait together" {
+  groups = [band("Pipes"), walkers("Guests", 200), band("Drums")]
+  ceremony = Ceremony {
+    ..ceremony_of(groups),
+    streets: [street("Mews", 20), street("Mall", 200, 50)],
+  }
+
+  expect not render(ceremony, plan.make(ceremony)).contains("Warnings")
 }
