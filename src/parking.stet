@@ -1,6 +1,7 @@
 // Gives each group a spot in a side street. The groups come in marching order, and each street is
 // filled from its junction back in that order, so nobody is ever blocked in.
 import ./ceremony { Group, Street, meters_before }
+import ./allotment
 import ./packing
 
 // `depth` is how many meters the group's head is from the junction.
@@ -17,7 +18,9 @@ pub fn park(groups: [Group], streets: [Street]) -> List<Spot> {
     is_parked(groups, streets, result) and is_closed_up(groups, result)
   }
 
-  line_up(groups, streets, assign(groups, streets))
+  var assigned = assign(groups, streets)
+  allotment.part_bands_from_horses(groups, streets, edit assigned)
+  line_up(groups, streets, assigned)
 }
 
 // Each group is wholly inside a street, and wholly behind all there that march before it.
@@ -79,38 +82,11 @@ fn assign(groups: [Group], streets: [Street]) -> List<Size> {
   lengths = groups.map(group => Int(group.length))
   rooms = streets.map(street => Int(street.length))
   if lengths.sum() > rooms.sum() { fail NoRoom.streets_too_short(lengths.sum(), rooms.sum()) }
-  if fill_in_turn(groups, streets) is some(assigned) { return assigned }
+  if allotment.fill_in_turn(groups, streets) is some(assigned) { return assigned }
 
   match packing.pack(lengths, rooms) {
     :packed(assigned) => assigned
     :impossible => fail NoRoom.no_way_to_share
     :undecided => fail NoRoom.gave_up
   }
-}
-
-data Occupancy { street: Size, room: Int, has_band: Bool = false, has_nervous: Bool = false }
-
-// The layout that's easiest to marshal: each group in turn takes the street nearest the start line
-// that has room. It passes over one where a band and nervous horses would wait together, if it can.
-fn fill_in_turn(groups: [Group], streets: [Street]) -> List<Size>? {
-  var nearest_first =
-    List.filled_by(streets.size, street => Occupancy { street, room: streets[street].length })
-  nearest_first.sort_by(each => streets[each.street].junction)
-
-  var assigned = List<Size>()
-  for group in groups {
-    calm = nearest_first.find_where(each => each.room >= group.length and not each.upsets(group))
-    at = try (calm else nearest_first.find_where(each => each.room >= group.length))
-    edit chosen = nearest_first[at]
-    chosen.room -= group.length
-    if group.kind == :band { chosen.has_band = true }
-    if group.is_nervous { chosen.has_nervous = true }
-    assigned.push(chosen.street)
-  }
-
-  assigned
-}
-
-fn Occupancy.upsets(self, group: Group) -> Bool {
-  (@has_band and group.is_nervous) or (@has_nervous and group.kind == :band)
 }

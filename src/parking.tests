@@ -16,6 +16,17 @@ test "a band and nervous horses wait in different streets if there's room" {
   expect spots(groups, [street("X", 100)]) == [(0, 0), (0, 10), (0, 20)]
 }
 
+test "groups swap streets to part a band from nervous horses" {
+  // Filled in turn, the second street would hold the band and the horses.
+  groups = [walkers("V"), walkers("W"), band("B"), nervous_horses("H")]
+  expect spots(groups, [street("X", 20), street("Y", 20)]) == [(1, 0), (0, 0), (0, 10), (1, 10)]
+}
+
+test "no street is overfilled to part them" {
+  groups = [walkers("V", 30), band("B"), nervous_horses("H")]
+  expect spots(groups, [street("X", 30), street("Y", 39)]) == [(0, 0), (1, 0), (1, 10)]
+}
+
 test "streets are filled to the last meter when they have to be" {
   groups = [walkers("A", 20), walkers("B", 20), walkers("C", 30), walkers("D", 30)]
   expect spots(groups, [street("X", 50), street("Y", 50)]) == [(0, 0), (1, 0), (0, 20), (1, 20)]
