@@ -41,7 +41,8 @@ fn draw_street(ceremony: Ceremony, plan: Plan, index: Size, scale: Int) -> Text 
     group = plan.groups[place]
     depth = plan.spots[place].depth
     from = depth / scale
-    to = max((depth + group.length) / scale, from + 1)
+    tail = depth + group.length
+    to = if tail == street.length { width } else { max(tail / scale, from + 1) }
     bar = (" ".repeat(from) + symbol(group).repeat(to - from)).pad_end(width)
     row: List<Text> = ["|   <{bar}|", meters(depth), label(plan, place)]
     row

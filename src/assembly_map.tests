@@ -34,3 +34,8 @@ test "streets are drawn to scale, in the order that they lie along the route" {
 
     """
 }
+
+test "a full street is drawn full, whatever the rounding" {
+  ceremony = Ceremony { ..ceremony_of([walkers("Guests", 33)]), streets: [street("Mews", 33)] }
+  expect draw(ceremony, plan.make(ceremony)).contains("<{"W".repeat(17)}|")
+}
