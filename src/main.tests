@@ -1,6 +1,8 @@
 // These tests run the real main on a simulated machine.
 import server/scenarios { CommandResult, run_command, start_command }
 
+const jubilee: [u8] = embed "../examples/jubilee.json"
+
 const small = """
   \{
     "title": "Small Parade",
@@ -15,6 +17,99 @@ const small = """
 
 fn with_tool(scene: fn()) {
   scenarios.run(main, autostart: false, files: [("small.json", small)], scene)
+}
+
+test "the whole output for a small parade" with scenarios {
+  expected = """
+    Small Parade
+    2 groups in a column of 70 m, at 60 m/min.
+    Its head crosses the start line at 10:30:00, and its tail at 10:31:10.
+
+    Order of march
+    ==============
+    No.  Group   Kind      Rank  Length  From head  Waits in
+      1  Queen   carriage     1    20 m        0 m  Mews
+      2  Guests  walkers      2    40 m       30 m  Mews
+
+    Assembly map
+    ============
+    The column marches up the page. One character of a street is 2 m.
+    B band, H horses, C carriage, W walkers, ! nervous horses
+
+    ===== START LINE
+    | ^ |
+    |   | Mews: 30 m before the start line, 60 of 60 m used
+    |   +------------------------------+
+    |   <CCCCCCCCCC                    |   0 m  No. 1 Queen
+    |   <          WWWWWWWWWWWWWWWWWWWW|  20 m  No. 2 Guests
+    |   +------------------------------+
+    | ^ |
+
+    Cue sheet
+    =========
+    Step off  Street  Group
+    10:29:30  Mews    No. 1 Queen
+    10:29:40  Mews    No. 2 Guests
+
+    Cue cards
+    =========
+
+    No. 1 Queen
+    Wait      In Mews, at the junction.
+    10:29:30  Step off onto the route, and march at 60 m/min.
+              You lead the procession.
+    10:30:00  Cross the start line.
+
+    - - - - - - - - - - - - - - - - - - - - - - - - - - - - - - - - - - - - - - - -
+
+    No. 2 Guests
+    Wait      In Mews, 20 m in, behind No. 1 Queen.
+    10:29:40  Step off at your own pace, 60 m/min.
+    10:30:00  Turn onto the route, and march at 60 m/min.
+              Follow 10 m behind No. 1 Queen.
+    10:30:30  Cross the start line.
+
+
+    """
+  with_tool(() => {
+    expect run_command("small.json") == CommandResult { stdout: expected }
+  })
+}
+
+test "the example is planned with no warnings" {
+  ceremony = ceremony_file.parse(jubilee)
+  expect not report.render(ceremony, plan.make(ceremony)).contains("Warnings")
+}
+
+test "the largest and smallest numbers can be planned" {
+  (length, pace, distance) = (each(1, 1_000_000), each(1, 1_000_000), each(0, 1_000_000))
+  source = """
+    \{
+      "start": "0:00",
+      "spacing": \{"gap": {distance}, "between_bands": 1000000, "band_to_nervous_horses": 1000000},
+      "groups": [
+        \{"name": "A", "kind": "band", "length": {length}, "pace": {pace}},
+        \{"name": "B", "kind": "band", "length": 999999, "pace": 1, "rank": 9223372036854775807},
+        \{"name": "C", "kind": "horses", "length": 1, "pace": 1000000, "nervous": true}
+      ],
+      "streets": [
+        \{"name": "X", "length": 1000000, "junction": {distance}},
+        \{"name": "Y", "length": 1000000, "junction": 1000000}
+      ]
+    }
+    """
+  ceremony = ceremony_file.parse(source)
+  expect report.render(ceremony, plan.make(ceremony)).count("Cross the start line") == 3
+}
+
+// Changes one byte of a valid input, or truncates the input there.
+test "damaged input is planned or refused, and never panics" (position: u16, new_byte: u8?) {
+  var input = copy jubilee
+  index = Int(position) % input.size
+  if new_byte is some(byte) { input[index] = byte } else { input.truncate(index) }
+  ceremony = ceremony_file.parse(input) catch _ { return }
+  planned = plan.make(ceremony) catch _ { return }
+  expect report.render(ceremony, planned).count("Cross the start line") == ceremony.groups.size
 }
 
 test "the ceremony comes from a file or from standard input" with scenarios {
