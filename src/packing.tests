@@ -40,6 +40,12 @@ test "too many long groups are refused without a search" {
   expect try_every_packing(lengths, List.filled_by(20, at => 990 + at), steps: 1) == :impossible
 }
 
+test "meters that no round length can use don't count as room" {
+  lengths = List.filled_by(60, at => 5 * (4 + at % 12))
+  expect lengths.sum() == 2850 and pack(lengths, List.filled(10, 289)) is :packed(_)
+  expect pack(lengths, List.filled(9, 289) + [284]) == :impossible
+}
+
 test "a search that's cut short doesn't say that it's impossible" {
   expect try_every_packing([4, 4, 3, 3, 2, 2], [9, 9], steps: 3) == :undecided
 }
