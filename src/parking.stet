@@ -15,7 +15,9 @@ pub type NoRoom =
 
 pub fn park(groups: [Group], streets: [Street]) -> List<Spot> {
   claim if succeeds {
-    is_parked(groups, streets, result) and is_closed_up(groups, result)
+    is_parked(groups, streets, result)
+      and is_closed_up(groups, result)
+      and overfills_no_street(groups, streets, result)
   }
 
   var assigned = assign(groups, streets)
@@ -40,6 +42,19 @@ pub spec fn is_parked(groups: [Group], streets: [Street], spots: [Spot]) -> Bool
     })
 }
 
+// No street holds more meters of procession than it has.
+pub spec fn overfills_no_street(groups: [Group], streets: [Street], spots: [Spot]) -> Bool {
+  every index, street in streets { meters_in(index, groups, spots) <= street.length }
+}
+
+spec fn meters_in(street: Int, groups: [Group], spots: [Spot]) -> Int {
+  require spots.size <= groups.size
+
+  last = spots.last() else return 0
+  rest = spots[..spots.size - 1]
+  meters_in(street, groups, rest) + if last.street == street { groups[rest.size].length } else { 0 }
+}
+
 // Two groups in a street are parted by no more than the groups that march between them.
 pub spec fn is_closed_up(groups: [Group], spots: [Spot]) -> Bool {
   every behind in 0..spots.size {
@@ -55,9 +70,14 @@ pub spec fn is_closed_up(groups: [Group], spots: [Spot]) -> Bool {
 fn line_up(groups: [Group], streets: [Street], assigned: [Size]) -> List<Spot> {
   claim is_parked(groups, streets, result)
   claim is_closed_up(groups, result)
+  claim overfills_no_street(groups, streets, result)
 
   var spots = List<Spot>(), used = List.filled(streets.size, 0)
   for at, group in groups {
+    invariant every index, each in streets {
+      meters_in(index, groups, spots) == used[index] and used[index] <= each.length
+    }
+
     invariant every ahead, spot in spots {
       used[spot.street] - spot.depth <= meters_before(groups, at) - meters_before(groups, ahead)
     }

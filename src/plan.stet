@@ -22,6 +22,7 @@ pub fn make(ceremony: Ceremony) -> Plan {
   claim if succeeds { is_ordered(ceremony, result) }
   claim if succeeds {
     parking.is_parked(result.groups, ceremony.streets, result.spots)
+      and parking.overfills_no_street(result.groups, ceremony.streets, result.spots)
   }
 
   claim if succeeds { is_timed(ceremony, result) }
