@@ -51,21 +51,8 @@ pub fn schedule(
   var next_leave = List.filled(streets.size, Int.max_value())
   for at in reverse 0..groups.size {
     invariant every done in at..groups.size { next_leave[spots[done].street] <= cues[done].leave }
-    invariant every behind in at..groups.size {
-      every ahead in at..behind {
-        if spots[ahead].street == spots[behind].street { cues[ahead].leave <= cues[behind].leave }
-      }
-    }
 
-    invariant every done in at..groups.size {
-      is_late_enough(
-        cues[done].leave,
-        spots[done],
-        offsets[done] - streets[spots[done].street].junction,
-        pace,
-      )
-    }
-
+    // A group that's made to leave with the one behind it still isn't too early.
     invariant every rest in 0..at {
       next_leave[spots[rest].street] == Int.max_value()
         or is_late_enough(

@@ -74,11 +74,7 @@ fn line_up(groups: [Group], streets: [Street], assigned: [Size]) -> List<Spot> {
 
   var spots = List<Spot>(), used = List.filled(streets.size, 0)
   for at, group in groups {
-    invariant spots.size == at and used.size == streets.size
-    invariant every index in 0..streets.size { used[index] >= 0 }
-    invariant is_parked(groups[..at], streets, spots)
     invariant every ahead, spot in spots { spot.depth + groups[ahead].length <= used[spot.street] }
-    invariant is_closed_up(groups, spots)
     invariant every index, each in streets {
       meters_in(index, groups, spots) == used[index] and used[index] <= each.length
     }

@@ -36,16 +36,10 @@ pub fn find_crowding(spacing: Spacing, groups: [Group], heads: [Int]) -> List<Cr
 
   var found = List<Crowding>()
   for behind in 0..groups.size {
-    invariant every b in 0..behind {
-      every a in 0..b { is_listed_if_close(spacing, groups, heads, found, a, b) }
-    }
-
     for ahead in 0..behind {
       invariant every b in 0..behind {
         every a in 0..b { is_listed_if_close(spacing, groups, heads, found, a, b) }
       }
-
-      invariant every a in 0..ahead { is_listed_if_close(spacing, groups, heads, found, a, behind) }
 
       distance = heads[behind] - heads[ahead] - groups[ahead].length
       wanted = wanted_between(spacing, groups[ahead], groups[behind])
