@@ -21,3 +21,20 @@
    has to stop and wait.
 6. Nobody is left unaware that a band is too close to another band or to nervous horses.
 7. The marshal is only told that something is impossible when it is.
+
+## Other rules
+
+- If the groups are well spaced in the order listed, once sorted by precedence, that order is kept.
+  Otherwise any group may move as far as its rank and the rules allow.
+- The same file always gives the same plan.
+- Streets fill from the one nearest the start line, unless room is too tight for that.
+- Bands and nervous horses are put in different streets where a move or a swap allows it. If they
+  wait in one street within `band_to_nervous_horses`, there's a warning. Nothing is done about a
+  band that marches past a street where horses wait.
+- If a slow group has to set off before a quicker one ahead of it in its street would, both leave
+  together, and the quicker one's card gives it a slower pace.
+- Times are whole seconds, rounded toward being early, so a gap can be off by a second's march. A
+  time on another day than the start says so, as in `23:59:10 (1 day before)`.
+- Two groups, or two streets, can't share a name. Names, in rules too, are compared without regard
+  to case or to spaces at their ends.
+- An unknown field in the file is an error. Messages count list items from 0, as in `rules[0]`.

@@ -1,3 +1,88 @@
 # procession
 
-Orders a ceremonial procession, parks its groups in side streets and times their departures.
+Orders a ceremonial procession, parks its groups in side streets and times their departures, so
+that they merge into one column without stopping. It prints the order of march, an assembly map, a
+cue sheet for the marshal and a cue card for each group.
+
+    stet build
+    tmp/main examples/jubilee.json
+
+With no file, or `-`, it reads standard input. Here are a street from the map, and a card:
+
+    |   | Abbey Street: 40 m before the start line, 195 of 200 m used
+    |   +-----------------------------+
+    |   <HH                           |   0 m  No. 1 Mounted Police
+    |   <  BBBBBBB                    |  20 m  No. 2 Band of the Guards
+    |   <         WWWWWWWWWWWWWWWWWW  |  65 m  No. 3 City Guilds
+    |   +-----------------------------+
+
+    No. 2 Band of the Guards
+    Wait      In Abbey Street, 20 m in, behind No. 1 Mounted Police.
+    10:29:36  Step off at your own pace, 88 m/min.
+    10:29:50  Turn onto the route, and march at 65 m/min.
+              Follow 10 m behind No. 1 Mounted Police.
+    10:30:27  Cross the start line.
+
+## The ceremony file
+
+```json
+{
+  "start": "10:30",
+  "groups": [
+    {"name": "Pipers", "kind": "band", "length": 35, "pace": 80},
+    {"name": "Guests", "kind": "walkers", "length": 90, "pace": 65, "rank": 2},
+    {"name": "Coach", "kind": "carriage", "length": 25, "pace": 70, "rank": 1, "nervous": true}
+  ],
+  "rules": [{"first": "Coach"}],
+  "streets": [{"name": "Abbey Street", "length": 200, "junction": 40}]
+}
+```
+
+Distances are whole meters and paces are whole meters a minute, each up to 1,000,000.
+
+| Field | Meaning |
+|-|-|
+| `start` | When the head of the column crosses the start line, as `10:30` or `10:30:15`. |
+| `groups` | `kind` is `band`, `horses`, `carriage` or `walkers`. Horses and carriages may be `nervous`. Rank 1 is the most senior. Equal ranks may go in any order, and a group with no `rank` may go anywhere. |
+| `streets` | `length` is the room for waiting, and `junction` is how far before the start line the street meets the route. Groups wait nose to tail, so count any standing room in their lengths. |
+| `rules` | Optional. Each is `{"first": A}`, `{"last": A}`, `{"before": [A, B]}` or `{"directly_before": [A, B]}`, where A and B are names of groups. |
+| `seniors` | Optional. Whether senior ranks march `"first"`, which is the default, or `"last"`. |
+| `spacing` | Optional. The defaults are `{"gap": 10, "between_bands": 150, "band_to_nervous_horses": 100}`, each from tail to head. `gap` is the space behind every group. |
+| `title` | Optional. |
+
+## How it plans
+
+The column moves at its slowest group's pace. Of the orders that keep the ranks and rules, the
+program looks for the best spaced: each pair that's too close costs the square of the meters that
+it lacks, times four if it has nervous horses. It warns of any pair that's still too close, and says
+whether a better order has been ruled out. A hundred groups take about a second, and a thousand
+about ten.
+
+| Exit code | Meaning |
+|-|-|
+| 0 | The plan was printed, with any warnings near its top. |
+| 1 | No plan exists: the precedence contradicts itself, or the groups don't fit the streets. |
+| 2 | The file or the command line is wrong. |
+| 3 | The output couldn't be written. |
+| 4 | The streets are so tight that the search gave up, though a plan may exist. |
+
+## What's proved and what's tested
+
+**Proved,** of every plan that's made:
+- Groups in a street don't overlap, and no group waits behind one that leaves after it.
+- Each group joins in the second that its place in the column passes its junction, and its cue
+  leaves it time to get there at its own pace. The column is no faster than any group.
+- No cue is so early that the group has to stop: at the column's pace, it would be under two seconds
+  early at its junction.
+- The plan lists every band that marches too close to another band or to nervous horses.
+
+**Checked on every run,** by checks that are proved to let no bad plan through:
+- Every group marches exactly once, and the ranks and rules are kept.
+- No street holds more meters of procession than it has.
+
+**Only tested:**
+- That a plan is found, that "no plan exists" and "no order is better spaced" are true, and how good
+  the spacing is. Small cases are compared with trying every order and every way to park.
+- That groups who follow their cues don't run into each other, by a second-by-second rehearsal.
+- Reading the file, the warnings about bands that wait near nervous horses, and all of the printing,
+  including the clock times and paces on the cards.
