@@ -1,0 +1,118 @@
+// Random ceremonies that are known to have a plan. Each is built around a hidden order and a hidden
+// way to park, so a refusal is always a bug, and no test is skipped for want of a plan.
+import random { Rng }
+import ./ceremony { Ceremony, Group, Kind, Rule, Seniors, Spacing, Street }
+
+// The first two are life-size. The others make a second's march very long or very short.
+table Scale | meters: Int | slowest: Int | fastest: Int {
+  usual     | 150         | 40           | 130
+  uniform   | 150         | 68           | 71
+  tiny      | 4           | 20           | 400
+  crawling  | 10_000      | 1            | 9
+  racing    | 10_000      | 500          | 1_000_000
+}
+
+// The groups are named G0, G1 and so on, as they're listed, and the streets S0, S1 and so on.
+pub fn parade(seed: u32, most_groups: Int = 7, most_streets: Int = 3) -> Ceremony {
+  var rng = random.new(seed)
+  scale = if rng.chance(0.3) { Scale.usual } else { pick(edit rng, Scale.all) }
+  seniors = pick(edit rng, Seniors.all)
+  var groups = List.filled_by(rng.between(1, most_groups), at => group(edit rng, at, scale))
+  var order = List.filled_by(groups.size, at => Size(at))
+  rng.shuffle(edit order)
+
+  var rank = 1
+  for at in if seniors == :first { copy order } else { order.reversed() } {
+    if rng.chance(0.4) { groups[at].rank = rank }
+    rank += rng.below(2)
+  }
+
+  Ceremony {
+    title: "Parade",
+    start: pick(edit rng, [0, 86_399, rng.below(86_400)]),
+    seniors,
+    spacing: Spacing {
+      gap: pick(edit rng, [0, 0, 1, 2, 10, rng.below(scale.meters)]),
+      between_bands: rng.below(2 * scale.meters),
+      band_to_nervous_horses: rng.below(2 * scale.meters),
+    },
+    rules: List.filled_by(rng.below(groups.size / 2 + 1), _ => rule_kept_by(edit rng, order)),
+    streets: streets_for(edit rng, groups, rng.between(1, most_streets), scale),
+    groups,
+  }
+}
+
+// A test's seed stands for this many parades, since a slip in rounding shows in few of them.
+pub fn parades(seed: u32) -> List<Ceremony> {
+  var rng = random.new(seed)
+  List.filled_by(10, _ => parade(u32.wrap(rng.next())))
+}
+
+fn pick<T: Copy>(edit rng: Rng, choices: [T]) -> T { choices[rng.below(choices.size)] }
+
+fn group(edit rng: Rng, at: Int, scale: Scale) -> Group {
+  kind = pick(edit rng, Kind.all)
+  Group {
+    name: "G{at}",
+    kind,
+    length: rng.between(1, scale.meters),
+    pace: rng.between(scale.slowest, scale.fastest),
+    is_nervous: kind.has_horses and rng.chance(0.5),
+  }
+}
+
+fn rule_kept_by(edit rng: Rng, order: [Size]) -> Rule {
+  behind = rng.between(1, order.size - 1)
+  match rng.below(4) {
+    0 => :first(order[0])
+    1 => :last(order[order.size - 1])
+    2 => :before(order[rng.below(behind)], order[behind])
+    else => :directly_before(order[behind - 1], order[behind])
+  }
+}
+
+fn streets_for(edit rng: Rng, groups: [Group], count: Int, scale: Scale) -> List<Street> {
+  var lengths = List.filled_by(count, _ => pick(edit rng, [0, rng.below(scale.meters)]))
+  for each in groups { lengths[rng.below(count)] += each.length }
+  List.filled_by(count, at => Street {
+    name: "S{at}",
+    length: max(lengths[at], 1),
+    junction: pick(edit rng, [0, scale.meters, rng.below(3 * scale.meters)]),
+  })
+}
+
+// Writes the marshal's file as README.md describes it, without the program's help.
+pub fn file_of(ceremony: Ceremony) -> Text {
+  (start, spacing) = (ceremony.start, ceremony.spacing)
+  groups = ceremony.groups.map(each => {
+    rank = each.rank.map(number => ", \"rank\": {number}") else ""
+    """
+      \{"name": "{each.name}", "kind": "{each.kind.name}", "length": {each.length},
+        "pace": {each.pace}, "nervous": {each.is_nervous}{rank}}
+      """
+  })
+
+  rules = ceremony.rules.map(rule => match rule {
+    :first(a) => "\{\"first\": \"G{a}\"}"
+    :last(a) => "\{\"last\": \"G{a}\"}"
+    :before(a, b) => "\{\"before\": [\"G{a}\", \"G{b}\"]}"
+    :directly_before(a, b) => "\{\"directly_before\": [\"G{a}\", \"G{b}\"]}"
+  })
+
+  streets = ceremony.streets.map(
+    each => "\{\"name\": \"{each.name}\", \"length\": {each.length}, \"junction\": {each.junction}}"
+  )
+
+  """
+    \{
+      "title": "{ceremony.title}",
+      "start": "{start / 3600}:{(start / 60 % 60).zero_pad(2)}:{(start % 60).zero_pad(2)}",
+      "seniors": "{ceremony.seniors.name}",
+      "spacing": \{"gap": {spacing.gap}, "between_bands": {spacing.between_bands},
+        "band_to_nervous_horses": {spacing.band_to_nervous_horses}},
+      "groups": [{groups.join(",\n")}],
+      "rules": [{rules.join(", ")}],
+      "streets": [{streets.join(", ")}]
+    }
+    """
+}

@@ -1,0 +1,99 @@
+// Reads the printed sheets back, as the people on the day do. It never sees the plan, so a test
+// that uses it judges what's on paper against the marshal's file. A line that it can't read is a
+// panic.
+import ./ceremony { Ceremony, Group, Street }
+import ./ceremony_file
+import ./parades
+import ./plan
+import ./report
+
+pub data Printout { ceremony: Ceremony, text: Text }
+
+pub fn print(ceremony: Ceremony) -> Printout {
+  parsed = ceremony_file.parse(parades.file_of(ceremony)) catch e { panic("{e.message}") }
+  planned = plan.make(parsed) catch _ { panic("this ceremony has a plan") }
+  Printout { ceremony, text: report.render(parsed, planned) }
+}
+
+pub fn printouts(seed: u32) -> List<Printout> { parades.parades(seed).map(each => print(each)) }
+
+// Returns the lines of one sheet that aren't blank, or no lines if it wasn't printed.
+pub fn Printout.sheet(self, title: Str) -> List<Text> {
+  var lines = List<Text>(), current = ""
+  for line in @text.lines() {
+    if ["Warnings", "Order of march", "Assembly map", "Cue sheet", "Cue cards"].has(line) {
+      current = line
+    } else if current == title and not line.trim_chars("=").is_empty() {
+      lines.push(line)
+    }
+  }
+
+  lines
+}
+
+// Returns what stands in place of each _ of the pattern. A run of spaces counts as one.
+pub fn fit(line: Str, pattern: Str) -> List<Text>? {
+  pieces = pattern.split('_').list()
+  squeezed = line.words().list().join(" ")
+  var rest = try squeezed.strip_prefix(pieces[0]), fields = List<Text>()
+  for piece in pieces[1..pieces.size - 1] {
+    (field, after) = rest.cut_text(piece)
+    fields.push(field)
+    rest = try after
+  }
+
+  fields.push(try rest.strip_suffix(pieces[pieces.size - 1]))
+  fields
+}
+
+pub fn fields(line: Str, pattern: Str) -> List<Text> {
+  fit(line, pattern) else panic("{line} isn't like {pattern}")
+}
+
+pub fn number(text: Str) -> Int {
+  text.replace(",", "").to_int() else panic("{text} isn't whole")
+}
+
+// Returns a printed time as seconds after the start.
+pub fn Printout.seconds(self, time: Str) -> Int {
+  var days = 0
+  if fit(time, "_ (_ _ before)") is some(parts) { days = -number(parts[1]) }
+  if fit(time, "_ (_ _ after)") is some(parts) { days = number(parts[1]) }
+  clock = fields(time[..8], "_:_:_").map(part => number(part))
+  if clock[0] > 23 or clock[1] > 59 or clock[2] > 59 { panic("{time} isn't on a clock") }
+  ((days * 24 + clock[0]) * 60 + clock[1]) * 60 + clock[2] - @ceremony.start
+}
+
+// A row of the order of march, with the group and the street that it names in the file.
+pub data Marcher { label: Text, index: Size, group: Group, offset: Int, street: Street }
+
+pub fn Printout.marchers(self) -> List<Marcher> {
+  var marchers = List<Marcher>()
+  for line in @sheet("Order of march")[1..] {
+    cells = fields(line.replace(" (nervous)", "!"), "_ G_ _ _ _ m _ m S_")
+    index = Size(number(cells[1]))
+    group = @ceremony.groups[index]
+    expect number(cells[0]) == marchers.size + 1
+    expect cells[2] == "{group.kind.name}{if group.is_nervous { "!" } else { "" }}"
+    expect cells[3] == (group.rank.map(rank => "{rank}") else "-")
+    expect number(cells[4]) == group.length
+    marchers.push(Marcher {
+      label: "No. {cells[0]} {group.name}",
+      index,
+      group,
+      offset: number(cells[5]),
+      street: @ceremony.streets[number(cells[6])],
+    })
+  }
+
+  marchers
+}
+
+// The column goes at the pace of its slowest group.
+pub fn Printout.pace(self) -> Int {
+  @ceremony.groups.map(group => Int(group.pace)).min() else panic("there's a group")
+}
+
+// Returns the second in which a point of the column passes a point this far ahead of it at the
+// start.
+pub fn Printout.second_after(self, meters: Int) -> Int { (meters * 60).floor_div(@pace()) }
