@@ -97,3 +97,89 @@ pub fn Printout.pace(self) -> Int {
 // Returns the second in which a point of the column passes a point this far ahead of it at the
 // start.
 pub fn Printout.second_after(self, meters: Int) -> Int { (meters * 60).floor_div(@pace()) }
+
+// What a card says of the walk up its street.
+pub data Walk { depth: Int, behind: Text, pace: Text, is_own_pace: Bool }
+
+// A card. One with no walk waits at the junction, and so turns as it steps off.
+pub data Card {
+  label: Text,
+  street: Text,
+  walk: Walk?,
+  step_off: Int,
+  turn: Int,
+  march_pace: Int,
+  advice: List<Text>,
+  cross: Int,
+}
+
+pub fn Card.depth(self) -> Int { @walk?.depth else 0 }
+
+pub fn Printout.cards(self) -> List<Card> {
+  @sheet("Cue cards").split_where(line => line.starts_with("- - ")).map(lines => @read_card(lines))
+}
+
+fn Printout.read_card(self, lines: [Text]) -> Card {
+  var street = "", walk: Walk? = none, step_off = "", turn = List<Text>()
+  if fit(lines[1], "Wait In _, at the junction.") is some(wait) {
+    street = wait[0]
+    turn = fields(lines[2], "_ Step off onto the route, and march at _ m/min.")
+    step_off = turn[0]
+  } else {
+    wait = fields(lines[1], "Wait In _, _ m in, behind _.")
+    own = fit(lines[2], "_ Step off at your own pace, _ m/min.")
+    step =
+      own else fields(lines[2], "_ Step off early to let out those behind you, at about _ m/min.")
+    street = wait[0]
+    walk = Walk {
+      depth: number(wait[1]),
+      behind: wait[2],
+      pace: step[1],
+      is_own_pace: own is not none,
+    }
+
+    turn = fields(lines[3], "_ Turn onto the route, and march at _ m/min.")
+    step_off = step[0]
+  }
+
+  last = lines.size - 1
+  Card {
+    label: lines[0],
+    street,
+    step_off: @seconds(step_off),
+    turn: @seconds(turn[0]),
+    march_pace: number(turn[1]),
+    advice: lines[if walk is none { 3 } else { 4 }..last].map(line => Text(line.trim())),
+    cross: @seconds(fields(lines[last], "_ Cross the start line.")[0]),
+    walk,
+  }
+}
+
+// A street on the map, and a row of it. `bar` is what's drawn between the junction and the far end.
+pub data Drawing { name: Text, junction: Int, used: Int, length: Int, rows: List<Row> = [] }
+pub data Row { bar: Text, depth: Int, label: Text }
+
+// Returns the meters to a character, and the streets from the top of the page down.
+pub fn Printout.map(self) -> (Int, List<Drawing>) {
+  lines = @sheet("Assembly map")
+  scale = fields(lines[0], "The column marches up the page. One character of a street is _ m.")
+  var streets = List<Drawing>()
+  for line in lines[3..] {
+    if line == "| ^ |" or line.starts_with("|   +-") { continue }
+    if line.strip_prefix("|   <") is some(drawn) {
+      (bar, rest) = drawn.cut('|')
+      row = fields(rest else "", "_ m _")
+      streets[streets.size - 1].rows.push(Row { bar, depth: number(row[0]), label: row[1] })
+    } else {
+      title = fields(line, "| | _: _ m before the start line, _ of _ m used")
+      streets.push(Drawing {
+        name: title[0],
+        junction: number(title[1]),
+        used: number(title[2]),
+        length: number(title[3]),
+      })
+    }
+  }
+
+  (number(scale[0]), streets)
+}

@@ -1,7 +1,7 @@
 // Checks the rules on the printed sheets, from the marshal's file to the text.
 import ./ceremony_file
 import ./parades
-import ./printout { fields, number, printouts }
+import ./printout { Card, fields, number, printouts }
 import ./samples { model_allows }
 
 test "a file is read as it was written" (seed: u32) {
@@ -33,5 +33,92 @@ test "the groups are the gap apart, and the summary is of that column" (seed: u3
     expect number(sizes[2]) == tail and number(sizes[3]) == printed.pace()
     times = fields(summary[2], "Its head crosses the start line at _, and its tail at _.")
     expect times.map(time => printed.seconds(time)) == [0, printed.second_after(tail)]
+  }
+}
+
+test "the cards park the groups nose to tail, in the order that they leave" (seed: u32) {
+  for printed in printouts(seed) {
+    (marchers, cards) = (printed.marchers(), printed.cards())
+    expect cards.map(card => (card.label, card.street))
+      == marchers.map(marcher => (marcher.label, Text(marcher.street.name)))
+
+    for street in printed.ceremony.streets {
+      var used = 0, ahead: Card? = none
+      for place, card in cards {
+        if card.street != street.name { continue }
+        expect card.depth() == used and card.walk?.behind == ahead?.label
+        if ahead is some(other) { expect other.step_off <= card.step_off }
+        used += marchers[place].group.length
+        ahead = card
+      }
+
+      expect used <= street.length
+    }
+  }
+}
+
+test "a card says whom to follow, how fast, and when to cross the start line" (seed: u32) {
+  for printed in printouts(seed) {
+    marchers = printed.marchers()
+    for place, card in printed.cards() {
+      expect card.march_pace == printed.pace()
+      expect card.cross == printed.second_after(marchers[place].offset)
+      if place == 0 {
+        expect card.advice == ["You lead the procession."]
+        continue
+      }
+
+      ahead = marchers[place - 1]
+      gap = printed.ceremony.spacing.gap.with_commas()
+      var advice: List<Text> = ["Follow {gap} m behind {ahead.label}."]
+      if ahead.street.junction < marchers[place].street.junction {
+        advice.push("They join further on, at {ahead.street.name}, so don't close up.")
+      }
+
+      expect card.advice == advice
+    }
+  }
+}
+
+test "the cue sheet calls each group when its card does, in order of time and then of march" (
+  seed: u32,
+) {
+  for printed in printouts(seed) {
+    calls = printed.sheet("Cue sheet")[1..].map(line => {
+      call = fields(line, "_ S_ _")
+      (printed.seconds(call[0]), "S{call[1]}", call[2])
+    })
+
+    cards = printed.cards().sorted_by(card => card.step_off)
+    expect calls == cards.map(card => (card.step_off, card.street, card.label))
+  }
+}
+
+test "the map shows each group where its card puts it, to scale" (seed: u32) {
+  for printed in printouts(seed) {
+    (marchers, cards) = (printed.marchers(), printed.cards())
+    (scale, drawings) = printed.map()
+    streets = printed.ceremony.streets.sorted_by(street => street.junction)
+    expect drawings.map(drawing => (drawing.name, drawing.length, drawing.junction))
+      == streets.map(street => (Text(street.name), Int(street.length), Int(street.junction)))
+
+    for drawing in drawings {
+      places = List.filled_by(cards.size, at => at).filter(at => cards[at].street == drawing.name)
+      expect drawing.rows.map(row => (row.label, row.depth))
+        == places.map(place => (cards[place].label, cards[place].depth()))
+      expect drawing.used == places.sum(place => marchers[place].group.length)
+
+      for at, row in drawing.rows {
+        group = marchers[places[at]].group
+        mark = if group.is_nervous { "!" } else { group.kind.name[..1].upper_ascii() }
+        (from, to) = (row.bar.size - row.bar.trim_start().size, row.bar.trim_end().size)
+        expect from < to and row.bar[from..to] == mark.repeat(to - from)
+
+        // Each end is within a character of where it should be.
+        expect (from * scale - row.depth).abs() < scale
+        expect (to * scale - row.depth - group.length).abs() < scale
+        expect 0 <= row.bar.size * scale - drawing.length < scale and row.bar.size <= 32
+      }
+    }
   }
 }
