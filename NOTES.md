@@ -35,6 +35,9 @@
   together, and the quicker one's card gives it a slower pace.
 - Times are whole seconds, rounded toward being early, so a gap can be off by a second's march. A
   time on another day than the start says so, as in `23:59:10 (1 day before)`.
+- The front group of a street steps off in the second that its place passes, and nobody behind it
+  leaves sooner. So if `gap` is under a second's march, a group that leaves with it may reach the
+  junction partway through the second that its card names, though never after its place does.
 - Two groups, or two streets, can't share a name. Names, in rules too, are compared without regard
   to case or to spaces at their ends.
 - An unknown field in the file is an error. Messages count list items from 0, as in `rules[0]`.

@@ -44,7 +44,7 @@ fn approach(plan: Plan, place: Size) -> Text {
   depth = plan.spots[place].depth
   pace = plan.groups[place].pace
   seconds = plan.cues[place].join - plan.cues[place].leave
-  if seconds == cues.walking_time(depth, pace) { return "at your own pace, {speed(pace)}" }
+  if seconds <= cues.walking_time(depth, pace) { return "at your own pace, {speed(pace)}" }
   "early to let out those behind you, at about {speed((depth * 60).ceil_div(seconds))}"
 }
 

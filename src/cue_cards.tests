@@ -1,4 +1,4 @@
-import ./ceremony { Group }
+import ./ceremony { Group, Spacing }
 import ./samples { ceremony_of, street, walkers }
 
 // The column makes 1 m a second. A waits in Near, and the others in Far.
@@ -59,4 +59,17 @@ test "a group that leaves early is given a slower pace" {
     10:04:00  Cross the start line.
     """
   expect sample_card(3).contains("09:59:10  Step off at your own pace, 60 m/min.\n10:02:40  Turn")
+}
+
+test "with no gap, the front group still isn't sent onto the route before its place comes" {
+  // A's place passes at 09:58:04.3 and B's at 09:58:54.8. B walks for 50.4 s.
+  ceremony = Ceremony {
+    ..ceremony_of([Group { ..walkers("A", 58), pace: 78 }, Group { ..walkers("B", 6), pace: 69 }]),
+    spacing: Spacing { gap: 0 },
+    streets: [street("Mews", 100, 133)],
+  }
+
+  printed = cards(ceremony, plan.make(ceremony))
+  expect printed.contains("09:58:04  Step off onto the route")
+  expect printed.contains("09:58:04  Step off at your own pace, 69 m/min.\n09:58:54  Turn")
 }

@@ -26,6 +26,17 @@ pub fn walking_time(meters: Int, pace: Pace) -> Int {
   (meters * 60).ceil_div(pace)
 }
 
+// Returns the second in which the column has gone this far since the start time.
+pub fn passing_time(meters: Int, pace: Pace) -> Int {
+  claim is_second_of(result, meters, pace)
+
+  (meters * 60).floor_div(pace)
+}
+
+pub spec fn is_second_of(second: Int, meters: Int, pace: Int) -> Bool {
+  second * pace <= meters * 60 < (second + 1) * pace
+}
+
 pub fn schedule(
   groups: [Group],
   streets: [Street],
@@ -36,10 +47,16 @@ pub fn schedule(
   require offsets.size == groups.size and spots.size == groups.size
   proved require every group in groups { pace <= group.pace }
   proved require parking.is_parked(groups, streets, spots)
+  proved require parking.is_nose_to_tail(groups, spots)
   proved require is_closer_in_streets(offsets, spots)
   claim result.size == groups.size
   claim every at, cue in result {
     is_in_time(cue, groups[at], spots[at], offsets[at] - streets[spots[at].street].junction, pace)
+  }
+
+  claim every at, cue in result {
+    has_whole_seconds(cue, groups[at], spots[at])
+      or is_close_behind_front(streets, offsets, spots, pace, at, cue.leave)
   }
 
   claim leave_front_first(spots, result)
@@ -50,6 +67,21 @@ pub fn schedule(
   var cues = List.filled(groups.size, Cue { leave: 0, join: 0 })
   var next_leave = List.filled(streets.size, Int.max_value())
   for at in reverse 0..groups.size {
+    invariant every done in at..groups.size {
+      is_in_time(
+        cues[done],
+        groups[done],
+        spots[done],
+        offsets[done] - streets[spots[done].street].junction,
+        pace,
+      )
+    }
+
+    invariant every done in at..groups.size {
+      has_whole_seconds(cues[done], groups[done], spots[done])
+        or is_close_behind_front(streets, offsets, spots, pace, done, cues[done].leave)
+    }
+
     invariant every done in at..groups.size { next_leave[spots[done].street] <= cues[done].leave }
 
     // A group that's made to leave with the one behind it still isn't too early.
@@ -63,24 +95,135 @@ pub fn schedule(
         )
     }
 
-    spot = spots[at]
-    join = ((offsets[at] - streets[spot.street].junction) * 60).floor_div(pace)
+    // Nobody leaves a street before the second in which its front group joins.
+    invariant every rest in 0..at {
+      spot = spots[rest]
+      if spot.depth == 0 and next_leave[spot.street] != Int.max_value() {
+        (next_leave[spot.street] + 1) * pace > (offsets[rest] - streets[spot.street].junction) * 60
+      }
+    }
 
-    // A slow group deep in a street may have to start before a quick one ahead of it would. The
-    // quick one then leaves with it, and walks more slowly than it could.
-    leave = min(join - walking_time(spot.depth, groups[at].pace), next_leave[spot.street])
-    next_leave[spot.street] = leave
-    cues[at] = Cue { leave, join }
+    spot = spots[at]
+    junction = streets[spot.street].junction
+    front = front_of(groups, spots, at)
+    cues[at] = cue_for(
+      groups[at],
+      spot,
+      meters_to_go: offsets[at] - junction,
+      front_to_go: offsets[front] - junction,
+      next_leave: next_leave[spot.street],
+      pace: pace,
+    )
+    next_leave[spot.street] = cues[at].leave
   }
 
   cues
 }
 
-// The group joins in the very second that its place passes, and can get there at its own pace. At
-// the start time, that place is `meters_to_go` short of the junction.
+// `front_to_go` is the `meters_to_go` of the street's front group, and `next_leave` is when the
+// group behind this one leaves.
+fn cue_for(
+  group: Group,
+  spot: Spot,
+  meters_to_go: Int,
+  front_to_go: Int,
+  next_leave: Int,
+  pace: Pace,
+) -> Cue {
+  proved require pace <= group.pace and 0 <= spot.depth <= meters_to_go - front_to_go
+  proved require spot.depth > 0 or front_to_go == meters_to_go
+  proved require next_leave == Int.max_value()
+    or can_leave_at(next_leave, spot, meters_to_go, front_to_go, pace)
+  claim is_in_time(result, group, spot, meters_to_go, pace)
+  claim result.leave <= next_leave
+    and can_leave_at(result.leave, spot, meters_to_go, front_to_go, pace)
+  claim has_whole_seconds(result, group, spot)
+    or (is_second_of(result.leave, front_to_go, pace)
+      and (meters_to_go - front_to_go - spot.depth) * 60 < pace)
+
+  join = passing_time(meters_to_go, pace)
+
+  // The front group steps straight onto the route, so it can't be sent early. With little or no
+  // gap, rounding could ask that of it, to let out a group that doesn't need the extra second.
+  alone = max(join - walking_time(spot.depth, group.pace), passing_time(front_to_go, pace))
+
+  // A slow group deep in a street may have to start before a quick one ahead of it would. The
+  // quick one then leaves with it, and walks more slowly than it could.
+  leave = min(alone, next_leave)
+  proof arrives_in_time(leave, join, spot.depth, group.pace, meters_to_go, pace)
+  Cue { leave, join }
+}
+
+// A group beats its place to the junction if it's there by the second that the place passes, or if
+// it sets off before the place comes level with it.
+proof fn arrives_in_time(
+  leave: Int,
+  join: Int,
+  depth: Int,
+  own: Int,
+  meters_to_go: Int,
+  pace: Int,
+) {
+  require 1 <= pace <= own and depth >= 0 and join * pace <= meters_to_go * 60
+  require (join - leave) * own >= depth * 60 or leave * pace <= (meters_to_go - depth) * 60
+  claim (leave * own + depth * 60) * pace <= meters_to_go * 60 * own
+
+  if (join - leave) * own >= depth * 60 {
+    mul_monotonic(leave * own + depth * 60, join * own, pace)
+    mul_monotonic(join * pace, meters_to_go * 60, own)
+  } else {
+    mul_monotonic(leave * pace, (meters_to_go - depth) * 60, own)
+    mul_monotonic(pace, own, depth * 60)
+  }
+}
+
+fn front_of(groups: [Group], spots: [Spot], at: Size) -> Size {
+  proved require at < spots.size <= groups.size and parking.is_nose_to_tail(groups, spots)
+  claim result <= at and spots[result].street == spots[at].street and spots[result].depth == 0
+  claim every ahead in 0..result { spots[ahead].street != spots[at].street }
+
+  spots.find_where(spot => spot.street == spots[at].street) else panic("this group is there")
+}
+
+// The group joins in the very second that its place passes, and at its own pace it's there no later
+// than its place is. At the start time, that place is `meters_to_go` short of the junction.
 pub spec fn is_in_time(cue: Cue, group: Group, spot: Spot, meters_to_go: Int, pace: Int) -> Bool {
-  cue.join * pace <= meters_to_go * 60 < (cue.join + 1) * pace
-    and (cue.join - cue.leave) * group.pace >= spot.depth * 60
+  is_second_of(cue.join, meters_to_go, pace)
+    and (cue.leave * group.pace + spot.depth * 60) * pace <= meters_to_go * 60 * group.pace
+    and if spot.depth == 0 { cue.leave == cue.join } else { cue.leave <= cue.join }
+}
+
+// At its own pace, the group is at the junction by the time that its second to join begins.
+pub spec fn has_whole_seconds(cue: Cue, group: Group, spot: Spot) -> Bool {
+  (cue.join - cue.leave) * group.pace >= spot.depth * 60
+}
+
+// The group leaves as the front of its street does, and has under a second's march to fall back.
+pub spec fn is_close_behind_front(
+  streets: [Street],
+  offsets: [Int],
+  spots: [Spot],
+  pace: Int,
+  at: Int,
+  leave: Int,
+) -> Bool {
+  any front in 0..at {
+    spots[front].street == spots[at].street
+      and spots[front].depth == 0
+      and is_second_of(leave, offsets[front] - streets[spots[at].street].junction, pace)
+      and (offsets[at] - offsets[front] - spots[at].depth) * 60 < pace
+  }
+}
+
+// That second isn't too early for the group, and isn't before its street's front group joins.
+spec fn can_leave_at(
+  leave: Int,
+  spot: Spot,
+  meters_to_go: Int,
+  front_to_go: Int,
+  pace: Int,
+) -> Bool {
+  is_late_enough(leave, spot, meters_to_go, pace) and (leave + 1) * pace > front_to_go * 60
 }
 
 // No group waits behind one that leaves after it.

@@ -16,6 +16,7 @@ pub type NoRoom =
 pub fn park(groups: [Group], streets: [Street]) -> List<Spot> {
   claim if succeeds {
     is_parked(groups, streets, result)
+      and is_nose_to_tail(groups, result)
       and is_closed_up(groups, result)
       and overfills_no_street(groups, streets, result)
   }
@@ -40,6 +41,19 @@ pub spec fn is_parked(groups: [Group], streets: [Street], spots: [Spot]) -> Bool
         }
       }
     })
+}
+
+// The first group in a street waits at its junction, and each of the rest at the tail of another.
+pub spec fn is_nose_to_tail(groups: [Group], spots: [Spot]) -> Bool {
+  every at, spot in spots { is_at_a_tail(groups, spots[..at], spot.street, spot.depth) }
+}
+
+spec fn is_at_a_tail(groups: [Group], earlier: [Spot], street: Int, depth: Int) -> Bool {
+  require earlier.size <= groups.size
+
+  depth == 0 or any at, spot in earlier {
+    spot.street == street and depth == spot.depth + groups[at].length
+  }
 }
 
 // No street holds more meters of procession than it has.
@@ -69,6 +83,7 @@ pub spec fn is_closed_up(groups: [Group], spots: [Spot]) -> Bool {
 
 fn line_up(groups: [Group], streets: [Street], assigned: [Size]) -> List<Spot> {
   claim is_parked(groups, streets, result)
+  claim is_nose_to_tail(groups, result)
   claim is_closed_up(groups, result)
   claim overfills_no_street(groups, streets, result)
 
@@ -82,6 +97,9 @@ fn line_up(groups: [Group], streets: [Street], assigned: [Size]) -> List<Spot> {
     invariant every ahead, spot in spots {
       used[spot.street] - spot.depth <= meters_before(groups, at) - meters_before(groups, ahead)
     }
+
+    invariant is_nose_to_tail(groups, spots)
+    invariant every index in 0..streets.size { is_at_a_tail(groups, spots, index, used[index]) }
 
     street = assigned[at]
     spots.push(Spot { street, depth: used[street] })

@@ -22,6 +22,7 @@ pub fn make(ceremony: Ceremony) -> Plan {
   claim if succeeds { is_ordered(ceremony, result) }
   claim if succeeds {
     parking.is_parked(result.groups, ceremony.streets, result.spots)
+      and parking.is_nose_to_tail(result.groups, result.spots)
       and parking.overfills_no_street(result.groups, ceremony.streets, result.spots)
   }
 
@@ -58,6 +59,11 @@ spec fn is_timed(ceremony: Ceremony, plan: Plan) -> Bool {
       plan.pace <= plan.groups[place].pace
         and cues.is_in_time(cue, plan.groups[place], spot, meters_to_go, plan.pace)
         and cues.is_late_enough(cue.leave, spot, meters_to_go, plan.pace)
+        and (cues.has_whole_seconds(cue, plan.groups[place], spot)
+          or (ceremony.spacing.gap * 60 < plan.pace
+            and cues.is_close_behind_front(
+              ceremony.streets, plan.offsets, plan.spots, plan.pace, place, cue.leave,
+            )))
     }
 }
 

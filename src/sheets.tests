@@ -122,3 +122,19 @@ test "the map shows each group where its card puts it, to scale" (seed: u32) {
     }
   }
 }
+
+test "a card turns its group in the second that its place passes, and leaves it time" (seed: u32) {
+  for printed in printouts(seed) {
+    (marchers, pace) = (printed.marchers(), printed.pace())
+    for place, card in printed.cards() {
+      meters_to_go = marchers[place].offset - marchers[place].street.junction
+      expect card.turn == printed.second_after(meters_to_go)
+
+      own = i128(marchers[place].group.pace)
+      expect (card.step_off * own + card.depth() * 60) * pace <= meters_to_go * 60 * own
+      if printed.ceremony.spacing.gap * 60 >= pace {
+        expect (card.turn - card.step_off) * own >= card.depth() * 60
+      }
+    }
+  }
+}
