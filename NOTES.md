@@ -32,7 +32,8 @@
   wait in one street within `band_to_nervous_horses`, there's a warning. Nothing is done about a
   band that marches past a street where horses wait.
 - If a slow group has to set off before a quicker one ahead of it in its street would, both leave
-  together, and the quicker one's card gives it a slower pace.
+  together, and the quicker one's card gives it a slower pace. That pace has as many decimals as it
+  takes to end the walk in the right second, as in `53.3 m/min`.
 - Times are whole seconds, rounded toward being early, so a gap can be off by a second's march. A
   time on another day than the start says so, as in `23:59:10 (1 day before)`.
 - The front group of a street steps off in the second that its place passes, and nobody behind it

@@ -1,9 +1,9 @@
 // Prints the marshal's list of cues, and a card for each group.
 import unicode
 import ./ceremony { Ceremony }
-import ./cues
+import ./cues { FinePace }
 import ./plan { Plan }
-import ./wording { clock, heading, label, meters, speed }
+import ./wording { clock, fine_speed, heading, label, meters, speed }
 
 pub fn cue_sheet(ceremony: Ceremony, plan: Plan) -> Text {
   var rows: List<List<Text>> = [["Step off", "Street", "Group"]]
@@ -41,11 +41,10 @@ fn card(ceremony: Ceremony, plan: Plan, place: Size) -> Text {
 }
 
 fn approach(plan: Plan, place: Size) -> Text {
-  depth = plan.spots[place].depth
-  pace = plan.groups[place].pace
-  seconds = plan.cues[place].join - plan.cues[place].leave
-  if seconds <= cues.walking_time(depth, pace) { return "at your own pace, {speed(pace)}" }
-  "early to let out those behind you, at about {speed((depth * 60).ceil_div(seconds))}"
+  own = plan.groups[place].pace
+  pace = plan.cues[place].pace
+  if pace == FinePace(own) { return "at your own pace, {speed(own)}" }
+  "early to let out those behind you, at about {fine_speed(pace)}"
 }
 
 fn following(ceremony: Ceremony, plan: Plan, place: Size) -> List<Text> {

@@ -53,7 +53,7 @@ test "a group that leaves early is given a slower pace" {
   expect sample_card(2) == """
     No. 3 C
     Wait      In Far, 200 m in, behind No. 2 B.
-    09:59:10  Step off early to let out those behind you, at about 64 m/min.
+    09:59:10  Step off early to let out those behind you, at about 63.2 m/min.
     10:02:20  Turn onto the route, and march at 60 m/min.
               Follow 10 m behind No. 2 B.
     10:04:00  Cross the start line.
@@ -72,4 +72,15 @@ test "with no gap, the front group still isn't sent onto the route before its pl
   printed = cards(ceremony, plan.make(ceremony))
   expect printed.contains("09:58:04  Step off onto the route")
   expect printed.contains("09:58:04  Step off at your own pace, 69 m/min.\n09:58:54  Turn")
+}
+
+test "a slower pace has as many decimals as a long walk needs" {
+  // B has 478 s for its 424 m. At 54 m/min it would take 471.1 s, and at 53.3 m/min it takes 477.3.
+  paced = [(424, 60), (10, 90), (10, 52)]
+  groups = paced.map(((length, pace)) => Group { ..walkers("G", length), pace })
+  ceremony = ceremony_of(groups)
+  expect card(ceremony, plan.make(ceremony), 1).contains("""
+    10:00:22  Step off early to let out those behind you, at about 53.3 m/min.
+    10:08:20  Turn onto the route, and march at 52 m/min.
+    """)
 }

@@ -2,13 +2,20 @@
 //
 // The column moves at one steady pace, so each group's place in it passes the group's junction at a
 // known time. The group sets off just soon enough to walk up its street and turn into that place.
-import ./ceremony { Group, Pace, Street }
+import ./ceremony { Distance, Group, Pace, Street }
 import ./parking { Spot }
 
-// Both are in seconds after the head of the column crosses the start line, and may be negative.
+// Meters a minute, with enough decimals to time the longest walk to the second.
+pub type FinePace = Decimal(8)
+
+pub const units_per_meter = 100_000_000
+
+// The times are in seconds after the head of the column crosses the start line, and may be
+// negative.
 pub data Cue {
   leave: Int,
-  join: Int,  // when the group's head turns onto the route
+  pace: FinePace,  // from its spot to the junction
+  join: Int,       // when the group's head turns onto the route
 }
 
 // The fastest pace that every group can keep up.
@@ -59,12 +66,22 @@ pub fn schedule(
       or is_close_behind_front(streets, offsets, spots, pace, at, cue.leave)
   }
 
+  claim every at, cue in result {
+    is_well_paced(
+      cue,
+      groups[at],
+      spots[at],
+      offsets[at] - streets[spots[at].street].junction,
+      pace,
+    )
+  }
+
   claim leave_front_first(spots, result)
   claim every at, cue in result {
     is_late_enough(cue.leave, spots[at], offsets[at] - streets[spots[at].street].junction, pace)
   }
 
-  var cues = List.filled(groups.size, Cue { leave: 0, join: 0 })
+  var cues = List.filled(groups.size, Cue { leave: 0, pace: 0, join: 0 })
   var next_leave = List.filled(streets.size, Int.max_value())
   for at in reverse 0..groups.size {
     invariant every done in at..groups.size {
@@ -131,10 +148,12 @@ fn cue_for(
   pace: Pace,
 ) -> Cue {
   proved require pace <= group.pace and 0 <= spot.depth <= meters_to_go - front_to_go
+  proved require spot.depth <= 1_000_000
   proved require spot.depth > 0 or front_to_go == meters_to_go
   proved require next_leave == Int.max_value()
     or can_leave_at(next_leave, spot, meters_to_go, front_to_go, pace)
   claim is_in_time(result, group, spot, meters_to_go, pace)
+  claim is_well_paced(result, group, spot, meters_to_go, pace)
   claim result.leave <= next_leave
     and can_leave_at(result.leave, spot, meters_to_go, front_to_go, pace)
   claim has_whole_seconds(result, group, spot)
@@ -151,7 +170,30 @@ fn cue_for(
   // quick one then leaves with it, and walks more slowly than it could.
   leave = min(alone, next_leave)
   proof arrives_in_time(leave, join, spot.depth, group.pace, meters_to_go, pace)
-  Cue { leave, join }
+  Cue { leave, pace: approach_pace(spot.depth, group.pace, join - leave), join }
+}
+
+// Returns the pace at which a walk ends in the last of these seconds, with the fewest decimals that
+// do it. If the group's own pace would take that long anyway, it keeps its own.
+fn approach_pace(meters: Distance, own: Pace, seconds: Int) -> FinePace {
+  proved require seconds <= meters * 60 + 1 and (meters > 0 or seconds == 0)
+  claim 0 < result.units <= own * units_per_meter
+  claim (seconds - 1) * result.units < meters * 60 * units_per_meter
+  claim result.units == own * units_per_meter
+    or meters * 60 * units_per_meter <= seconds * result.units
+
+  if seconds <= walking_time(meters, own) { return FinePace(own) }
+
+  walk = meters * 60 * units_per_meter
+  slowest = walk.ceil_div(seconds)
+  var last_digit = units_per_meter
+  while last_digit > 1 {
+    rounded = slowest.round_up(last_digit)
+    if (seconds - 1) * rounded < walk { return FinePace.units(rounded) }
+    last_digit /= 10
+  }
+
+  FinePace.units(slowest)
 }
 
 // A group beats its place to the junction if it's there by the second that the place passes, or if
@@ -191,6 +233,22 @@ pub spec fn is_in_time(cue: Cue, group: Group, spot: Spot, meters_to_go: Int, pa
   is_second_of(cue.join, meters_to_go, pace)
     and (cue.leave * group.pace + spot.depth * 60) * pace <= meters_to_go * 60 * group.pace
     and if spot.depth == 0 { cue.leave == cue.join } else { cue.leave <= cue.join }
+}
+
+// The cue asks for no more than the group's own pace. A group that keeps to it is at the junction
+// no later than its place, and under two seconds sooner.
+pub spec fn is_well_paced(
+  cue: Cue,
+  group: Group,
+  spot: Spot,
+  meters_to_go: Int,
+  pace: Int,
+) -> Bool {
+  // These are times in seconds, multiplied by both paces.
+  arrival = (cue.leave * cue.pace.units + spot.depth * 60 * units_per_meter) * pace
+  passing = meters_to_go * 60 * cue.pace.units
+  0 < cue.pace.units <= group.pace * units_per_meter
+    and passing - 2 * cue.pace.units * pace < arrival <= passing
 }
 
 // At its own pace, the group is at the junction by the time that its second to join begins.

@@ -25,3 +25,11 @@ test "a quick group leaves early to let out a slow one behind it" {
 test "times are rounded toward being early, before the start time too" {
   expect cues_of([paced(10, 70), paced(10, 90)], 5) == [(-5, -5), (5, 12)]
 }
+
+test approach_pace {
+  200, 240, 50           => 240
+  200, 240, 190          => 63.2
+  20, 240, 19            => 64
+  1, 1000, 0             => 1000
+  999_999, 2, 59_999_941 => 0.99999999
+}

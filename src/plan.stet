@@ -58,6 +58,7 @@ spec fn is_timed(ceremony: Ceremony, plan: Plan) -> Bool {
       meters_to_go = plan.offsets[place] - ceremony.streets[spot.street].junction
       plan.pace <= plan.groups[place].pace
         and cues.is_in_time(cue, plan.groups[place], spot, meters_to_go, plan.pace)
+        and cues.is_well_paced(cue, plan.groups[place], spot, meters_to_go, plan.pace)
         and cues.is_late_enough(cue.leave, spot, meters_to_go, plan.pace)
         and (cues.has_whole_seconds(cue, plan.groups[place], spot)
           or (ceremony.spacing.gap * 60 < plan.pace

@@ -115,6 +115,12 @@ pub data Card {
 
 pub fn Card.depth(self) -> Int { @walk?.depth else 0 }
 
+// Returns the pace of the walk as so many meters in so many minutes, which is exact.
+pub fn Walk.exact_pace(self) -> (i128, i128) {
+  (_, decimals) = @pace.cut('.')
+  (number(@pace.replace(".", "")), 10.pow((decimals else "").size))
+}
+
 pub fn Printout.cards(self) -> List<Card> {
   @sheet("Cue cards").split_where(line => line.starts_with("- - ")).map(lines => @read_card(lines))
 }

@@ -138,3 +138,21 @@ test "a card turns its group in the second that its place passes, and leaves it 
     }
   }
 }
+
+test "a group that keeps to its card's pace is never late, nor two seconds early" (seed: u32) {
+  for printed in printouts(seed) {
+    marchers = printed.marchers()
+    for place, card in printed.cards() {
+      walk = card.walk else continue
+      (meters, minutes) = walk.exact_pace()
+      own = marchers[place].group.pace
+      expect if walk.is_own_pace { meters == own * minutes } else { meters < own * minutes }
+
+      // Each is a time in seconds, multiplied by `meters` and by the column's pace.
+      second = meters * printed.pace()
+      arrival = card.step_off * second + walk.depth * 60 * minutes * printed.pace()
+      passing = (marchers[place].offset - marchers[place].street.junction) * 60 * meters
+      expect passing - 2 * second < arrival <= passing
+    }
+  }
+}

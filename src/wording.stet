@@ -1,6 +1,7 @@
 // How the printed sheets word the things that they share.
 import unicode
 import ./ceremony { Ceremony, Group, seconds_per_day }
+import ./cues { FinePace }
 import ./plan { Plan }
 
 pub fn heading(title: Str) -> Text { "{title}\n{"=".repeat(unicode.display_width(title))}\n" }
@@ -15,6 +16,10 @@ pub fn kind(group: Group) -> Text {
 }
 
 pub fn speed(meters_per_minute: Int) -> Text { "{meters_per_minute.with_commas()} m/min" }
+
+pub fn fine_speed(pace: FinePace) -> Text {
+  "{pace.text().without_trailing_zeros().with_commas()} m/min"
+}
 
 // Returns the time of day that's this many seconds after the start.
 pub fn clock(ceremony: Ceremony, seconds_after_start: Int) -> Text {
