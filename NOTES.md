@@ -10,6 +10,9 @@
   has to, since one column can only move at the pace of its slowest group.
 - **Do streets differ in anything but length and position?** Taken as no: any group can wait in any
   street, in single file, and leaves by the end that meets the route.
+- **May `gap` be less than the column marches in two seconds,** about 2 m at a walk? Taken as yes, and
+  there's no warning. Cues are whole seconds, so such a gap can't be kept by the clock alone: a
+  group may have to check its step for the one ahead, for under two seconds.
 
 ## Rules that must always hold
 
@@ -34,8 +37,9 @@
 - If a slow group has to set off before a quicker one ahead of it in its street would, both leave
   together, and the quicker one's card gives it a slower pace. That pace has as many decimals as it
   takes to end the walk in the right second, as in `53.3 m/min`.
-- Times are whole seconds, rounded toward being early, so a gap can be off by a second's march. A
-  time on another day than the start says so, as in `23:59:10 (1 day before)`.
+- Times are whole seconds, rounded toward being early. So a gap can be off by a second's march if
+  groups turn by the clock, or by two if they keep their cards' paces and turn when they get there.
+- A time on another day than the start says so, as in `23:59:10 (1 day before)`.
 - The front group of a street steps off in the second that its place passes, and nobody behind it
   leaves sooner. So if `gap` is under a second's march, a group that leaves with it may reach the
   junction partway through the second that its card names, though never after its place does.

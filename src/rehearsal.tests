@@ -1,0 +1,109 @@
+// Every group does just what its printed card says, and the tests watch for a collision.
+import ./ceremony { Ceremony, Group, Spacing }
+import ./printout { Printout, printouts }
+import ./samples { ceremony_of, street, walkers }
+
+// On its way up the street, a group can time itself to turn on the second, or keep to its card's
+// pace and turn when it gets there. Each is under this many seconds early for its place.
+table Habit    | seconds_early: F64 {
+  by_the_clock | 1.0
+  by_the_pace  | 2.0
+}
+
+// One group's movement. The times are in seconds, and the pace is in meters a second.
+data Track {
+  street: Text,
+  junction: F64,
+  depth: F64,
+  length: F64,
+  leave: F64,
+  turn: F64,
+  pace: F64,
+}
+
+fn tracks(printed: Printout, habit: Habit) -> List<Track> {
+  marchers = printed.marchers()
+  var all = List<Track>()
+  for place, card in printed.cards() {
+    group = marchers[place].group
+    (leave, depth) = (F64(card.step_off), F64(card.depth()))
+    var turn = max(F64(card.turn), leave + depth * 60.0 / F64(group.pace))
+    if habit == :by_the_pace and card.walk is some(walk) {
+      (meters, minutes) = walk.exact_pace()
+      turn = leave + depth * 60.0 * F64(minutes) / F64(meters)
+    }
+
+    junction = F64(marchers[place].street.junction)
+    pace = F64(card.march_pace) / 60.0
+    all.push(Track {
+      street: card.street,
+      junction,
+      depth,
+      length: F64(group.length),
+      leave,
+      turn,
+      pace,
+    })
+  }
+
+  all
+}
+
+// Where the group's head is, in meters past the start line. A street counts as more road.
+fn Track.head(self, time: F64) -> F64 {
+  if time >= @turn { return (time - @turn) * @pace - @junction }
+  if time <= @leave { return -@depth - @junction }
+  -@depth * (@turn - time) / (@turn - @leave) - @junction
+}
+
+const rounding = 1e-6  // meters
+
+fn rehearse(printed: Printout, habit: Habit) {
+  all = tracks(printed, habit)
+  gap = F64(printed.ceremony.spacing.gap)
+  for place, behind in all {
+    // With a gap of two seconds' march or more, nobody touches. With less, whole seconds can leave
+    // a group waiting on the one ahead, for no longer than the gap falls short by.
+    wait = max(2.0 - gap / behind.pace, 0.0)
+    for ahead in all[..place].filter(other => other.street == behind.street) {
+      // Nobody changes pace between these times, so the two are closest at one of them.
+      for time in [ahead.leave - wait, ahead.turn - wait, behind.leave, behind.turn] {
+        expect behind.head(time) <= ahead.head(time + wait) - ahead.length + rounding
+      }
+    }
+
+    // Once both are on the route, neighbors stay as far apart as they are.
+    ahead = all.get(place - 1) else continue
+    joined = max(ahead.turn, behind.turn)
+    space = ahead.head(joined) - ahead.length - behind.head(joined)
+    expect (space - gap).abs() < habit.seconds_early * behind.pace
+  }
+}
+
+test "groups that follow their cards form one column, whatever the gap" (seed: u32) {
+  for printed in printouts(seed) {
+    for habit in Habit.all { rehearse(printed, habit) }
+  }
+}
+
+test "a long street of quick and slow groups empties in good order" {
+  paces = [78, 69, 240, 69, 70, 90, 71, 69]
+  groups =
+    List.filled_by(24, at => Group { ..walkers("G{at}", 6 + 53 * at % 97), pace: paces[at % 8] })
+  ceremony = Ceremony {
+    ..ceremony_of(groups),
+    spacing: Spacing { gap: each(0, 1, 2, 3, 10, 500) },
+    streets: [street("S0", 2000, 133)],
+  }
+
+  rehearse(printout.print(ceremony), each(Habit.all))
+}
+
+// G4 walks faster than G3 does, so it gains more meters on it than the column covers in two
+// seconds.
+test "a gap far under a second's march costs under two seconds" {
+  paced = [(8688, 192_213), (5228, 895_150), (2361, 500_872), (181, 165_000), (464, 436_802)]
+  groups = List.filled_by(5, at => Group { ..walkers("G{at}", paced[at].0), pace: paced[at].1 })
+  streets = [street("S0", 16_277 + 464), street("S1", 181, 1)]
+  rehearse(printout.print(Ceremony { ..ceremony_of(groups), streets }), each(Habit.all))
+}
