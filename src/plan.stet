@@ -29,6 +29,9 @@ pub fn make(ceremony: Ceremony) -> Plan {
   claim if succeeds { is_timed(ceremony, result) }
   claim if succeeds {
     spacing.lists_all_crowding(ceremony.spacing, result.groups, result.offsets, result.crowding)
+      and spacing.lists_only_crowding(
+        ceremony.spacing, result.groups, result.offsets, result.crowding,
+      )
   }
 
   choice = ordering.choose(ceremony)

@@ -46,3 +46,10 @@ test "two bands may wait together" {
 
   expect not render(ceremony, plan.make(ceremony)).contains("Warnings")
 }
+
+test "an order isn't called the best if a better one wasn't ruled out" {
+  ceremony = ceremony_of([band("Pipes"), band("Drums")])
+  printed = render(ceremony, Plan { ..plan.make(ceremony), is_best_order: false })
+  expect printed.contains("! This is the best-spaced order that was found. There were too many")
+  expect not printed.contains("No order that keeps")
+}

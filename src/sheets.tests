@@ -1,7 +1,7 @@
 // Checks the rules on the printed sheets, from the marshal's file to the text.
 import ./ceremony_file
 import ./parades
-import ./printout { Card, fields, number, printouts }
+import ./printout { Card, Printout, fields, number, printouts }
 import ./samples { model_allows }
 
 test "a file is read as it was written" (seed: u32) {
@@ -154,5 +154,47 @@ test "a group that keeps to its card's pace is never late, nor two seconds early
       passing = (marchers[place].offset - marchers[place].street.junction) * 60 * meters
       expect passing - 2 * second < arrival <= passing
     }
+  }
+}
+
+// The warnings that the other sheets call for, worked out pair by pair.
+fn warnings_due(printed: Printout) -> List<Text> {
+  (marchers, cards, spacing) = (printed.marchers(), printed.cards(), printed.ceremony.spacing)
+  var marching = List<Text>(), waiting = List<Text>()
+  for place, behind in marchers {
+    for other, ahead in marchers[..place] {
+      bands = [ahead, behind].count(marcher => marcher.group.kind == :band)
+      is_scary = bands == 1 and (ahead.group.is_nervous or behind.group.is_nervous)
+      if bands < 2 and not is_scary { continue }
+
+      wanted = if is_scary { spacing.band_to_nervous_horses } else { spacing.between_bands }
+      in_column = behind.offset - ahead.offset - ahead.group.length
+      if in_column < wanted {
+        marching.push(
+          "! {behind.label} marches {in_column.with_commas()} m behind {ahead.label}, "
+            + "and should be {wanted.with_commas()} m away."
+        )
+      }
+
+      in_street = cards[place].depth() - cards[other].depth() - ahead.group.length
+      if is_scary and ahead.street == behind.street and in_street < wanted {
+        waiting.push(
+          "! {behind.label} waits {in_street.with_commas()} m behind {ahead.label} "
+            + "in {ahead.street.name}. Keep the band silent there."
+        )
+      }
+    }
+  }
+
+  if not marching.is_empty() {
+    marching.push("! No order that keeps the precedence is better spaced.")
+  }
+
+  marching + waiting
+}
+
+test "the warnings are of just the pairs that are too close, with their distances" (seed: u32) {
+  for printed in printouts(seed) {
+    expect printed.sheet("Warnings").sorted() == warnings_due(printed).sorted()
   }
 }

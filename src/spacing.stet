@@ -19,11 +19,11 @@ pub spec fn are_offsets(groups: [Group], gap: Int, heads: [Int]) -> Bool {
     and every at in 0..groups.size { heads[at] == meters_before(groups, at) + at * gap }
 }
 
-// How far apart two groups should be, whichever is ahead. It's 0 if it doesn't matter.
-pub fn wanted_between(spacing: Spacing, a: Group, b: Group) -> Distance {
+// How far apart two groups should be, whichever is ahead. It's none if it doesn't matter.
+fn wanted_between(spacing: Spacing, a: Group, b: Group) -> Distance? {
   if a.kind == :band and b.kind == :band { return spacing.between_bands }
   is_frightening = (a.kind == :band and b.is_nervous) or (a.is_nervous and b.kind == :band)
-  if is_frightening { spacing.band_to_nervous_horses } else { 0 }
+  if is_frightening { spacing.band_to_nervous_horses } else { none }
 }
 
 // Two groups that are closer than they should be, by their indexes in a file of groups.
@@ -33,16 +33,25 @@ pub data Crowding { ahead: Size, behind: Size, distance: Int, wanted: Distance }
 pub fn find_crowding(spacing: Spacing, groups: [Group], heads: [Int]) -> List<Crowding> {
   require heads.size == groups.size
   claim lists_all_crowding(spacing, groups, heads, result)
+  claim lists_only_crowding(spacing, groups, heads, result)
 
   var found = List<Crowding>()
   for behind in 0..groups.size {
+    invariant every pair in found { pair.behind < behind }
+    invariant lists_only_crowding(spacing, groups, heads, found)
+
     for ahead in 0..behind {
+      invariant every pair in found {
+        pair.behind < behind or (pair.behind == behind and pair.ahead < ahead)
+      }
+
+      invariant lists_only_crowding(spacing, groups, heads, found)
       invariant every b in 0..behind {
         every a in 0..b { is_listed_if_close(spacing, groups, heads, found, a, b) }
       }
 
       distance = heads[behind] - heads[ahead] - groups[ahead].length
-      wanted = wanted_between(spacing, groups[ahead], groups[behind])
+      wanted = wanted_between(spacing, groups[ahead], groups[behind]) else continue
       if distance < wanted { found.push(Crowding { ahead, behind, distance, wanted }) }
     }
   }
@@ -81,6 +90,33 @@ pub spec fn lists_all_crowding(
   every behind in 0..groups.size {
     every ahead in 0..behind {
       is_listed_if_close(spacing, groups, heads, found, ahead, behind)
+    }
+  }
+}
+
+// Each pair is listed once, is too close, and has its true distance and the one that the file asks.
+pub spec fn lists_only_crowding(
+  spacing: Spacing,
+  groups: [Group],
+  heads: [Int],
+  found: [Crowding],
+) -> Bool {
+  has_no_repeats(found) and every pair in found {
+    pair.ahead < pair.behind < groups.size and {
+      (ahead, behind) = (groups[pair.ahead], groups[pair.behind])
+      are_bands = ahead.kind == :band and behind.kind == :band
+      is_too_close(spacing, ahead, behind, heads[pair.behind] - heads[pair.ahead])
+        and pair.distance == heads[pair.behind] - (heads[pair.ahead] + ahead.length)
+        and pair.wanted
+          == if are_bands { spacing.between_bands } else { spacing.band_to_nervous_horses }
+    }
+  }
+}
+
+pub spec fn has_no_repeats(found: [Crowding]) -> Bool {
+  every later in 0..found.size {
+    every earlier in 0..later {
+      found[earlier].ahead != found[later].ahead or found[earlier].behind != found[later].behind
     }
   }
 }
