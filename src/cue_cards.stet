@@ -2,12 +2,14 @@
 import unicode
 import ./ceremony { Ceremony }
 import ./cues { FinePace }
-import ./plan { Plan }
+import ./plan as plans { Plan }
 import ./wording { clock, fine_speed, heading, label, meters, speed }
 
 pub fn cue_sheet(ceremony: Ceremony, plan: Plan) -> Text {
+  proved require plans.is_sound(ceremony, plan)
+
   var rows: List<List<Text>> = [["Step off", "Street", "Group"]]
-  for place in plan.places().sorted_by(place => plan.cues[place].leave) {
+  for place in plan.calling_order() {
     street = ceremony.streets[plan.spots[place].street]
     rows.push([clock(ceremony, plan.cues[place].leave), street.name, label(plan, place)])
   }
@@ -16,28 +18,45 @@ pub fn cue_sheet(ceremony: Ceremony, plan: Plan) -> Text {
 }
 
 pub fn cards(ceremony: Ceremony, plan: Plan) -> Text {
+  proved require plans.is_sound(ceremony, plan)
+
   cut_line = "- ".repeat(39) + "-\n"
   heading("Cue cards") + plan.places().map(place => card(ceremony, plan, place)).join(cut_line)
 }
 
 fn card(ceremony: Ceremony, plan: Plan, place: Size) -> Text {
+  proved require plans.is_sound(ceremony, plan) and place < plan.groups.size
+
+  var rows = way_to_route(ceremony, plan, place)
+  for line in following(ceremony, plan, place) { rows.push(["", line]) }
+  rows.push([clock(ceremony, plan.time_to_pass(plan.offsets[place])), "Cross the start line."])
+  "\n{label(plan, place)}\n{unicode.format_table(rows, [])}\n"
+}
+
+// Returns the rows that take a group from its spot onto the route.
+fn way_to_route(ceremony: Ceremony, plan: Plan, place: Size) -> List<List<Text>> {
+  proved require plans.is_sound(ceremony, plan) and place < plan.groups.size
+
+  // The second row sets the group off, and the last sends it onto the route. They're the same row
+  // only for a group that waits at the junction.
+  claim result.size == if plan.spots[place].depth == 0 { 2 } else { 3 }
+  claim result[1][0] == clock(ceremony, plan.cues[place].leave)
+  claim result[result.size - 1][0] == clock(ceremony, plan.cues[place].join)
+
   spot = plan.spots[place]
   cue = plan.cues[place]
   street = ceremony.streets[spot.street].name
   onward = "and march at {speed(plan.pace)}."
-  var rows = List<List<Text>>()
-  if plan.spots[..place].find_last_where(other => other.street == spot.street) is some(ahead) {
-    rows.push(["Wait", "In {street}, {meters(spot.depth)} in, behind {label(plan, ahead)}."])
-    rows.push([clock(ceremony, cue.leave), "Step off {approach(plan, place)}."])
-    rows.push([clock(ceremony, cue.join), "Turn onto the route, {onward}"])
-  } else {
-    rows.push(["Wait", "In {street}, at the junction."])
-    rows.push([clock(ceremony, cue.leave), "Step off onto the route, {onward}"])
-  }
+  ahead = plan.waits_behind(place) else return [
+    ["Wait", "In {street}, at the junction."],
+    [clock(ceremony, cue.leave), "Step off onto the route, {onward}"],
+  ]
 
-  for line in following(ceremony, plan, place) { rows.push(["", line]) }
-  rows.push([clock(ceremony, plan.time_to_pass(plan.offsets[place])), "Cross the start line."])
-  "\n{label(plan, place)}\n{unicode.format_table(rows, [])}\n"
+  [
+    ["Wait", "In {street}, {meters(spot.depth)} in, behind {label(plan, ahead)}."],
+    [clock(ceremony, cue.leave), "Step off {approach(plan, place)}."],
+    [clock(ceremony, cue.join), "Turn onto the route, {onward}"],
+  ]
 }
 
 fn approach(plan: Plan, place: Size) -> Text {

@@ -14,7 +14,7 @@ fn sample() -> Ceremony {
 }
 
 test "the cue sheet is in order of time" {
-  expect cue_sheet(sample(), plan.make(sample())) == """
+  expect cue_sheet(sample(), plans.make(sample())) == """
     Cue sheet
     =========
     Step off  Street  Group
@@ -26,7 +26,7 @@ test "the cue sheet is in order of time" {
     """
 }
 
-fn sample_card(place: Size) -> Text { card(sample(), plan.make(sample()), place).trim() }
+fn sample_card(place: Size) -> Text { card(sample(), plans.make(sample()), place).trim() }
 
 test "the leader's card" {
   expect sample_card(0) == """
@@ -69,7 +69,7 @@ test "with no gap, the front group still isn't sent onto the route before its pl
     streets: [street("Mews", 100, 133)],
   }
 
-  printed = cards(ceremony, plan.make(ceremony))
+  printed = cards(ceremony, plans.make(ceremony))
   expect printed.contains("09:58:04  Step off onto the route")
   expect printed.contains("09:58:04  Step off at your own pace, 69 m/min.\n09:58:54  Turn")
 }
@@ -79,7 +79,7 @@ test "a slower pace has as many decimals as a long walk needs" {
   paced = [(424, 60), (10, 90), (10, 52)]
   groups = paced.map(((length, pace)) => Group { ..walkers("G", length), pace })
   ceremony = ceremony_of(groups)
-  expect card(ceremony, plan.make(ceremony), 1).contains("""
+  expect card(ceremony, plans.make(ceremony), 1).contains("""
     10:00:22  Step off early to let out those behind you, at about 53.3 m/min.
     10:08:20  Turn onto the route, and march at 52 m/min.
     """)

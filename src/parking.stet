@@ -34,13 +34,17 @@ pub spec fn is_parked(groups: [Group], streets: [Street], spots: [Spot]) -> Bool
         and 0 <= spot.depth
         and spot.depth + groups[at].length <= streets[spot.street].length
     })
-    and (every behind in 0..spots.size {
-      every ahead in 0..behind {
-        if spots[ahead].street == spots[behind].street {
-          spots[ahead].depth + groups[ahead].length <= spots[behind].depth
-        }
+    and is_in_single_file(groups, spots)
+}
+
+pub spec fn is_in_single_file(groups: [Group], spots: [Spot]) -> Bool {
+  every behind in 0..spots.size {
+    every ahead in 0..behind {
+      if spots[ahead].street == spots[behind].street {
+        spots[ahead].depth + groups[ahead].length <= spots[behind].depth
       }
-    })
+    }
+  }
 }
 
 // The first group in a street waits at its junction, and each of the rest at the tail of another.

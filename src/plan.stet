@@ -5,11 +5,13 @@ import ./ordering
 import ./parking { Spot }
 import ./precedence
 import ./spacing { Crowding }
+import ./waiting
 
 // The lists from `order` on have one item for each place in the column, from head to tail.
 pub data Plan {
-  pace: Pace,  // the column's
-  crowding: List<Crowding>,
+  pace: Pace,                // the column's
+  crowding: List<Crowding>,  // in the column
+  street_crowding: List<Crowding>,
   is_best_order: Bool,
   order: List<Size>,  // indexes into the ceremony's groups
   groups: List<Group>,
@@ -19,20 +21,7 @@ pub data Plan {
 }
 
 pub fn make(ceremony: Ceremony) -> Plan {
-  claim if succeeds { is_ordered(ceremony, result) }
-  claim if succeeds {
-    parking.is_parked(result.groups, ceremony.streets, result.spots)
-      and parking.is_nose_to_tail(result.groups, result.spots)
-      and parking.overfills_no_street(result.groups, ceremony.streets, result.spots)
-  }
-
-  claim if succeeds { is_timed(ceremony, result) }
-  claim if succeeds {
-    spacing.lists_all_crowding(ceremony.spacing, result.groups, result.offsets, result.crowding)
-      and spacing.lists_only_crowding(
-        ceremony.spacing, result.groups, result.offsets, result.crowding,
-      )
-  }
+  claim if succeeds { is_sound(ceremony, result) }
 
   choice = ordering.choose(ceremony)
   order = choice.order
@@ -42,9 +31,30 @@ pub fn make(ceremony: Ceremony) -> Plan {
   offsets = spacing.offsets(groups, ceremony.spacing.gap)
   crowding = spacing.find_crowding(ceremony.spacing, groups, offsets)
   spots = parking.park(groups, ceremony.streets)
+  street_crowding = waiting.find_crowding(ceremony.spacing.band_to_nervous_horses, groups, spots)
   pace = cues.column_pace(groups)
   timed = cues.schedule(groups, ceremony.streets, offsets, spots, pace)
-  Plan { pace, crowding, is_best_order: choice.is_best, order, groups, offsets, spots, cues: timed }
+  Plan {
+    pace,
+    crowding,
+    street_crowding,
+    is_best_order: choice.is_best,
+    order,
+    groups,
+    offsets,
+    spots,
+    cues: timed,
+  }
+}
+
+// All that's proved of a plan. Nothing may be printed from a plan that isn't sound.
+pub spec fn is_sound(ceremony: Ceremony, plan: Plan) -> Bool {
+  is_ordered(ceremony, plan)
+    and parking.is_parked(plan.groups, ceremony.streets, plan.spots)
+    and parking.is_nose_to_tail(plan.groups, plan.spots)
+    and parking.overfills_no_street(plan.groups, ceremony.streets, plan.spots)
+    and is_timed(ceremony, plan)
+    and is_warned(ceremony, plan)
 }
 
 spec fn is_ordered(ceremony: Ceremony, plan: Plan) -> Bool {
@@ -55,6 +65,7 @@ spec fn is_ordered(ceremony: Ceremony, plan: Plan) -> Bool {
 
 spec fn is_timed(ceremony: Ceremony, plan: Plan) -> Bool {
   plan.cues.size == plan.groups.size
+    and (any group in plan.groups { plan.pace == group.pace })
     and cues.leave_front_first(plan.spots, plan.cues)
     and every place, cue in plan.cues {
       spot = plan.spots[place]
@@ -71,6 +82,15 @@ spec fn is_timed(ceremony: Ceremony, plan: Plan) -> Bool {
     }
 }
 
+spec fn is_warned(ceremony: Ceremony, plan: Plan) -> Bool {
+  wanted = ceremony.spacing
+  spacing.lists_all_crowding(wanted, plan.groups, plan.offsets, plan.crowding)
+    and spacing.lists_only_crowding(wanted, plan.groups, plan.offsets, plan.crowding)
+    and waiting.lists_crowding(
+      wanted.band_to_nervous_horses, plan.groups, plan.spots, plan.street_crowding,
+    )
+}
+
 pub fn Plan.length(self) -> Int {
   last = @groups.size - 1
   @offsets[last] + @groups[last].length
@@ -79,9 +99,65 @@ pub fn Plan.length(self) -> Int {
 pub fn Plan.places(self) -> List<Size> { List.filled_by(@groups.size, place => Size(place)) }
 
 // Returns the second in which a point this far behind the head crosses the start line.
-pub fn Plan.time_to_pass(self, offset: Int) -> Int { offset * 60 / @pace }
+pub fn Plan.time_to_pass(self, offset: Int) -> Int {
+  claim cues.is_second_of(result, offset, @pace)
+
+  cues.passing_time(offset, @pace)
+}
 
 // Returns the places of the groups in this street, from its junction back.
 pub fn Plan.waiting_in(self, street: Size) -> List<Size> {
+  claim every place in result { place < @groups.size and @spots[place].street == street }
+  claim every place in 0..@groups.size {
+    if @spots[place].street == street { result.has(place) }
+  }
+
+  claim every later in 0..result.size {
+    every earlier in 0..later { result[earlier] < result[later] }
+  }
+
   @places().filter(place => @spots[place].street == street)
+}
+
+// Returns the place of the group at whose tail this one waits, or none if it waits at the junction.
+pub fn Plan.waits_behind(self, place: Size) -> Size? {
+  proved require place < @groups.size and @spots.size == @groups.size
+  proved require every spot in @spots { spot.depth >= 0 }
+  proved require parking.is_in_single_file(@groups, @spots)
+    and parking.is_nose_to_tail(@groups, @spots)
+  claim match result {
+    none => @spots[place].depth == 0
+    some(ahead) => ahead < place
+      and @spots[ahead].street == @spots[place].street
+      and @spots[ahead].depth + @groups[ahead].length == @spots[place].depth
+  }
+
+  street = @spots[place].street
+  ahead = try @spots[..place].find_last_where(spot => spot.street == street)
+  prove @spots[ahead].depth + @groups[ahead].length <= @spots[place].depth
+  prove every other in 0..place {
+    if @spots[other].street == street {
+      @spots[other].depth + @groups[other].length <= @spots[ahead].depth + @groups[ahead].length
+    }
+  }
+
+  ahead
+}
+
+// Returns every place once, in the order that the marshal calls them. A group is never called
+// before one that waits ahead of it, even if they leave in the same second.
+pub fn Plan.calling_order(self) -> List<Size> {
+  proved require @spots.size == @groups.size
+    and @cues.size == @groups.size
+    and cues.leave_front_first(@spots, @cues)
+  claim result.size == @groups.size and every place in 0..@groups.size { result.has(place) }
+  claim every later in 0..result.size {
+    every earlier in 0..later {
+      (first, second) = (result[earlier], result[later])
+      @cues[first].leave <= @cues[second].leave
+        and if @spots[first].street == @spots[second].street { first < second }
+    }
+  }
+
+  @places().sorted_by(place => @cues[place].leave)
 }

@@ -1,13 +1,14 @@
 // Puts the printed sheets together.
 import ./assembly_map
-import ./ceremony { Ceremony, Spacing }
+import ./ceremony { Ceremony }
 import ./cue_cards
 import ./order_sheet
-import ./plan { Plan }
-import ./spacing
+import ./plan as plans { Plan }
 import ./wording { clock, heading, label, meters, speed }
 
 pub fn render(ceremony: Ceremony, plan: Plan) -> Text {
+  proved require plans.is_sound(ceremony, plan)
+
   var sections: List<Text> = [summary(ceremony, plan)]
   warnings = marching_warnings(plan) + waiting_warnings(ceremony, plan)
   if not warnings.is_empty() {
@@ -50,22 +51,10 @@ fn marching_warnings(plan: Plan) -> List<Text> {
   warnings
 }
 
-// Two bands may wait side by side, but one that tunes up beside nervous horses is a danger.
 fn waiting_warnings(ceremony: Ceremony, plan: Plan) -> List<Text> {
-  wanted = Spacing { ..ceremony.spacing, between_bands: 0 }
-  var warnings = List<Text>()
-  for index, street in ceremony.streets {
-    places = plan.waiting_in(index)
-    groups = places.map(place => plan.groups[place])
-    depths = places.map(place => plan.spots[place].depth)
-    for pair in spacing.find_crowding(wanted, groups, depths) {
-      (ahead, behind) = (label(plan, places[pair.ahead]), label(plan, places[pair.behind]))
-      warnings.push(
-        "{behind} waits {meters(pair.distance)} behind {ahead} in {street.name}. "
-          + "Keep the band silent there."
-      )
-    }
-  }
-
-  warnings
+  plan.street_crowding.sorted_by(pair => plan.spots[pair.behind].street).map(pair => {
+    street = ceremony.streets[plan.spots[pair.behind].street]
+    "{label(plan, pair.behind)} waits {meters(pair.distance)} behind {label(plan, pair.ahead)} "
+      + "in {street.name}. Keep the band silent there."
+  })
 }

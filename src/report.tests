@@ -2,7 +2,7 @@ import ./samples { band, ceremony_of, nervous_horses, street, walkers }
 
 test "a pair that's too close is warned of" {
   ceremony = ceremony_of([nervous_horses("Greys", rank: 1), band("Pipes", rank: 2)])
-  expect render(ceremony, plan.make(ceremony)).contains("""
+  expect render(ceremony, plans.make(ceremony)).contains("""
     ! No. 2 Pipes marches 10 m behind No. 1 Greys, and should be 100 m away.
     ! No order that keeps the precedence is better spaced.
     """)
@@ -10,12 +10,12 @@ test "a pair that's too close is warned of" {
 
 test "a well-spaced plan has no warnings" {
   ceremony = ceremony_of([walkers("Guests"), band("Pipes")])
-  expect not render(ceremony, plan.make(ceremony)).contains("Warnings")
+  expect not render(ceremony, plans.make(ceremony)).contains("Warnings")
 }
 
 test "the report begins with the column's length, pace and times" {
   ceremony = ceremony_of([walkers("Guests", 1000), band("Pipes", 35)])
-  expect render(ceremony, plan.make(ceremony)).starts_with("""
+  expect render(ceremony, plans.make(ceremony)).starts_with("""
     Test
     2 groups in a column of 1,045 m, at 60 m/min.
     Its head crosses the start line at 10:00:00, and its tail at 10:17:25.
@@ -29,7 +29,7 @@ test "a band that has to wait beside nervous horses is warned of" {
     streets: [street("Mews", 20), street("Mall", 200, 50)],
   }
 
-  expect render(ceremony, plan.make(ceremony)).contains("""
+  expect render(ceremony, plans.make(ceremony)).contains("""
     ========
     ! No. 3 Greys waits 0 m behind No. 1 Pipes in Mews. Keep the band silent there.
 
@@ -44,12 +44,12 @@ test "two bands may wait together" {
     streets: [street("Mews", 20), street("Mall", 200, 50)],
   }
 
-  expect not render(ceremony, plan.make(ceremony)).contains("Warnings")
+  expect not render(ceremony, plans.make(ceremony)).contains("Warnings")
 }
 
 test "an order isn't called the best if a better one wasn't ruled out" {
   ceremony = ceremony_of([band("Pipes"), band("Drums")])
-  printed = render(ceremony, Plan { ..plan.make(ceremony), is_best_order: false })
+  printed = render(ceremony, Plan { ..plans.make(ceremony), is_best_order: false })
   expect printed.contains("! This is the best-spaced order that was found. There were too many")
   expect not printed.contains("No order that keeps")
 }

@@ -22,14 +22,17 @@ pub spec fn are_offsets(groups: [Group], gap: Int, heads: [Int]) -> Bool {
 // How far apart two groups should be, whichever is ahead. It's none if it doesn't matter.
 fn wanted_between(spacing: Spacing, a: Group, b: Group) -> Distance? {
   if a.kind == :band and b.kind == :band { return spacing.between_bands }
-  is_frightening = (a.kind == :band and b.is_nervous) or (a.is_nervous and b.kind == :band)
-  if is_frightening { spacing.band_to_nervous_horses } else { none }
+  if is_frightening(a, b) { spacing.band_to_nervous_horses } else { none }
 }
 
-// Two groups that are closer than they should be, by their indexes in a file of groups.
+pub fn is_frightening(a: Group, b: Group) -> Bool {
+  (a.kind == :band and b.is_nervous) or (a.is_nervous and b.kind == :band)
+}
+
+// Two groups that are closer than they should be, by their places in the column.
 pub data Crowding { ahead: Size, behind: Size, distance: Int, wanted: Distance }
 
-// Returns the pairs that are too close in one file of groups, whose heads are at `heads`.
+// Returns the pairs that are too close in the column, whose groups' heads are at `heads`.
 pub fn find_crowding(spacing: Spacing, groups: [Group], heads: [Int]) -> List<Crowding> {
   require heads.size == groups.size
   claim lists_all_crowding(spacing, groups, heads, result)
