@@ -1,4 +1,5 @@
 import ./ceremony { Rule }
+import ./parades { parade }
 import ./samples { Drawn, all_orders, ceremony_of, model_allows, walkers }
 
 // A has rank 1, B has rank 2, C has rank 3, and D has none.
@@ -60,4 +61,10 @@ test "blocks allow exactly the orders that the model does" (drawn: Drawn) {
   allowed = all_orders(blocks.count()).filter(order => blocks.allows(order))
   expect allowed.map(order => blocks.groups_of(order)).sorted() == expected.sorted()
   expect expected.has(blocks.members.join([]))
+}
+
+test "a long ceremony whose precedence is known to hold together isn't refused" (seed: u32) {
+  ceremony = parade(seed, most_groups: 40)
+  order = first_order(ceremony)
+  expect order.size == ceremony.groups.size and model_allows(ceremony, order)
 }

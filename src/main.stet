@@ -47,6 +47,13 @@ fn explain_no_room(reason: NoRoom) -> Failure {
 }
 
 fn run(options: Options) {
+  // What's printed is the whole report, of the plan for the ceremony that was read.
+  claim if succeeds {
+    any ceremony_file.parse(_) returned ceremony {
+      plan.make(ceremony) returns planned and io.printed() == report.render(ceremony, planned).bytes
+    }
+  }
+
   source = io.reader_or_stdin(options.file?.path()).read_all() catch e {
     fail Failure { exit: :bad_input, message: "{e}" }
   }

@@ -132,6 +132,13 @@ test "input that can't be read or understood exits with 2" with scenarios {
   })
 }
 
+test "a wrong command line exits with 2" with scenarios {
+  with_tool(() => {
+    refused = run_command(each("--pace 60", "small.json small.json"))
+    expect refused.exit_code == 2 and refused.stdout == "" and refused.stderr != ""
+  })
+}
+
 test "precedence that contradicts itself exits with 1" with scenarios {
   input = small.replace(`"groups"`, `"rules": [{"last": "Queen"}], "groups"`)
   with_tool(() => {

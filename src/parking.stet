@@ -21,6 +21,18 @@ pub fn park(groups: [Group], streets: [Street]) -> List<Spot> {
       and overfills_no_street(groups, streets, result)
   }
 
+  // These two refusals are true as they're worded.
+  claim if fails NoRoom.group_too_long(name, length) {
+    (any group in groups { group.name == name and group.length == length })
+      and every street in streets { street.length < length }
+  }
+
+  claim if fails NoRoom.streets_too_short(needed, available) {
+    needed == groups.sum(group => group.length)
+      and available == streets.sum(street => street.length)
+      and needed > available
+  }
+
   var assigned = assign(groups, streets)
   allotment.part_bands_from_horses(groups, streets, edit assigned)
   line_up(groups, streets, assigned)

@@ -1,3 +1,4 @@
+import ./parades { parade, parades }
 import ./samples { band, nervous_horses, street, walkers }
 
 fn spots(groups: [Group], streets: [Street]) -> List<(Size, Int)> {
@@ -37,4 +38,38 @@ test "each way to lack room has its reason" {
   expect park(groups, []) fails :group_too_long("A", 20)
   expect park(groups, [street("X", 59)]) fails :streets_too_short(60, 59)
   expect park(groups, [street("X", 30), street("Y", 39)]) fails :no_way_to_share
+}
+
+test "groups that are known to fit are parked, with more of them than can be tried" (seed: u32) {
+  ceremony = parade(seed, most_groups: 16, most_streets: 5)
+  expect park(ceremony.groups, ceremony.streets) succeeds
+}
+
+// Tries every street for every group.
+fn model_can_park(groups: [Group], edit rooms: [Int]) -> Bool {
+  group = groups.first() else return true
+  for at in 0..rooms.size {
+    rooms[at] -= group.length
+    fits = rooms[at] >= 0 and model_can_park(groups[1..], edit rooms)
+    rooms[at] += group.length
+    if fits { return true }
+  }
+
+  false
+}
+
+test "with a few meters of street moved, groups are refused only if they can't fit" (seed: u32) {
+  for ceremony in parades(seed) {
+    var streets = copy ceremony.streets
+    moved = min(1 + Int(seed) % 3, streets[0].length - 1)
+    streets[0].length -= moved
+    streets[streets.size - 1].length += moved
+
+    var rooms = streets.map(each => Int(each.length))
+    if model_can_park(ceremony.groups, edit rooms) {
+      expect park(ceremony.groups, streets) succeeds
+    } else {
+      expect park(ceremony.groups, streets) fails :group_too_long(_, _) | :no_way_to_share
+    }
+  }
 }

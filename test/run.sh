@@ -33,3 +33,27 @@ expect_text err 'no such file or folder'
 
 expect_exit 0 "$PROGRAM" --help
 expect_text out usage
+
+# A plan that couldn't be written mustn't look like a success.
+if [ -w /dev/full ]; then
+  expect_exit 3 sh -c '"$0" ceremony.json > /dev/full' "$PROGRAM"
+  expect_text err 'the output is incomplete'
+fi
+
+# Nine streets of odd lengths have to be filled exactly, and only one group's length is odd. The
+# search can't see that, so it has to say that it gave up, and not that there's no plan.
+awk 'BEGIN {
+  printf "{\"start\": \"09:00\", \"groups\": ["
+  for (i = 0; i < 60; i++) {
+    meters = i ? 20 + 2 * (i * 7 % 31) : 21
+    total += meters
+    printf "%s{\"name\": \"G%d\", \"kind\": \"walkers\", \"length\": %d, \"pace\": 70}\n",
+      i ? "," : "", i, meters
+  }
+  printf "], \"streets\": ["
+  for (i = 0; i < 9; i++) printf "{\"name\": \"S%d\", \"length\": 295, \"junction\": 0},\n", i
+  printf "{\"name\": \"Last\", \"length\": %d, \"junction\": 0}]}\n", total - 9 * 295
+}' > tight.json
+expect_exit 4 "$PROGRAM" tight.json
+expect_text err 'though there may be one'
+[ ! -s out ] || { echo "a plan was printed, though the search gave up"; exit 1; }
