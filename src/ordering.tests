@@ -1,4 +1,5 @@
 import ./ceremony { Group }
+import ./parades { parade }
 import ./samples { Drawn, all_orders, band, ceremony_of, model_allows, nervous_horses, walkers }
 
 fn names(ceremony: Ceremony) -> Text {
@@ -54,6 +55,15 @@ test "a small ceremony gets the best order that the precedence allows" (drawn: D
     return
   }
 
+  expect choice.is_best and allowed.has(choice.order)
+  expect allowed.map(order => model_strain(ceremony, order)).min()
+    == model_strain(ceremony, choice.order)
+}
+
+test "the best order is found whatever the gap and the distances that are asked for" (seed: u32) {
+  ceremony = parade(seed, most_groups: 6)
+  allowed = all_orders(ceremony.groups.size).filter(order => model_allows(ceremony, order))
+  choice = choose(ceremony)
   expect choice.is_best and allowed.has(choice.order)
   expect allowed.map(order => model_strain(ceremony, order)).min()
     == model_strain(ceremony, choice.order)

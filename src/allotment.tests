@@ -1,0 +1,58 @@
+import ./parades { parade }
+import ./parking
+import ./samples { band, nervous_horses, street }
+
+// Counts the pairs of a band and nervous horses that share a street.
+fn model_clashes(groups: [Group], assigned: [Size]) -> Int {
+  var count = 0
+  for i, a in groups {
+    for j, b in groups {
+      if a.kind == :band and b.is_nervous and assigned[i] == assigned[j] { count += 1 }
+    }
+  }
+
+  count
+}
+
+fn fits(groups: [Group], streets: [Street], assigned: [Size]) -> Bool {
+  var rooms = streets.map(each => Int(each.length))
+  for at, group in groups { rooms[assigned[at]] -= group.length }
+  rooms.all(room => room >= 0)
+}
+
+// Returns every allotment that's one move or one swap away.
+fn neighbors(assigned: [Size], streets: Size) -> List<List<Size>> {
+  var all = List<List<Size>>()
+  for mover in 0..assigned.size {
+    for to in 0..streets {
+      var moved = copy assigned
+      moved[mover] = to
+      all.push(moved)
+    }
+
+    for partner in 0..mover {
+      var swapped = copy assigned
+      swapped.swap(mover, partner)
+      all.push(swapped)
+    }
+  }
+
+  all
+}
+
+test "a band moves to a street that has room, with nobody to swap with" {
+  var assigned: List<Size> = [0, 0]
+  streets = [street("X", 20), street("Y", 10)]
+  part_bands_from_horses([band("B"), nervous_horses("H")], streets, edit assigned)
+  expect assigned == [1, 0]
+}
+
+test "once the groups are parked, no move or swap would part more bands from horses" (seed: u32) {
+  ceremony = parade(seed, most_groups: 12, most_streets: 4)
+  (groups, streets) = (ceremony.groups, ceremony.streets)
+  assigned = parking.park(groups, streets).map(spot => spot.street)
+  for other in neighbors(assigned, streets.size) {
+    expect not fits(groups, streets, other)
+      or model_clashes(groups, other) >= model_clashes(groups, assigned)
+  }
+}
