@@ -52,6 +52,13 @@ awk '
     left = 9 * 3600 + (offset[name] - 60 * substr(here, 2)) * 60 / 70 - leave
     if (left * (70 + substr(name, 2) * 13 % 50) < depth * 60 - 0.001) fail("a cue is too late")
     if (left > depth * 60 / 70 + 2) fail("a cue is too early")
+
+    early = left - depth * 60 / $(NF - 1)
+    if (early < -0.001 || early > 2) fail("the pace on a card does not bring a group to its place")
+  }
+  sheet == "Cue cards" && /onto the route/ {
+    early = leave + left - seconds($1)
+    if (early < -0.001 || early > 0.999) fail("a group is sent onto the route in the wrong second")
   }
   END { if (!failed && cards != 1000) { print "expected 1000 cards, but got " cards; exit 1 } }
 ' out
