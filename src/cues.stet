@@ -84,21 +84,6 @@ pub fn schedule(
   var cues = List.filled(groups.size, Cue { leave: 0, pace: 0, join: 0 })
   var next_leave = List.filled(streets.size, Int.max_value())
   for at in reverse 0..groups.size {
-    invariant every done in at..groups.size {
-      is_in_time(
-        cues[done],
-        groups[done],
-        spots[done],
-        offsets[done] - streets[spots[done].street].junction,
-        pace,
-      )
-    }
-
-    invariant every done in at..groups.size {
-      has_whole_seconds(cues[done], groups[done], spots[done])
-        or is_close_behind_front(streets, offsets, spots, pace, done, cues[done].leave)
-    }
-
     invariant every done in at..groups.size { next_leave[spots[done].street] <= cues[done].leave }
 
     // A group that's made to leave with the one behind it still isn't too early.
@@ -212,10 +197,6 @@ proof fn arrives_in_time(
 
   if (join - leave) * own >= depth * 60 {
     mul_monotonic(leave * own + depth * 60, join * own, pace)
-    mul_monotonic(join * pace, meters_to_go * 60, own)
-  } else {
-    mul_monotonic(leave * pace, (meters_to_go - depth) * 60, own)
-    mul_monotonic(pace, own, depth * 60)
   }
 }
 

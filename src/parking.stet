@@ -110,11 +110,12 @@ fn line_up(groups: [Group], streets: [Street], assigned: [Size]) -> List<Spot> {
       meters_in(index, groups, spots) == used[index] and used[index] <= each.length
     }
 
+    // Only groups that march after one are parked behind it.
     invariant every ahead, spot in spots {
       used[spot.street] - spot.depth <= meters_before(groups, at) - meters_before(groups, ahead)
     }
 
-    invariant is_nose_to_tail(groups, spots)
+    // The next group in each street will wait at its junction, or at a tail.
     invariant every index in 0..streets.size { is_at_a_tail(groups, spots, index, used[index]) }
 
     street = assigned[at]

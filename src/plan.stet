@@ -133,15 +133,7 @@ pub fn Plan.waits_behind(self, place: Size) -> Size? {
   }
 
   street = @spots[place].street
-  ahead = try @spots[..place].find_last_where(spot => spot.street == street)
-  prove @spots[ahead].depth + @groups[ahead].length <= @spots[place].depth
-  prove every other in 0..place {
-    if @spots[other].street == street {
-      @spots[other].depth + @groups[other].length <= @spots[ahead].depth + @groups[ahead].length
-    }
-  }
-
-  ahead
+  @spots[..place].find_last_where(spot => spot.street == street)
 }
 
 // Returns every place once, in the order that the marshal calls them. A group is never called

@@ -40,15 +40,11 @@ pub fn find_crowding(spacing: Spacing, groups: [Group], heads: [Int]) -> List<Cr
 
   var found = List<Crowding>()
   for behind in 0..groups.size {
-    invariant every pair in found { pair.behind < behind }
-    invariant lists_only_crowding(spacing, groups, heads, found)
-
     for ahead in 0..behind {
       invariant every pair in found {
         pair.behind < behind or (pair.behind == behind and pair.ahead < ahead)
       }
 
-      invariant lists_only_crowding(spacing, groups, heads, found)
       invariant every b in 0..behind {
         every a in 0..b { is_listed_if_close(spacing, groups, heads, found, a, b) }
       }

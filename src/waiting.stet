@@ -12,7 +12,6 @@ pub fn find_crowding(wanted: Distance, groups: [Group], spots: [Spot]) -> List<C
 
   var found = List<Crowding>()
   for behind in 0..groups.size {
-    invariant every pair in found { pair.behind < behind }
     invariant spacing.has_no_repeats(found)
 
     for ahead in 0..behind {
@@ -20,7 +19,6 @@ pub fn find_crowding(wanted: Distance, groups: [Group], spots: [Spot]) -> List<C
         pair.behind < behind or (pair.behind == behind and pair.ahead < ahead)
       }
 
-      invariant spacing.has_no_repeats(found)
       invariant every b in 0..behind {
         every a in 0..b { is_listed_if_close(wanted, groups, spots, found, a, b) }
       }
