@@ -21,9 +21,11 @@
 3. No group waits behind one that leaves after it.
 4. No street holds more meters of procession than it has.
 5. Every cue leaves the group time to reach its place at its own pace, and isn't so early that it
-   has to stop and wait.
-6. Nobody is left unaware that a band is too close to another band or to nervous horses.
+   has to stop and wait. That goes for the pace on its card too.
+6. Nobody is left unaware that a band is too close to another band or to nervous horses, and no
+   warning is false.
 7. The marshal is only told that something is impossible when it is.
+8. The cards, the cue sheet and the map all show the one plan.
 
 ## Other rules
 

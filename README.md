@@ -69,20 +69,41 @@ about ten.
 ## What's proved and what's tested
 
 **Proved,** of every plan that's made:
-- Groups in a street don't overlap, and no group waits behind one that leaves after it.
-- Each group joins in the second that its place in the column passes its junction, and its cue
-  leaves it time to get there at its own pace. The column is no faster than any group.
-- No cue is so early that the group has to stop: at the column's pace, it would be under two seconds
-  early at its junction.
-- The plan lists every band that marches too close to another band or to nervous horses.
+- Groups wait nose to tail from the junction back, with no overlap. No group waits behind one that
+  leaves after it.
+- The column goes at its slowest group's pace, and each group joins in the second that its place
+  passes its junction. A group that waits at the junction steps off in that very second.
+- At its own pace, each group can be at its junction no later than its place is. If `gap` is at
+  least a second's march, it can be there as its second to join begins.
+- No cue asks for more than the group's own pace. A group that keeps to its cue's pace is never
+  late at its junction, and is under two seconds early. Nor is it two seconds early if it walks at
+  the column's pace.
+- The plan lists just the pairs that are too close, each once and with its true distance: a band and
+  another band or nervous horses in the column, and a band and nervous horses in one street.
+
+**Proved,** on the way to paper:
+- A run that succeeds prints the whole report of the plan that was made from the ceremony it read.
+- The lines of a card that set its group off and send it onto the route have its cue's times.
+- The cue sheet's order has every group once, by time, and never before one that waits ahead of it.
+- A time's hours, minutes, seconds and days add up to the moment that's meant.
+
+The proofs stop there. The words, the digits and the layout are only tested, and so is the choice of
+which of the plan's numbers goes in each other place on the page.
+
+**Proved,** of two refusals: when a group is said to be too long for every street, or the groups too
+long for all the streets together, that's so.
 
 **Checked on every run,** by checks that are proved to let no bad plan through:
 - Every group marches exactly once, and the ranks and rules are kept.
 - No street holds more meters of procession than it has.
 
 **Only tested:**
-- That a plan is found, that "no plan exists" and "no order is better spaced" are true, and how good
-  the spacing is. Small cases are compared with trying every order and every way to park.
-- That groups who follow their cues don't run into each other, by a second-by-second rehearsal.
-- Reading the file, the warnings about bands that wait near nervous horses, and all of the printing,
-  including the clock times and paces on the cards.
+- Reading the file, and the printed sheets. Random ceremonies are written as files and planned, and
+  their warnings, order of march, map, cue sheet and cards are read back from the text. Those are
+  checked against the file, each other and the rules above.
+- That groups who follow their printed cards don't run into each other, if `gap` is at least two
+  seconds' march. The rehearsal tries smaller gaps too, down to 0, where a group may have to check
+  its step for the one ahead, for under two seconds.
+- That a plan is found, that the other refusals and "no order is better spaced" are true, how good
+  the spacing is, and that bands are given other streets than nervous horses. Small cases are
+  compared with trying every order and every way to park, and larger ones are built to have a plan.
