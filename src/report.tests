@@ -37,6 +37,21 @@ test "a band that has to wait beside nervous horses is warned of" {
     """)
 }
 
+test "a band that marches past waiting horses is warned of" {
+  groups = [band("Pipes", 30), walkers("Guests", 200), nervous_horses("Greys", 20)]
+  ceremony = Ceremony {
+    ..ceremony_of(groups),
+    streets: [street("Mews", 20, 20), street("Mall", 300, 200)],
+  }
+
+  expect render(ceremony, plans.make(ceremony)).contains("""
+    ========
+    ! No. 1 Pipes comes within 0 m of No. 3 Greys, which waits in Mews. Keep the band silent there.
+
+
+    """)
+}
+
 test "two bands may wait together" {
   groups = [band("Pipes"), walkers("Guests", 200), band("Drums")]
   ceremony = Ceremony {
