@@ -1,4 +1,4 @@
-// Every group does just what its printed card says, and the tests watch for a collision.
+// Every group does just what its printed card says, and the tests watch who comes too near whom.
 import ./ceremony { Ceremony, Group, Spacing }
 import ./printout { Printout, printouts }
 import ./samples { ceremony_of, street, walkers }
@@ -83,6 +83,55 @@ fn rehearse(printed: Printout, habit: Habit) {
 test "groups that follow their cards form one column, whatever the gap" (seed: u32) {
   for printed in printouts(seed) {
     for habit in Habit.all { rehearse(printed, habit) }
+  }
+}
+
+// The meters of road between a group and the head of a later one. From different streets, the road
+// between them goes by the junction where their ways meet.
+fn meters_apart(ahead: Track, behind: Track, time: F64) -> F64 {
+  (head, tail) = (ahead.head(time), ahead.head(time) - ahead.length)
+  if ahead.street == behind.street { return tail - behind.head(time) }
+
+  meeting = -min(ahead.junction, behind.junction)
+  max(max(meeting - head, tail - meeting), 0.0) + meeting - behind.head(time)
+}
+
+fn closest_approach(ahead: Track, behind: Track) -> F64 {
+  // The distance changes steadily, except when one of them changes pace, or an end of the first
+  // passes the other's junction.
+  head_passes = ahead.turn + max(ahead.junction - behind.junction, 0.0) / ahead.pace
+  tail_passes = head_passes + ahead.length / ahead.pace
+  var closest = F64.infinity()
+  for time in [ahead.leave, ahead.turn, behind.leave, behind.turn, head_passes, tail_passes] {
+    closest = min(closest, meters_apart(ahead, behind, time))
+  }
+
+  closest
+}
+
+test "a band and nervous horses are warned of if they ever come too close, and only then" (
+  seed: u32,
+) {
+  for printed in printouts(seed) {
+    (marchers, all) = (printed.marchers(), tracks(printed, :by_the_clock))
+    wanted = F64(printed.ceremony.spacing.band_to_nervous_horses)
+    for place, behind in marchers {
+      for other, ahead in marchers[..place] {
+        pair = [ahead.group, behind.group]
+        if not pair.any(group => group.kind == :band) { continue }
+        if not pair.any(group => group.is_nervous) { continue }
+
+        is_warned = printed.sheet("Warnings")
+          .any(line => line.contains(ahead.label) and line.contains(behind.label))
+        closest = closest_approach(all[other], all[place])
+        two_seconds = 2.0 * all[place].pace  // Whole-second cues can be out by this many meters.
+        expect if is_warned {
+          closest < wanted + two_seconds
+        } else {
+          closest > wanted - two_seconds
+        }
+      }
+    }
   }
 }
 
