@@ -33,9 +33,9 @@
   Otherwise any group may move as far as its rank and the rules allow.
 - The same file always gives the same plan.
 - Streets fill from the one nearest the start line, unless room is too tight for that.
-- Bands and nervous horses are put in different streets where a move or a swap allows it. If they
-  wait in one street within `band_to_nervous_horses`, there's a warning. Nothing is done about a
-  band that marches past a street where horses wait.
+- Bands and nervous horses are put in different streets where a move or a swap allows it. There's a
+  warning if one waits or passes within `band_to_nervous_horses` of where the other waits. That's
+  measured along the streets and the route.
 - If a slow group has to set off before a quicker one ahead of it in its street would, both leave
   together, and the quicker one's card gives it a slower pace. That pace has as many decimals as it
   takes to end the walk in the right second, as in `53.3 m/min`.

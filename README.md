@@ -79,7 +79,8 @@ about ten.
   late at its junction, and is under two seconds early. Nor is it two seconds early if it walks at
   the column's pace.
 - The plan lists just the pairs that are too close, each once and with its true distance: a band and
-  another band or nervous horses in the column, and a band and nervous horses in one street.
+  another band or nervous horses in the column, and a band and nervous horses where one waits or
+  passes near the other's waiting spot.
 
 **Proved,** on the way to paper:
 - A run that succeeds prints the whole report of the plan that was made from the ceremony it read.
@@ -104,6 +105,8 @@ long for all the streets together, that's so.
 - That groups who follow their printed cards don't run into each other, if `gap` is at least two
   seconds' march. The rehearsal tries smaller gaps too, down to 0, where a group may have to check
   its step for the one ahead, for under two seconds.
+- That a band and nervous horses who follow their cards never come too close without a warning, give
+  or take two seconds' march.
 - That a plan is found, that the other refusals and "no order is better spaced" are true, how good
   the spacing is, and that bands are given other streets than nervous horses. Small cases are
   compared with trying every order and every way to park, and larger ones are built to have a plan.

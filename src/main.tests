@@ -76,9 +76,13 @@ test "the whole output for a small parade" with scenarios {
   })
 }
 
-test "the example is planned with no warnings" {
+test "the example's column is well spaced, and its one warning is of a waiting band" {
   ceremony = ceremony_file.parse(jubilee)
-  expect not report.render(ceremony, plan.make(ceremony)).contains("Warnings")
+  expect report.render(ceremony, plan.make(ceremony)).lines().filter(line => line.starts_with("!"))
+    == [
+      "! No. 6 Young Greys comes within 80 m of No. 9 Naval Band, which waits in Orchard Lane. "
+        + "Keep the band silent there.",
+    ]
 }
 
 test "the largest and smallest numbers can be planned" {

@@ -31,7 +31,19 @@ pub fn make(ceremony: Ceremony) -> Plan {
   offsets = spacing.offsets(groups, ceremony.spacing.gap)
   crowding = spacing.find_crowding(ceremony.spacing, groups, offsets)
   spots = parking.park(groups, ceremony.streets)
-  street_crowding = waiting.find_crowding(ceremony.spacing.band_to_nervous_horses, groups, spots)
+  street_crowding =
+    waiting.find_crowding(ceremony.spacing.band_to_nervous_horses, groups, ceremony.streets, spots)
+
+  // A group has at least the gap to fall back, between its street and the column.
+  prove every behind in 0..groups.size {
+    every ahead in 0..behind {
+      if spots[ahead].street == spots[behind].street {
+        spots[behind].depth - spots[ahead].depth + ceremony.spacing.gap
+          <= offsets[behind] - offsets[ahead]
+      }
+    }
+  }
+
   pace = cues.column_pace(groups)
   timed = cues.schedule(groups, ceremony.streets, offsets, spots, pace)
   Plan {
@@ -87,7 +99,8 @@ spec fn is_warned(ceremony: Ceremony, plan: Plan) -> Bool {
   spacing.lists_all_crowding(wanted, plan.groups, plan.offsets, plan.crowding)
     and spacing.lists_only_crowding(wanted, plan.groups, plan.offsets, plan.crowding)
     and waiting.lists_crowding(
-      wanted.band_to_nervous_horses, plan.groups, plan.spots, plan.street_crowding,
+      wanted.band_to_nervous_horses, plan.groups, ceremony.streets, plan.spots,
+      plan.street_crowding,
     )
 }
 

@@ -53,8 +53,14 @@ fn marching_warnings(plan: Plan) -> List<Text> {
 
 fn waiting_warnings(ceremony: Ceremony, plan: Plan) -> List<Text> {
   plan.street_crowding.sorted_by(pair => plan.spots[pair.behind].street).map(pair => {
+    (ahead, behind) = (label(plan, pair.ahead), label(plan, pair.behind))
     street = ceremony.streets[plan.spots[pair.behind].street]
-    "{label(plan, pair.behind)} waits {meters(pair.distance)} behind {label(plan, pair.ahead)} "
-      + "in {street.name}. Keep the band silent there."
+    danger = if plan.spots[pair.ahead].street == plan.spots[pair.behind].street {
+      "{behind} waits {meters(pair.distance)} behind {ahead}"
+    } else {
+      "{ahead} comes within {meters(pair.distance)} of {behind}, which waits"
+    }
+
+    "{danger} in {street.name}. Keep the band silent there."
   })
 }

@@ -52,6 +52,16 @@ test "a band that marches past waiting horses is warned of" {
     """)
 }
 
+test "a band that joins further on is warned of only if its junction is too near the horses" {
+  groups = [band("Pipes", 30), walkers("Guests", 200), nervous_horses("Greys", 20)]
+  apart = each(0, 99, 100)
+  streets = [street("Mall", 230, 20), street("Mews", 20, 20 + apart)]
+  ceremony = Ceremony { ..ceremony_of(groups), streets }
+  printed = render(ceremony, plans.make(ceremony))
+  expect printed.count("! No. 1 Pipes comes within {apart} m of No. 3 Greys") == Int(apart < 100)
+  expect printed.contains("Warnings") == (apart < 100)
+}
+
 test "two bands may wait together" {
   groups = [band("Pipes"), walkers("Guests", 200), band("Drums")]
   ceremony = Ceremony {

@@ -183,6 +183,14 @@ fn warnings_due(printed: Printout) -> List<Text> {
             + "in {ahead.street.name}. Keep the band silent there."
         )
       }
+
+      from_route = cards[place].depth() + max(behind.street.junction - ahead.street.junction, 0)
+      if is_scary and ahead.street != behind.street and from_route < wanted {
+        waiting.push(
+          "! {ahead.label} comes within {from_route.with_commas()} m of {behind.label}, "
+            + "which waits in {behind.street.name}. Keep the band silent there."
+        )
+      }
     }
   }
 

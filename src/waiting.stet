@@ -1,14 +1,20 @@
-// Finds the bands that wait too near nervous horses. Two bands may wait side by side, but one that
-// tunes up beside nervous horses is a danger.
-import ./ceremony { Distance, Group }
+// Finds the bands and nervous horses that come too close before both have joined the column. Two
+// bands may wait side by side, but one that plays or tunes up beside nervous horses is a danger.
+import ./ceremony { Distance, Group, Street }
 import ./parking { Spot }
 import ./spacing { Crowding }
 
-// Returns the pairs that share a street and are under `wanted` apart, by their places in the
-// column.
-pub fn find_crowding(wanted: Distance, groups: [Group], spots: [Spot]) -> List<Crowding> {
+// Returns each pair whose earlier group waits or passes under `wanted` from the later one's spot,
+// by their places in the column.
+pub fn find_crowding(
+  wanted: Distance,
+  groups: [Group],
+  streets: [Street],
+  spots: [Spot],
+) -> List<Crowding> {
   require spots.size == groups.size
-  claim lists_crowding(wanted, groups, spots, result)
+  proved require every spot in spots { spot.street < streets.size }
+  claim lists_crowding(wanted, groups, streets, spots, result)
 
   var found = List<Crowding>()
   for behind in 0..groups.size {
@@ -20,54 +26,86 @@ pub fn find_crowding(wanted: Distance, groups: [Group], spots: [Spot]) -> List<C
       }
 
       invariant every b in 0..behind {
-        every a in 0..b { is_listed_if_close(wanted, groups, spots, found, a, b) }
+        every a in 0..b {
+          is_listed_if_close(wanted, groups, streets, spots, found, a, b)
+        }
       }
 
-      if spots[ahead].street != spots[behind].street { continue }
-      distance = spots[behind].depth - spots[ahead].depth - groups[ahead].length
-      if distance < wanted and spacing.is_frightening(groups[ahead], groups[behind]) {
-        found.push(Crowding { ahead, behind, distance, wanted })
-      }
+      if not spacing.is_frightening(groups[ahead], groups[behind]) { continue }
+      distance = closest_approach(streets, spots[ahead], groups[ahead].length, spots[behind])
+      if distance < wanted { found.push(Crowding { ahead, behind, distance, wanted }) }
     }
   }
 
   found
 }
 
+// Returns the meters of road between a spot and a group of this length that leaves ahead of it.
+fn closest_approach(streets: [Street], ahead: Spot, length: Int, behind: Spot) -> Int {
+  if ahead.street == behind.street { return behind.depth - ahead.depth - length }
+
+  // The group marches past the end of the spot's street, unless it joins the route further on.
+  behind.depth + max(streets[behind.street].junction - streets[ahead.street].junction, 0)
+}
+
 // The list has just the pairs that are too close, each once and with its true distance.
-pub spec fn lists_crowding(wanted: Int, groups: [Group], spots: [Spot], found: [Crowding]) -> Bool {
+pub spec fn lists_crowding(
+  wanted: Int,
+  groups: [Group],
+  streets: [Street],
+  spots: [Spot],
+  found: [Crowding],
+) -> Bool {
   spacing.has_no_repeats(found)
     and (every pair in found {
       pair.ahead < pair.behind < groups.size
-        and is_too_close(wanted, groups, spots, pair.ahead, pair.behind)
-        and pair.distance == meters_between(groups, spots, pair.ahead, pair.behind)
+        and is_too_close(wanted, groups, streets, spots, pair.ahead, pair.behind)
+        and pair.distance == meters_between(groups, streets, spots, pair.ahead, pair.behind)
     })
     and (every behind in 0..groups.size {
       every ahead in 0..behind {
-        is_listed_if_close(wanted, groups, spots, found, ahead, behind)
+        is_listed_if_close(wanted, groups, streets, spots, found, ahead, behind)
       }
     })
 }
 
-spec fn meters_between(groups: [Group], spots: [Spot], ahead: Int, behind: Int) -> Int {
-  spots[behind].depth - (spots[ahead].depth + groups[ahead].length)
+spec fn meters_between(
+  groups: [Group],
+  streets: [Street],
+  spots: [Spot],
+  ahead: Int,
+  behind: Int,
+) -> Int {
+  (a, b) = (spots[ahead], spots[behind])
+  if a.street == b.street { return b.depth - (a.depth + groups[ahead].length) }
+
+  // The earlier group is nearest at the junction where their ways meet.
+  meeting = min(streets[a.street].junction, streets[b.street].junction)
+  b.depth + streets[b.street].junction - meeting
 }
 
-spec fn is_too_close(wanted: Int, groups: [Group], spots: [Spot], ahead: Int, behind: Int) -> Bool {
+spec fn is_too_close(
+  wanted: Int,
+  groups: [Group],
+  streets: [Street],
+  spots: [Spot],
+  ahead: Int,
+  behind: Int,
+) -> Bool {
   (groups[ahead].kind == :band or groups[behind].kind == :band)
     and (groups[ahead].is_nervous or groups[behind].is_nervous)
-    and spots[ahead].street == spots[behind].street
-    and meters_between(groups, spots, ahead, behind) < wanted
+    and meters_between(groups, streets, spots, ahead, behind) < wanted
 }
 
 spec fn is_listed_if_close(
   wanted: Int,
   groups: [Group],
+  streets: [Street],
   spots: [Spot],
   found: [Crowding],
   ahead: Int,
   behind: Int,
 ) -> Bool {
-  not is_too_close(wanted, groups, spots, ahead, behind)
+  not is_too_close(wanted, groups, streets, spots, ahead, behind)
     or found.any(pair => pair.ahead == ahead and pair.behind == behind)
 }
