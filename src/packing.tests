@@ -70,3 +70,19 @@ test "trading never returns an overfull street" (
     expect fits(lengths, rooms, streets)
   }
 }
+
+test "streets are filled when the lengths are multiples of 5, or all but one are" {
+  fives = [
+    37, 24, 42, 38, 51, 32, 29, 30, 23, 27, 24, 52, 39, 38, 29, 11, 47, 20, 48, 49, 15, 34, 57, 20,
+    43, 45, 60, 38, 44, 41, 30,
+  ]
+
+  fives_of_room = [15, 77, 71, 37, 82, 11, 64, 45, 24, 30, 42, 38, 107, 58, 94, 68, 71, 76, 49, 58]
+  var lengths = fives.map(count => 5 * count), rooms = fives_of_room.map(count => 5 * count)
+  if each(false, true) {
+    lengths.push(7)
+    rooms[0] += 7
+  }
+
+  expect pack(lengths, rooms) is :packed(streets) and fits(lengths, rooms, streets)
+}
