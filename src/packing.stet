@@ -11,16 +11,21 @@ pub type Outcome =
   | impossible
   | undecided  // The search ran out of steps.
 
-pub fn pack(lengths: [Int], rooms: [Int]) -> Outcome {
+pub fn pack(
+  lengths: [Int],
+  rooms: [Int],
+  steps: Int = exhaustive_steps,
+  trades: Int = max_trades,
+) -> Outcome {
   // Lengths are often round numbers. If all are multiples of 5, a street of 99 m only holds 95.
   var unit = 0
   for length in lengths { unit = unit.gcd(length) }
   if unit == 0 { return :packed([]) }
   usable = rooms.map(room => room - room % unit)
 
-  outcome = try_every_packing(lengths, usable, exhaustive_steps)
+  outcome = try_every_packing(lengths, usable, steps)
   if outcome != :undecided { return outcome }
-  :packed(trading.find_packing(lengths, usable, max_trades) else return :undecided)
+  :packed(trading.find_packing(lengths, usable, trades) else return :undecided)
 }
 
 fn try_every_packing(lengths: [Int], rooms: [Int], steps: Int) -> Outcome {

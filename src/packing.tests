@@ -86,3 +86,29 @@ test "streets are filled when the lengths are multiples of 5, or all but one are
 
   expect pack(lengths, rooms) is :packed(streets) and fits(lengths, rooms, streets)
 }
+
+// Returns lengths that are multiples of `unit`, and streets that one or two of them fill exactly.
+fn exact_fit(seed: u32, streets: Int, unit: Int) -> (List<Int>, List<Int>) {
+  var rng = random.new(seed)
+  loads = List.filled_by(streets, _ => List.filled_by(rng.between(1, 2), _ => rng.between(10, 60)))
+  (loads.flat_map(load => load.map(count => unit * count)), loads.map(load => unit * load.sum()))
+}
+
+// With no steps for the exhaustive search, these two tests reach trading on small cases.
+test "the unit that lengths are measured in makes no difference" (seed: u32) {
+  (lengths, rooms) = exact_fit(seed, streets: 6, unit: 1)
+  (scaled_lengths, scaled_rooms) = exact_fit(seed, streets: 6, unit: 2 + Int(seed) % 49)
+  expect pack(scaled_lengths, scaled_rooms, steps: 0, trades: 20_000)
+    == pack(lengths, rooms, steps: 0, trades: 20_000)
+}
+
+test "an exact fit is found however round the lengths are, even beside one that isn't" {
+  unit = each(1, 2, 5, 10, 25)
+  for seed in 0..20 {
+    (round_lengths, round_rooms) = exact_fit(u32(seed), streets: 8, unit: unit)
+    lengths = round_lengths + [7]
+    rooms = [round_rooms[0] + 7] + round_rooms[1..]
+    expect pack(lengths, rooms, steps: 0, trades: 1_000_000) is :packed(streets)
+      and fits(lengths, rooms, streets)
+  }
+}
