@@ -56,7 +56,7 @@ The column moves at its slowest group's pace. Of the orders that keep the ranks 
 program looks for the best spaced: each pair that's too close costs the square of the meters that
 it lacks, times four if it has nervous horses. It warns of any pair that's still too close, and says
 whether a better order has been ruled out. A hundred groups take about a second, and a thousand
-about ten.
+about ten. Streets with next to no room to spare can add ten seconds more.
 
 | Exit code | Meaning |
 |-|-|

@@ -2,7 +2,7 @@
 // in lengths: `lengths` are the groups', and `rooms` the streets'.
 import ./trading
 
-// Each is a few seconds' work at most.
+// Each is a second or two's work, and trading makes up to four attempts.
 const exhaustive_steps = 200_000_000
 const max_trades = 50_000_000
 
@@ -17,15 +17,17 @@ pub fn pack(
   steps: Int = exhaustive_steps,
   trades: Int = max_trades,
 ) -> Outcome {
-  // Lengths are often round numbers. If all are multiples of 5, a street of 99 m only holds 95.
+  // Lengths are often round numbers, so the searches count in the largest unit that divides them
+  // all. If that's 5 m, a street of 99 m holds 19.
   var unit = 0
   for length in lengths { unit = unit.gcd(length) }
   if unit == 0 { return :packed([]) }
-  usable = rooms.map(room => room - room % unit)
+  needed = lengths.map(length => length / unit)
+  usable = rooms.map(room => room / unit)
 
-  outcome = try_every_packing(lengths, usable, steps)
+  outcome = try_every_packing(needed, usable, steps)
   if outcome != :undecided { return outcome }
-  :packed(trading.find_packing(lengths, usable, trades) else return :undecided)
+  :packed(trading.find_packing(needed, usable, trades) else return :undecided)
 }
 
 fn try_every_packing(lengths: [Int], rooms: [Int], steps: Int) -> Outcome {

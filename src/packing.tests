@@ -72,6 +72,7 @@ test "trading never returns an overfull street" (
 }
 
 test "streets are filled when the lengths are multiples of 5, or all but one are" {
+  set_time_limit(120s)
   fives = [
     37, 24, 42, 38, 51, 32, 29, 30, 23, 27, 24, 52, 39, 38, 29, 11, 47, 20, 48, 49, 15, 34, 57, 20,
     43, 45, 60, 38, 44, 41, 30,
@@ -111,4 +112,13 @@ test "an exact fit is found however round the lengths are, even beside one that 
     expect pack(lengths, rooms, steps: 0, trades: 1_000_000) is :packed(streets)
       and fits(lengths, rooms, streets)
   }
+}
+
+test "trading fills two hundred streets, which setbacks would keep from settling" {
+  var rng = random.new(3)
+  lengths = List.filled_by(700, _ => 5 * rng.between(2, 30))
+  rooms = lengths.chunks(7).map(chunk => chunk[..2].sum())
+    + lengths.chunks(7).map(chunk => chunk[2..].sum())
+  expect pack(lengths, rooms, steps: 0, trades: 5_000_000) is :packed(streets)
+    and fits(lengths, rooms, streets)
 }

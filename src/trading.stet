@@ -5,10 +5,21 @@ import random
 // A street that may hold too much for now, in which case its room is negative.
 data Load { groups: List<Size> = [], room: Int }
 
-// Returns each group's street, or none if it finds no packing in this many trades.
+// Returns each group's street, or none if it finds no packing. Each attempt has this many trades.
 pub fn find_packing(lengths: [Int], rooms: [Int], trades: Int) -> List<Size>? {
   require rooms.size >= 2
 
+  // Small setbacks suit most cases, and hundreds of streets may only settle with none. But where
+  // the groups are few or their lengths mostly round, there may be no small one to take.
+  for setback in [1, 0, 5, 25] {
+    if attempt(lengths, rooms, trades, setback) is some(streets) { return streets }
+  }
+
+  none
+}
+
+// `setback` is the most that one trade may add to the overflow.
+fn attempt(lengths: [Int], rooms: [Int], trades: Int, setback: Int) -> List<Size>? {
   var loads = rooms.map(room => Load { room }), rng = random.new(1)
   for group in List.filled_by(lengths.size, at => Size(at)).sorted_by(at => -lengths[at]) {
     roomiest = loads.find_max_by(load => load.room) else panic("there are streets")
@@ -21,7 +32,9 @@ pub fn find_packing(lengths: [Int], rooms: [Int], trades: Int) -> List<Size>? {
     if excess == 0 { break }
     first = rng.below(loads.size)
     second = (first + 1 + rng.below(loads.size - 1)) % loads.size
-    loads.edit_two(first, second, (a, b) => { excess += trade(edit rng, lengths, edit a, edit b) })
+    loads.edit_two(first, second, (a, b) => {
+      excess += trade(edit rng, lengths, setback, edit a, edit b)
+    })
   }
 
   if excess > 0 { return none }
@@ -36,7 +49,7 @@ pub fn find_packing(lengths: [Int], rooms: [Int], trades: Int) -> List<Size>? {
 fn overflow(room: Int) -> Int { max(-room, 0) }
 
 // Offers a few groups from each street to the other, and returns the change in their overflow.
-fn trade(edit rng: random.Rng, lengths: [Int], edit a: Load, edit b: Load) -> Int {
+fn trade(edit rng: random.Rng, lengths: [Int], setback: Int, edit a: Load, edit b: Load) -> Int {
   kept_by_a = a.offer(edit rng)
   kept_by_b = b.offer(edit rng)
   shift = a.groups[kept_by_a..].sum(group => lengths[group])
@@ -44,7 +57,7 @@ fn trade(edit rng: random.Rng, lengths: [Int], edit a: Load, edit b: Load) -> In
   change = overflow(a.room + shift) + overflow(b.room - shift) - overflow(a.room) - overflow(b.room)
 
   // Trades that change nothing keep the search moving, and a rare bad one gets it out of a rut.
-  if change > 0 and not (change == 1 and rng.chance(0.001)) { return 0 }
+  if change > 0 and not (change <= setback and rng.chance(0.001)) { return 0 }
 
   from_a = a.groups.split_off(kept_by_a)
   a.groups.append(b.groups.split_off(kept_by_b))
