@@ -46,7 +46,7 @@ pub fn make(ceremony: Ceremony) -> Plan {
 
   pace = cues.column_pace(groups)
   timed = cues.schedule(groups, ceremony.streets, offsets, spots, pace)
-  Plan {
+  plan = Plan {
     pace,
     crowding,
     street_crowding,
@@ -57,6 +57,12 @@ pub fn make(ceremony: Ceremony) -> Plan {
     spots,
     cues: timed,
   }
+
+  // Taken in one piece, the proof is too long for the search to find reliably.
+  prove is_ordered(ceremony, plan)
+  prove is_timed(ceremony, plan)
+  prove is_warned(ceremony, plan)
+  plan
 }
 
 // All that's proved of a plan. Nothing may be printed from a plan that isn't sound.
