@@ -2,6 +2,15 @@
 
 ## Open questions about the spec
 
+- **Is a warning enough when a band and nervous horses pass close during assembly?** Taken as yes:
+  the marshal is told to keep the band silent there. Streets are chosen only to keep the two out of
+  the same one, so horses may stand at the very junction that a band passes. The alternative is to
+  choose streets by that distance too, at the cost of using those further from the start line.
+- **May a band be put too near nervous horses, to keep it further from another band?** Taken as yes,
+  with a warning, if the score in README.md is better that way. The alternative is that horses
+  always come first.
+- **Must two bands be apart before both are in the column?** Taken as no: a band may wait beside
+  another, or march past one that's waiting, with no warning.
 - **Does a household rule overrule rank?** Taken as no: both are "the given precedence", so a rule
   that contradicts the ranks is refused, with the reason. To exempt a group, leave out its rank.
 - **What if precedence leaves no well-spaced order?** The plan is still printed, with a warning for
@@ -12,7 +21,8 @@
   street, in single file, and leaves by the end that meets the route.
 - **May `gap` be less than the column marches in two seconds,** about 2 m at a walk? Taken as yes, and
   there's no warning. Cues are whole seconds, so such a gap can't be kept by the clock alone: a
-  group may have to check its step for the one ahead, for under two seconds.
+  group may have to check its step for the one ahead, for under two seconds. With no gap, one that
+  didn't could run about 2 m into it. The alternative is to warn of such a gap, or refuse it.
 
 ## Rules that must always hold
 
@@ -22,8 +32,8 @@
 4. No street holds more meters of procession than it has.
 5. Every cue leaves the group time to reach its place at its own pace, and isn't so early that it
    has to stop and wait. That goes for the pace on its card too.
-6. Nobody is left unaware that a band is too close to another band or to nervous horses, and no
-   warning is false.
+6. Nobody is left unaware that a band is too close to another band in the column, or to nervous
+   horses at any time from the assembly on. No warning is false.
 7. The marshal is only told that something is impossible when it is.
 8. The cards, the cue sheet and the map all show the one plan.
 

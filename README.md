@@ -55,8 +55,11 @@ Distances are whole meters and paces are whole meters a minute, each up to 1,000
 The column moves at its slowest group's pace. Of the orders that keep the ranks and rules, the
 program looks for the best spaced: each pair that's too close costs the square of the meters that
 it lacks, times four if it has nervous horses. It warns of any pair that's still too close, and says
-whether a better order has been ruled out. A hundred groups take about a second, and a thousand
-about ten. Streets with next to no room to spare can add ten seconds more.
+whether a better order has been ruled out. It also warns if a band and nervous horses come too close
+while one of them is still in its street.
+
+A hundred groups take about a second, and a thousand about ten. Streets with next to no room to
+spare can add ten seconds more.
 
 | Exit code | Meaning |
 |-|-|
@@ -89,7 +92,8 @@ about ten. Streets with next to no room to spare can add ten seconds more.
 - A time's hours, minutes, seconds and days add up to the moment that's meant.
 
 The proofs stop there. The words, the digits and the layout are only tested, and so is the choice of
-which of the plan's numbers goes in each other place on the page.
+which of the plan's numbers goes in each other place on the page. That the report shows every
+warning in the plan is only tested too.
 
 **Proved,** of two refusals: when a group is said to be too long for every street, or the groups too
 long for all the streets together, that's so.
