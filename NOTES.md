@@ -9,16 +9,6 @@
 - **May a band be put too near nervous horses, to keep it further from another band?** Taken as yes,
   with a warning, if the score in README.md is better that way. The alternative is that horses
   always come first.
-- **Must two bands be apart before both are in the column?** Taken as no: a band may wait beside
-  another, or march past one that's waiting, with no warning.
-- **Does a household rule overrule rank?** Taken as no: both are "the given precedence", so a rule
-  that contradicts the ranks is refused, with the reason. To exempt a group, leave out its rank.
-- **What if precedence leaves no well-spaced order?** The plan is still printed, with a warning for
-  each pair that is too close. The column isn't stretched with empty road to make up the distance.
-- **What is a group's pace?** Taken as the fastest that it may be asked to go. It can go slower, and
-  has to, since one column can only move at the pace of its slowest group.
-- **Do streets differ in anything but length and position?** Taken as no: any group can wait in any
-  street, in single file, and leaves by the end that meets the route.
 - **May `gap` be less than the column marches in two seconds,** about 2 m at a walk? Taken as yes, and
   there's no warning. Cues are whole seconds, so such a gap can't be kept by the clock alone: a
   group may have to check its step for the one ahead, for under two seconds. With no gap, one that
@@ -41,6 +31,15 @@
 
 - If the groups are well spaced in the order listed, once sorted by precedence, that order is kept.
   Otherwise any group may move as far as its rank and the rules allow.
+- A household rule doesn't overrule rank: one that contradicts the ranks is refused, with the
+  reason. To exempt a group, leave out its rank.
+- If precedence leaves no well-spaced order, the plan is still printed, with a warning for each pair
+  that's too close. The column isn't stretched with empty road to make up the distance.
+- Two bands need only be apart once both are in the column. A band may wait beside another, or march
+  past one that's waiting, with no warning.
+- A group's pace is the fastest that it may be asked to go.
+- Streets differ only in length and position. Any group can wait in any street, in single file, and
+  leaves by the end that meets the route.
 - The same file always gives the same plan.
 - Streets fill from the one nearest the start line, unless room is too tight for that.
 - Bands and nervous horses are put in different streets where a move or a swap allows it. There's a
