@@ -9,10 +9,6 @@
 - **May a band be put too near nervous horses, to keep it further from another band?** Taken as yes,
   with a warning, if the score in README.md is better that way. The alternative is that horses
   always come first.
-- **May `gap` be less than the column marches in two seconds,** about 2 m at a walk? Taken as yes, and
-  there's no warning. Cues are whole seconds, so such a gap can't be kept by the clock alone: a
-  group may have to check its step for the one ahead, for under two seconds. With no gap, one that
-  didn't could run about 2 m into it. The alternative is to warn of such a gap, or refuse it.
 
 ## Rules that must always hold
 
@@ -50,6 +46,8 @@
   takes to end the walk in the right second, as in `53.3 m/min`.
 - Times are whole seconds, rounded toward being early. So a gap can be off by a second's march if
   groups turn by the clock, or by two if they keep their cards' paces and turn when they get there.
+- With two groups or more, a `gap` under two seconds' march gets the last warning, and the plan is
+  made as usual. A gap of exactly two seconds' march gets none.
 - A time on another day than the start says so, as in `23:59:10 (1 day before)`.
 - The front group of a street steps off in the second that its place passes, and nobody behind it
   leaves sooner. So if `gap` is under a second's march, a group that leaves with it may reach the

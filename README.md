@@ -56,7 +56,8 @@ The column moves at its slowest group's pace. Of the orders that keep the ranks 
 program looks for the best spaced: each pair that's too close costs the square of the meters that
 it lacks, times four if it has nervous horses. It warns of any pair that's still too close, and says
 whether a better order has been ruled out. It also warns if a band and nervous horses come too close
-while one of them is still in its street.
+while one of them is still in its street, and if `gap` is under two seconds' march, which cues in
+whole seconds can't keep.
 
 A hundred groups take about a second, and a thousand about ten. Streets with next to no room to
 spare can add ten seconds more.
@@ -106,8 +107,8 @@ long for all the streets together, that's so.
 - Reading the file, and the printed sheets. Random ceremonies are written as files and planned, and
   their warnings, order of march, map, cue sheet and cards are read back from the text. Those are
   checked against the file, each other and the rules above.
-- That groups who follow their printed cards don't run into each other, if `gap` is at least two
-  seconds' march. The rehearsal tries smaller gaps too, down to 0, where a group may have to check
+- That groups who follow their printed cards don't run into each other, unless the plan warns that
+  `gap` is too small. The rehearsal tries such gaps too, down to 0, where a group may have to check
   its step for the one ahead, for under two seconds.
 - That a band and nervous horses who follow their cards never come too close without a warning, give
   or take two seconds' march.

@@ -3,6 +3,9 @@ import server/scenarios { CommandResult, run_command, start_command }
 
 const jubilee: [u8] = embed "../examples/jubilee.json"
 
+// Each NAME.json is a ceremony, and NAME.txt is all that the owner expects it to print.
+const cases = embed "cases/"
+
 const small = """
   \{
     "title": "Small Parade",
@@ -74,6 +77,22 @@ test "the whole output for a small parade" with scenarios {
   with_tool(() => {
     expect run_command("small.json") == CommandResult { stdout: expected }
   })
+}
+
+fn case_file(name: Str) -> Text {
+  (_, contents) = cases.first_where(file => file.0 == name) else panic("there's no {name}")
+  contents.utf8_lossy()
+}
+
+fn check_case(name: Str) {
+  with_tool(() => {
+    expect run_command("", input: case_file("{name}.json"))
+      == CommandResult { stdout: case_file("{name}.txt") }
+  })
+}
+
+test "a gap is warned of only if it's under two seconds' march" with scenarios {
+  check_case(each("small_gap", "two_second_gap"))
 }
 
 test "the example's column is well spaced, and its one warning is of a waiting band" {

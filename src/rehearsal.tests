@@ -61,10 +61,11 @@ const rounding = 1e-6  // meters
 fn rehearse(printed: Printout, habit: Habit) {
   all = tracks(printed, habit)
   gap = F64(printed.ceremony.spacing.gap)
+  is_warned = printed.sheet("Warnings").any(line => line.ends_with("check their step."))
   for place, behind in all {
-    // With a gap of two seconds' march or more, nobody touches. With less, whole seconds can leave
-    // a group waiting on the one ahead, for no longer than the gap falls short by.
-    wait = max(2.0 - gap / behind.pace, 0.0)
+    // Nobody touches unless the plan warns of its gap. If it does, whole seconds can leave a group
+    // waiting on the one ahead, for no longer than the gap falls short of two seconds' march.
+    wait = if is_warned { max(2.0 - gap / behind.pace, 0.0) } else { 0.0 }
     for ahead in all[..place].filter(other => other.street == behind.street) {
       // Nobody changes pace between these times, so the two are closest at one of them.
       for time in [ahead.leave - wait, ahead.turn - wait, behind.leave, behind.turn] {

@@ -10,7 +10,8 @@ pub fn render(ceremony: Ceremony, plan: Plan) -> Text {
   proved require plans.is_sound(ceremony, plan)
 
   var sections: List<Text> = [summary(ceremony, plan)]
-  warnings = marching_warnings(plan) + waiting_warnings(ceremony, plan)
+  var warnings = marching_warnings(plan) + waiting_warnings(ceremony, plan)
+  if gap_warning(ceremony, plan) is some(warning) { warnings.push(warning) }
   if not warnings.is_empty() {
     sections.push(heading("Warnings") + warnings.map(warning => "! {warning}\n").join(""))
   }
@@ -63,4 +64,11 @@ fn waiting_warnings(ceremony: Ceremony, plan: Plan) -> List<Text> {
 
     "{danger} in {street.name}. Keep the band silent there."
   })
+}
+
+// Cues are whole seconds, so a group that obeys its card can gain up to two on the one ahead.
+fn gap_warning(ceremony: Ceremony, plan: Plan) -> Text? {
+  gap = ceremony.spacing.gap
+  if plan.groups.size < 2 or gap * 60 >= 2 * plan.pace { return none }
+  "A gap of {meters(gap)} is under two seconds' march, so groups may have to check their step."
 }

@@ -1,3 +1,4 @@
+import ./ceremony { Group, Spacing }
 import ./samples { band, ceremony_of, nervous_horses, street, walkers }
 
 test "a pair that's too close is warned of" {
@@ -77,4 +78,27 @@ test "an order isn't called the best if a better one wasn't ruled out" {
   printed = render(ceremony, Plan { ..plans.make(ceremony), is_best_order: false })
   expect printed.contains("! This is the best-spaced order that was found. There were too many")
   expect not printed.contains("No order that keeps")
+}
+
+test "a small gap is warned of last, if any group has another to follow" {
+  spacing = Spacing { gap: 0 }
+  pair = Ceremony { ..ceremony_of([nervous_horses("Greys"), band("Pipes")]), spacing }
+  expect render(pair, plans.make(pair)).contains("""
+    ========
+    ! No. 2 Pipes marches 0 m behind No. 1 Greys, and should be 100 m away.
+    ! No order that keeps the precedence is better spaced.
+    ! No. 2 Pipes waits 0 m behind No. 1 Greys in Mall. Keep the band silent there.
+    ! A gap of 0 m is under two seconds' march, so groups may have to check their step.
+
+
+    """)
+
+  alone = Ceremony { ..ceremony_of([band("Pipes")]), spacing }
+  expect not render(alone, plans.make(alone)).contains("Warnings")
+}
+
+test "a gap is too small as soon as the column marches further in two seconds" {
+  pace = each(299, 300, 301)
+  ceremony = ceremony_of([Group { ..walkers("A"), pace }, Group { ..walkers("B"), pace: 900 }])
+  expect render(ceremony, plans.make(ceremony)).contains("! A gap of 10 m") == (pace == 301)
 }

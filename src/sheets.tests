@@ -198,6 +198,14 @@ fn warnings_due(printed: Printout) -> List<Text> {
     marching.push("! No order that keeps the precedence is better spaced.")
   }
 
+  two_seconds_march = F64(printed.pace()) / 30.0
+  if marchers.size >= 2 and F64(spacing.gap) < two_seconds_march {
+    waiting.push(
+      "! A gap of {spacing.gap.with_commas()} m is under two seconds' march, "
+        + "so groups may have to check their step."
+    )
+  }
+
   marching + waiting
 }
 
