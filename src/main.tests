@@ -91,6 +91,10 @@ fn check_case(name: Str) {
   })
 }
 
+test "a band isn't put near nervous horses to keep it from another band" with scenarios {
+  check_case(each("horses_before_bands", "horses_as_far_as_can_be"))
+}
+
 test "a gap is warned of only if it's under two seconds' march" with scenarios {
   check_case(each("small_gap", "two_second_gap"))
 }
