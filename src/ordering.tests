@@ -1,4 +1,5 @@
-import ./ceremony { Group }
+import random
+import ./ceremony { Group, Spacing }
 import ./parades { parade }
 import ./samples { Drawn, all_orders, band, ceremony_of, model_allows, nervous_horses, walkers }
 
@@ -6,29 +7,29 @@ fn names(ceremony: Ceremony) -> Text {
   choose(ceremony).order.map(group => ceremony.groups[group].name).join(" ")
 }
 
-// The score that README.md describes, worked out pair by pair.
-fn model_strain(ceremony: Ceremony, order: [Size]) -> Int {
+// The totals that README.md describes, worked out pair by pair: the horses', and then the bands'.
+fn model_strain(ceremony: Ceremony, order: [Size]) -> (Int, Int) {
   groups = order.map(group => ceremony.groups[group])
   spacing = ceremony.spacing
-  var total = 0
+  var for_horses = 0, for_bands = 0
   for i, ahead in groups {
     var distance: Int = spacing.gap
     for behind in groups[i + 1..] {
       bands = [ahead, behind].count(group => group.kind == :band)
       if bands == 2 and distance < spacing.between_bands {
-        total += (spacing.between_bands - distance).pow(2)
+        for_bands += (spacing.between_bands - distance).pow(2)
       }
 
       is_nervous = ahead.is_nervous or behind.is_nervous
       if bands == 1 and is_nervous and distance < spacing.band_to_nervous_horses {
-        total += 4 * (spacing.band_to_nervous_horses - distance).pow(2)
+        for_horses += (spacing.band_to_nervous_horses - distance).pow(2)
       }
 
       distance += behind.length + spacing.gap
     }
   }
 
-  total
+  (for_horses, for_bands)
 }
 
 test "an order that's well spaced as it's listed is kept" {
@@ -69,6 +70,47 @@ test "the best order is found whatever the gap and the distances that are asked 
     == model_strain(ceremony, choice.order)
 }
 
+// Bands, nervous horses and too few walkers to keep them all apart.
+fn crowded(seed: u32, count: Int) -> Ceremony {
+  var rng = random.new(seed)
+  ceremony_of(List.filled_by(count, at => {
+    (length, rank) = (rng.between(10, 90), if rng.chance(0.5) { rng.between(1, 4) } else { none })
+    match at % 5 {
+      0 | 1 => band("G{at}", length, rank)
+      2 => nervous_horses("G{at}", length, rank)
+      else => walkers("G{at}", length, rank)
+    }
+  }))
+}
+
+test "how far apart the bands should be makes no difference to the horses" (seed: u32) {
+  ceremony = crowded(seed, 7)
+  indifferent = Ceremony { ..ceremony, spacing: Spacing { between_bands: 0 } }
+  expect model_strain(ceremony, choose(ceremony).order).0
+    == model_strain(ceremony, choose(indifferent).order).0
+}
+
+test "horses come first in a column that's too long to search in full" {
+  // In each stretch, the horses are only clear of the bands if both short groups go between them.
+  var groups = List<Group>()
+  for at in 0..6 {
+    rank = 1 + 4 * at
+    groups.extend([
+      nervous_horses("H{at}", 20, rank),
+      band("A{at}", 30, rank + 1),
+      band("B{at}", 30, rank + 2),
+      walkers("V{at}", 35),
+      walkers("W{at}", 35),
+      walkers("X{at}", 150, rank + 3),
+    ])
+  }
+
+  ceremony = ceremony_of(groups)
+  choice = choose(ceremony)
+  expect model_allows(ceremony, choice.order)
+  expect model_strain(ceremony, choice.order) == (0, 6 * 140 * 140)
+}
+
 test "a search that's cut short doesn't call its order the best" {
   expect not choose(ceremony_of(List.filled_by(14, at => band("B{at}", 10 + at)))).is_best
 }
@@ -86,5 +128,5 @@ test "a long column with just enough walkers to part its bands is perfectly spac
   ceremony = ceremony_of(groups)
   choice = choose(ceremony)
   expect model_allows(ceremony, choice.order)
-  expect choice.is_best and model_strain(ceremony, choice.order) == 0
+  expect choice.is_best and model_strain(ceremony, choice.order) == (0, 0)
 }
