@@ -6,9 +6,6 @@
   the marshal is told to keep the band silent there. Streets are chosen only to keep the two out of
   the same one, so horses may stand at the very junction that a band passes. The alternative is to
   choose streets by that distance too, at the cost of using those further from the start line.
-- **May a band be put too near nervous horses, to keep it further from another band?** Taken as yes,
-  with a warning, if the score in README.md is better that way. The alternative is that horses
-  always come first.
 
 ## Rules that must always hold
 
@@ -22,6 +19,8 @@
    horses at any time from the assembly on. No warning is false.
 7. The marshal is only told that something is impossible when it is.
 8. The cards, the cue sheet and the map all show the one plan.
+9. No band is put nearer to nervous horses just to keep it from another band.
+10. Keeping horses and bands apart never breaks rules 2 to 4, and never costs a ceremony its plan.
 
 ## Other rules
 

@@ -54,10 +54,12 @@ Distances are whole meters and paces are whole meters a minute, each up to 1,000
 
 The column moves at its slowest group's pace. Of the orders that keep the ranks and rules, the
 program looks for the best spaced: each pair that's too close costs the square of the meters that
-it lacks, times four if it has nervous horses. It warns of any pair that's still too close, and says
-whether a better order has been ruled out. It also warns if a band and nervous horses come too close
-while one of them is still in its street, and if `gap` is under two seconds' march, which cues in
-whole seconds can't keep.
+it lacks. Horses come first, so the best order has the least total for pairs of a band and nervous
+horses, and the total for pairs of bands only decides between orders that tie on that.
+
+It warns of any pair that's still too close, and says whether a better order has been ruled out. It
+also warns if a band and nervous horses come too close while one of them is still in its street, and
+if `gap` is under two seconds' march, which cues in whole seconds can't keep.
 
 A hundred groups take about a second, and a thousand about ten. Streets with next to no room to
 spare can add ten seconds more.

@@ -35,6 +35,16 @@ pub fn fill_in_turn(groups: [Group], streets: [Street]) -> List<Size>? {
   assigned
 }
 
+// Does the same, but the groups take their turns in the order that their places are listed.
+pub fn fill_out_of_order(groups: [Group], streets: [Street], turns: [Size]) -> List<Size>? {
+  require turns.size == groups.size
+
+  by_turn = try fill_in_turn(turns.map(place => groups[place]), streets)
+  var assigned = List.filled(groups.size, Size(0))
+  for turn, place in turns { assigned[place] = by_turn[turn] }
+  assigned
+}
+
 // Moves and swaps groups for as long as that leaves fewer bands sharing a street with nervous
 // horses. Every street still has room afterward.
 pub fn part_bands_from_horses(groups: [Group], streets: [Street], edit assigned: [Size]) {

@@ -1,6 +1,6 @@
 import ./parades { parade }
 import ./parking
-import ./samples { band, nervous_horses, street }
+import ./samples { band, nervous_horses, street, walkers }
 
 // Counts the pairs of a band and nervous horses that share a street.
 fn model_clashes(groups: [Group], assigned: [Size]) -> Int {
@@ -38,6 +38,13 @@ fn neighbors(assigned: [Size], streets: Size) -> List<List<Size>> {
   }
 
   all
+}
+
+test "groups that don't fit in marching order may fit in another" {
+  groups = [walkers("A", 20), walkers("B", 30), walkers("C", 10)]
+  streets = [street("X", 40), street("Y", 20, 50)]
+  expect fill_in_turn(groups, streets) is none
+  expect fill_out_of_order(groups, streets, [1, 2, 0]) == [1, 0, 0]
 }
 
 test "a band moves to a street that has room, with nobody to swap with" {

@@ -2,7 +2,7 @@
 // move ever breaks the precedence.
 import random
 import ./blocks { Blocks }
-import ./strain { Candidate, Gauge }
+import ./strain { Candidate, Gauge, Strain }
 
 // Rearranges a stretch of the column. A slide takes the block at one end to the other.
 type Move = swap_ends | slide_back | slide_forward
@@ -18,9 +18,8 @@ pub fn improve(
   var rng = random.new(1), current = copy best, spent = 0
   budget = steps_per_block * column.count()
   hottest = F64(gauge.reach()).powi(2) / 4.0
-  while spent < budget and best.strain > 0 {
-    temperature = hottest.pow(1.0 - F64(spent) / F64(budget))  // It cools to 1.
-    tolerance = -temperature * (1.0 - rng.float()).ln()
+  while spent < budget and not best.strain.is_zero() {
+    (progress, luck) = (F64(spent) / F64(budget), rng.float())
     (front, back) = choose_stretch(edit rng, column.count())
     move = rng.choice(Move.all) else panic("there are moves")
     spent += back - front
@@ -31,16 +30,24 @@ pub fn improve(
     work_before = gauge.work
     strain_before = gauge.measure(current.order[from..to])
     move.apply(edit current.order[front..=back])
-    change = gauge.measure(current.order[from..to]) - strain_before
+    change = gauge.measure(current.order[from..to]).minus(strain_before)
     spent += gauge.work - work_before
 
-    if F64(change) <= tolerance {
-      current.strain += change
+    is_kept = change <= Strain {}
+      or (change.major == 0 and F64(change.minor) <= tolerance(hottest, progress, luck))
+    if is_kept {
+      current.strain = current.strain.plus(change)
       if current.strain < best.strain { best = copy current }
     } else {
       move.inverse().apply(edit current.order[front..=back])
     }
   }
+}
+
+// Returns how much strain a move may add. `progress` and `luck` are each from 0 to under 1.
+pub fn tolerance(hottest: F64, progress: F64, luck: F64) -> F64 {
+  temperature = hottest.pow(1.0 - progress)  // It cools to 1.
+  -temperature * (1.0 - luck).ln()
 }
 
 // Returns two places, in order. Most stretches are short, but any may be chosen.

@@ -1,9 +1,10 @@
 import ./samples { Drawn, model_allows }
+import ./strain { Goal }
 
 test "annealing keeps the precedence, and keeps count of the strain" (drawn: Drawn) {
   ceremony = drawn.ceremony()
   column = blocks.build(ceremony) catch _ { return }
-  var gauge = Gauge.new(ceremony, column)
+  var gauge = Gauge.new(ceremony, column, each(Goal.all))
   listed = List.filled_by(column.count(), block => Size(block))
   listed_strain = gauge.measure(listed)
 

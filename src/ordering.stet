@@ -1,22 +1,64 @@
 // Chooses the best-spaced order among those that keep the precedence.
 import ./annealing
 import ./blocks { Blocks }
-import ./ceremony { Ceremony }
+import ./ceremony { Ceremony, Spacing }
 import ./strain { Candidate, Gauge, Strain }
 
 // About a tenth of a second's work.
 const exhaustive_steps = 30_000_000
 
+// These add at most 40% to the annealing that finds the compromise.
+const steps_for_horses = 250_000  // for each block
+const steps_for_bands = 150_000
+
 pub data Choice {
-  order: List<Size>,  // indexes into the ceremony's groups
-  is_best: Bool,      // false if there were too many orders to rule out a better one
+  order: List<Size>,       // indexes into the ceremony's groups
+  is_best: Bool,           // false if there were too many orders to rule out a better one
+  compromise: List<Size>,  // the order that the search for this one began from
+}
+
+// Returns the groups' places in the chosen order, listed as the compromise has the groups.
+pub fn Choice.compromise_places(self) -> List<Size> {
+  var places = List.filled(@order.size, Size(0))
+  for place, group in @order { places[group] = place }
+  @compromise.map(group => places[group])
 }
 
 pub fn choose(ceremony: Ceremony) -> Choice {
   column = blocks.build(ceremony)
-  var gauge = Gauge.new(ceremony, column)
-  listed = List.filled_by(column.count(), block => Size(block))
-  var best = Candidate { order: listed, strain: gauge.measure(listed) }
+  (compromise, is_best_compromise) = find_compromise(ceremony, column)
+  var gauge = Gauge.new(ceremony, column, :horses_first)
+  var best = gauge.candidate(compromise), is_best = is_best_compromise
+
+  // If the best compromise leaves the horses alone, it's the best order too. If not, an exhaustive
+  // search is only worth trying at once where the last one finished.
+  if best.strain.major > 0 {
+    is_best = is_best and try_every_order(column, edit gauge, edit best)
+    if not is_best {
+      best = gauge.candidate(calm_horses(ceremony, column, best.order))
+      annealing.improve(column, edit gauge, edit best, steps_for_bands)
+      is_best = try_every_order(column, edit gauge, edit best)
+    }
+  }
+
+  Choice { order: column.groups_of(best.order), is_best, compromise: column.groups_of(compromise) }
+}
+
+// Returns an order that's better for the horses, or else the same one. Bands may end up side by
+// side, so that their own spacing can't hold the search back.
+fn calm_horses(ceremony: Ceremony, column: Blocks, order: [Size]) -> List<Size> {
+  horses_only = Ceremony { ..ceremony, spacing: Spacing { ..ceremony.spacing, between_bands: 0 } }
+  var gauge = Gauge.new(horses_only, column, :compromise)
+  var best = gauge.candidate(order)
+  annealing.improve(column, edit gauge, edit best, steps_for_horses)
+  best.order
+}
+
+// Weighs horses and bands together, which is the surest way to an order that spaces them all. Also
+// returns whether a better compromise was ruled out.
+fn find_compromise(ceremony: Ceremony, column: Blocks) -> (List<Size>, Bool) {
+  var gauge = Gauge.new(ceremony, column, :compromise)
+  var best = gauge.candidate(List.filled_by(column.count(), block => Size(block)))
   var is_best = try_every_order(column, edit gauge, edit best)
   if not is_best {
     annealing.improve(column, edit gauge, edit best)
@@ -25,7 +67,7 @@ pub fn choose(ceremony: Ceremony) -> Choice {
     is_best = try_every_order(column, edit gauge, edit best)
   }
 
-  Choice { order: column.groups_of(best.order), is_best }
+  (best.order, is_best)
 }
 
 // The first blocks of an order, in a branch-and-bound search.
@@ -38,7 +80,7 @@ type Prefix {
 // Improves on `best` if it can, and returns false if the steps ran out first.
 fn try_every_order(column: Blocks, edit gauge: Gauge, edit best: Candidate) -> Bool {
   var prefix = Prefix { waiting_for: column.predecessor_counts(), steps_left: exhaustive_steps }
-  prefix.extend(column, edit gauge, 0, edit best) or best.strain == 0
+  prefix.extend(column, edit gauge, Strain {}, edit best) or best.strain.is_zero()
 }
 
 fn Prefix.extend(
@@ -58,7 +100,7 @@ fn Prefix.extend(
     if @steps_left <= 0 { return false }
 
     work_before = gauge.work
-    extended = strain + gauge.push(block)
+    extended = strain.plus(gauge.push(block))
     @steps_left -= gauge.work - work_before
 
     // More blocks can only add strain, so a prefix that's already no better is dropped.

@@ -13,7 +13,9 @@ pub type NoRoom =
   | no_way_to_share
   | gave_up
 
-pub fn park(groups: [Group], streets: [Street]) -> List<Spot> {
+// `spare_turns` lists the groups' places in another order. If the search for room gives up, they
+// try taking their streets in that one.
+pub fn park(groups: [Group], streets: [Street], spare_turns: [Size]? = none) -> List<Spot> {
   claim if succeeds {
     is_parked(groups, streets, result)
       and is_nose_to_tail(groups, result)
@@ -33,7 +35,7 @@ pub fn park(groups: [Group], streets: [Street]) -> List<Spot> {
       and needed > available
   }
 
-  var assigned = assign(groups, streets)
+  var assigned = assign(groups, streets, spare_turns)
   allotment.part_bands_from_horses(groups, streets, edit assigned)
   line_up(groups, streets, assigned)
 }
@@ -128,7 +130,7 @@ fn line_up(groups: [Group], streets: [Street], assigned: [Size]) -> List<Spot> {
 }
 
 // Returns each group's street.
-fn assign(groups: [Group], streets: [Street]) -> List<Size> {
+fn assign(groups: [Group], streets: [Street], spare_turns: [Size]?) -> List<Size> {
   for group in groups {
     if streets.all(street => street.length < group.length) {
       fail NoRoom.group_too_long(group.name, group.length)
@@ -143,6 +145,9 @@ fn assign(groups: [Group], streets: [Street]) -> List<Size> {
   match packing.pack(lengths, rooms) {
     :packed(assigned) => assigned
     :impossible => fail NoRoom.no_way_to_share
-    :undecided => fail NoRoom.gave_up
+    :undecided => {
+      turns = spare_turns else fail NoRoom.gave_up
+      allotment.fill_out_of_order(groups, streets, turns) else fail NoRoom.gave_up
+    }
   }
 }

@@ -30,7 +30,9 @@ pub fn make(ceremony: Ceremony) -> Plan {
   groups = order.map(group => ceremony.groups[group])
   offsets = spacing.offsets(groups, ceremony.spacing.gap)
   crowding = spacing.find_crowding(ceremony.spacing, groups, offsets)
-  spots = parking.park(groups, ceremony.streets)
+
+  // Tight streets may only be easy to fill in the order from before horses were put first.
+  spots = parking.park(groups, ceremony.streets, choice.compromise_places())
   street_crowding =
     waiting.find_crowding(ceremony.spacing.band_to_nervous_horses, groups, ceremony.streets, spots)
 

@@ -1,15 +1,39 @@
 // Scores an order of blocks by how badly it's spaced. Each pair that's too close adds the square of
 // the meters that it lacks, so two small shortfalls are better than one large one.
 import ./blocks { Blocks }
-import ./ceremony { Ceremony, Spacing }
+import ./ceremony { Ceremony, Distance, Spacing }
 
-pub type Strain = i128
+// The lesser strain is the one with the lesser `major`. `minor` only decides between ties.
+pub data Strain { major: i128 = 0, minor: i128 = 0 }
+
+pub Strain is Ordered
+
+pub fn Strain.plus(self, other: Strain) -> Strain {
+  Strain { major: @major + other.major, minor: @minor + other.minor }
+}
+
+pub fn Strain.minus(self, other: Strain) -> Strain {
+  Strain { major: @major - other.major, minor: @minor - other.minor }
+}
+
+pub fn Strain.is_zero(self) -> Bool { @major == 0 and @minor == 0 }
+
+// A frightened horse is a danger, where two tunes at once are only a nuisance. So orders are judged
+// by `horses_first`. A compromise between the two is only ever where the search for one begins.
+pub type Goal = horses_first | compromise
+
+// For the pairs of a band and nervous horses, and for the pairs of bands.
+data Totals { horses: i128 = 0, bands: i128 = 0 }
+
+fn Goal.weigh(self, totals: Totals) -> Strain {
+  match self {
+    :horses_first => Strain { major: totals.horses, minor: totals.bands }
+    :compromise => Strain { minor: 4 * totals.horses + totals.bands }
+  }
+}
 
 // An order of blocks that keeps the precedence, with its score.
 pub data Candidate { order: List<Size>, strain: Strain }
-
-// A frightened horse is a danger, where two tunes at once are only a nuisance.
-const horse_weight = 4
 
 // Where a band or a group of nervous horses is. No other group affects the score but by its length.
 data Mark { head: Int, tail: Int, is_band: Bool }
@@ -19,6 +43,7 @@ data Shape { span: Int, marks: List<Mark> }
 
 // A column that's scored as blocks join its tail.
 pub type Gauge {
+  goal: Goal,
   spacing: Spacing,
   shapes: List<Shape>,
   marks: List<Mark> = [],
@@ -26,9 +51,9 @@ pub type Gauge {
   pub readonly work: Int = 0,  // Searches count steps and not time, so that their results repeat.
 }
 
-pub fn Gauge.new(ceremony: Ceremony, blocks: Blocks) -> Gauge {
+pub fn Gauge.new(ceremony: Ceremony, blocks: Blocks, goal: Goal) -> Gauge {
   shapes = blocks.members.map(members => shape_of(ceremony, members))
-  Gauge { spacing: ceremony.spacing, shapes }
+  Gauge { goal, spacing: ceremony.spacing, shapes }
 }
 
 fn shape_of(ceremony: Ceremony, members: [Size]) -> Shape {
@@ -50,21 +75,33 @@ pub fn Gauge.reach(self) -> Int { max(@spacing.between_bands, @spacing.band_to_n
 
 // Adds a block at the tail, and returns the strain that it adds.
 pub fn Gauge.push(edit self, block: Size) -> Strain {
-  var added: Strain = 0
+  var totals = Totals {}
+  @add(block, edit totals)
+  @goal.weigh(totals)
+}
+
+inline fn Gauge.add(edit self, block: Size, edit totals: Totals) {
+  reach = @reach()
   for own in @shapes[block].marks {
     mark = Mark { ..own, head: @length + own.head, tail: @length + own.tail }
+    var horses = 0, bands = 0
     for ahead in reverse @marks {
       @work += 1
-      if mark.head - ahead.tail >= @reach() { break }
-      added += strain_between(@spacing, ahead, mark)
+      distance = mark.head - ahead.tail
+      if distance >= reach { break }
+
+      // Branches on the kinds would be slower, since they can't be predicted.
+      bands += Int(ahead.is_band and mark.is_band) * cost(@spacing.between_bands, distance)
+      horses += Int(ahead.is_band != mark.is_band) * cost(@spacing.band_to_nervous_horses, distance)
     }
 
+    totals.horses += horses
+    totals.bands += bands
     @marks.push(mark)
   }
 
   @length += @shapes[block].span
   @work += 1
-  added
 }
 
 // Takes away the block that was pushed last.
@@ -77,11 +114,15 @@ pub fn Gauge.pop(edit self, block: Size) {
 pub fn Gauge.measure(edit self, order: [Size]) -> Strain {
   require @length == 0
 
-  var total: Strain = 0
-  for block in order { total += @push(block) }
+  var totals = Totals {}
+  for block in order { @add(block, edit totals) }
   @marks.clear()
   @length = 0
-  total
+  @goal.weigh(totals)
+}
+
+pub fn Gauge.candidate(edit self, order: [Size]) -> Candidate {
+  Candidate { order: copy order, strain: @measure(order) }
 }
 
 // Returns the range of places that holds `front..=back` and every block within reach of it.
@@ -100,13 +141,8 @@ pub fn Gauge.surroundings(self, order: [Size], front: Size, back: Size) -> (Int,
   (from, to)
 }
 
-fn strain_between(spacing: Spacing, ahead: Mark, behind: Mark) -> Int {
-  distance = behind.head - ahead.tail
-  if ahead.is_band and behind.is_band {
-    max(spacing.between_bands - distance, 0).pow(2)
-  } else if ahead.is_band or behind.is_band {
-    horse_weight * max(spacing.band_to_nervous_horses - distance, 0).pow(2)
-  } else {
-    0
-  }
+// What a pair of groups adds to its total.
+pub fn cost(wanted: Distance, distance: Int) -> Int {
+  lacking = max(wanted - distance, 0)
+  lacking * lacking
 }
