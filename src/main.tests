@@ -95,17 +95,24 @@ test "a band isn't put near nervous horses to keep it from another band" with sc
   check_case(each("horses_before_bands", "horses_as_far_as_can_be"))
 }
 
+test "the streets keep a band as far from nervous horses as they can" with scenarios {
+  check_case(
+    each(
+      "band_passes_horses",
+      "horses_further_back",
+      "no_street_far_enough",
+      "streets_already_calm",
+    )
+  )
+}
+
 test "a gap is warned of only if it's under two seconds' march" with scenarios {
   check_case(each("small_gap", "two_second_gap"))
 }
 
-test "the example's column is well spaced, and its one warning is of a waiting band" {
+test "the example needs no warning" {
   ceremony = ceremony_file.parse(jubilee)
-  expect report.render(ceremony, plan.make(ceremony)).lines().filter(line => line.starts_with("!"))
-    == [
-      "! No. 6 Young Greys comes within 80 m of No. 9 Naval Band, which waits in Orchard Lane. "
-        + "Keep the band silent there.",
-    ]
+  expect not report.render(ceremony, plan.make(ceremony)).contains("Warnings")
 }
 
 test "the largest and smallest numbers can be planned" {
