@@ -1,0 +1,126 @@
+// Checks that the streets keep bands as far from nervous horses as any choice of streets would.
+import random
+import ./ceremony { Ceremony, Group, Street }
+import ./parades { parade }
+import ./parking
+import ./plan as plans { Plan }
+import ./samples { band, ceremony_of, nervous_horses, street, walkers }
+
+// The total that README.md describes, for groups in marching order and each one's street. It's none
+// if a street is overfull.
+fn model_total(ceremony: Ceremony, groups: [Group], assigned: [Size]) -> Int? {
+  var total = 0
+  for place, behind in groups {
+    home = ceremony.streets[assigned[place]]
+    var depth = 0
+    for other in 0..place {
+      if assigned[other] == assigned[place] { depth += groups[other].length }
+    }
+
+    if depth + behind.length > home.length { return none }
+
+    var between = depth
+    for other, ahead in groups[..place] {
+      is_together = assigned[other] == assigned[place]
+      if is_together { between -= ahead.length }
+      if not (ahead.kind == :band or behind.kind == :band) { continue }
+      if not (ahead.is_nervous or behind.is_nervous) { continue }
+
+      along_route = max(home.junction - ceremony.streets[assigned[other]].junction, 0)
+      distance = if is_together { between } else { depth + along_route }
+      total += max(ceremony.spacing.band_to_nervous_horses - distance, 0).pow(2)
+    }
+  }
+
+  total
+}
+
+// Tries every street for every group.
+fn model_least(ceremony: Ceremony, groups: [Group], edit assigned: List<Size>) -> Int? {
+  total = try model_total(ceremony, groups[..assigned.size], assigned)
+  if assigned.size == groups.size { return total }
+
+  var totals = List<Int>()
+  for street in 0..ceremony.streets.size {
+    assigned.push(street)
+    if model_least(ceremony, groups, edit assigned) is some(least) { totals.push(least) }
+    _ = assigned.pop()
+  }
+
+  totals.min()
+}
+
+fn total_of(ceremony: Ceremony, plan: Plan) -> Int {
+  model_total(ceremony, plan.groups, plan.spots.map(spot => spot.street))
+    else panic("no street is overfull")
+}
+
+fn expect_least(ceremony: Ceremony) {
+  plan = plans.make(ceremony)
+  var assigned = List<Size>()
+  expect model_least(ceremony, plan.groups, edit assigned) == total_of(ceremony, plan)
+}
+
+// Many bands and nervous horses in a fixed order, with streets that have up to `spare` meters over.
+fn crowded(seed: u32, groups: Int, streets: Int, spare: Int) -> Ceremony {
+  var rng = random.new(seed)
+  column = List.filled_by(groups, at => match rng.below(3) {
+    0 => band("G{at}", rng.between(10, 60), at + 1)
+    1 => nervous_horses("G{at}", rng.between(10, 60), at + 1)
+    else => walkers("G{at}", rng.between(10, 90), at + 1)
+  })
+
+  var rooms = List.filled_by(streets, _ => rng.between(1, spare))
+  for group in column { rooms[rng.below(streets)] += group.length }
+  Ceremony {
+    ..ceremony_of(column),
+    streets: List.filled_by(streets, at => street("S{at}", rooms[at], 20 * rng.below(4 * streets))),
+  }
+}
+
+test "no streets are safer for the horses, whatever the lengths and distances" (seed: u32) {
+  expect_least(parade(seed, most_groups: 8, most_streets: 4))
+}
+
+test "no streets are safer for the horses, however much room there is" (seed: u32) {
+  for spare in [1, 40, 300] { expect_least(crowded(seed, 7, 3, spare)) }
+}
+
+test "no streets are safer for ten groups in four streets" {
+  expect_least(crowded(each(1, 2, 3), 10, 4, 60))
+}
+
+test "streets that need no warning as they're first filled are kept" (seed: u32) {
+  for ceremony in parades.parades(seed) {
+    plan = plans.make(ceremony)
+    first = parking.park(plan.groups, ceremony.streets)
+    if model_total(ceremony, plan.groups, first.map(spot => spot.street)) == 0 {
+      expect plan.spots == first
+    }
+  }
+}
+
+test "the streets make no difference to the order" (seed: u32) {
+  ceremony = parade(seed, most_groups: 8, most_streets: 4)
+  roomy = Ceremony { ..ceremony, streets: [street("Mall", 1_000_000)] }
+  expect plans.make(ceremony).order == plans.make(roomy).order
+}
+
+test "a column with too many choices of street to try needs no warning if there's a way" {
+  // Each four groups fit a street, with the band 100 m from the route and from the horses.
+  var groups = List<Group>(), streets = List<Street>()
+  for at in 0..8 {
+    rank = 1 + 4 * at
+    groups.extend([
+      walkers("V{at}", 100, rank),
+      band("B{at}", 30, rank + 1),
+      walkers("W{at}", 100, rank + 2),
+      nervous_horses("H{at}", 20, rank + 3),
+    ])
+
+    streets.push(street("S{at}", 260, 10 * at))
+  }
+
+  ceremony = Ceremony { ..ceremony_of(groups), streets }
+  expect total_of(ceremony, plans.make(ceremony)) == 0
+}
