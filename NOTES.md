@@ -2,10 +2,7 @@
 
 ## Open questions about the spec
 
-- **Is a warning enough when a band and nervous horses pass close during assembly?** Taken as yes:
-  the marshal is told to keep the band silent there. Streets are chosen only to keep the two out of
-  the same one, so horses may stand at the very junction that a band passes. The alternative is to
-  choose streets by that distance too, at the cost of using those further from the start line.
+None.
 
 ## Rules that must always hold
 
@@ -36,10 +33,11 @@
 - Streets differ only in length and position. Any group can wait in any street, in single file, and
   leaves by the end that meets the route.
 - The same file always gives the same plan.
-- Streets fill from the one nearest the start line, unless room is too tight for that.
-- Bands and nervous horses are put in different streets where a move or a swap allows it. There's a
-  warning if one waits or passes within `band_to_nervous_horses` of where the other waits. That's
-  measured along the streets and the route.
+- Streets are first filled from the one nearest the start line, unless room is too tight for that,
+  with bands and nervous horses in different streets where a move or a swap allows it. They only
+  change after that if it's safer for the horses, and a tie isn't enough.
+- There's a warning if a band or nervous horses wait or pass within `band_to_nervous_horses` of
+  where the other waits. That's measured along the streets and the route.
 - If a slow group has to set off before a quicker one ahead of it in its street would, both leave
   together, and the quicker one's card gives it a slower pace. That pace has as many decimals as it
   takes to end the walk in the right second, as in `53.3 m/min`.

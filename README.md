@@ -57,9 +57,15 @@ program looks for the best spaced: each pair that's too close costs the square o
 it lacks. Horses come first, so the best order has the least total for pairs of a band and nervous
 horses, and the total for pairs of bands only decides between orders that tie on that.
 
-It warns of any pair that's still too close, and says whether a better order has been ruled out. It
-also warns if a band and nervous horses come too close while one of them is still in its street, and
-if `gap` is under two seconds' march, which cues in whole seconds can't keep.
+Then it fills the streets, and never changes the order for their sake. If a band and nervous horses
+would come too close while one of them is still in its street, it looks for the streets with the
+least total for such pairs, costed in the same way. So the two may share a street, and a street near
+the start line may stay empty. With up to ten groups and four streets it finds the very least, and
+with more it gives the best that it found.
+
+It warns of any pair that's still too close, in the column or the streets, and says whether a better
+order has been ruled out. It also warns if `gap` is under two seconds' march, which cues in whole
+seconds can't keep.
 
 A hundred groups take about a second, and a thousand about ten. Streets with next to no room to
 spare can add ten seconds more.

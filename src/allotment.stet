@@ -15,16 +15,19 @@ fn Occupancy.plus(self, group: Group, count: Int = 1) -> Occupancy {
   }
 }
 
+// Lists the streets from the start line back.
+pub fn nearest_first(streets: [Street]) -> List<Size> {
+  List.filled_by(streets.size, street => Size(street)).sorted_by(street => streets[street].junction)
+}
+
 // Each group in turn takes the street nearest the start line that has room. It passes over one
 // where a band and nervous horses would wait together, if it can. Returns none if one doesn't fit.
 pub fn fill_in_turn(groups: [Group], streets: [Street]) -> List<Size>? {
-  nearest_first = List
-    .filled_by(streets.size, street => Size(street))
-    .sorted_by(street => streets[street].junction)
+  choices = nearest_first(streets)
   var occupancies = streets.map(street => Occupancy { room: street.length })
   var assigned = List<Size>()
   for group in groups {
-    with_room = nearest_first.filter(street => occupancies[street].room >= group.length)
+    with_room = choices.filter(street => occupancies[street].room >= group.length)
     street = try with_room.min_by(
       street => occupancies[street].plus(group).clashes() - occupancies[street].clashes()
     )

@@ -16,12 +16,7 @@ pub type NoRoom =
 // `spare_turns` lists the groups' places in another order. If the search for room gives up, they
 // try taking their streets in that one.
 pub fn park(groups: [Group], streets: [Street], spare_turns: [Size]? = none) -> List<Spot> {
-  claim if succeeds {
-    is_parked(groups, streets, result)
-      and is_nose_to_tail(groups, result)
-      and is_closed_up(groups, result)
-      and overfills_no_street(groups, streets, result)
-  }
+  claim if succeeds { is_lined_up(groups, streets, result) }
 
   // These two refusals are true as they're worded.
   claim if fails NoRoom.group_too_long(name, length) {
@@ -38,6 +33,13 @@ pub fn park(groups: [Group], streets: [Street], spare_turns: [Size]? = none) -> 
   var assigned = assign(groups, streets, spare_turns)
   allotment.part_bands_from_horses(groups, streets, edit assigned)
   line_up(groups, streets, assigned)
+}
+
+pub spec fn is_lined_up(groups: [Group], streets: [Street], spots: [Spot]) -> Bool {
+  is_parked(groups, streets, spots)
+    and is_nose_to_tail(groups, spots)
+    and is_closed_up(groups, spots)
+    and overfills_no_street(groups, streets, spots)
 }
 
 // Each group is wholly inside a street, and wholly behind all there that march before it.
@@ -99,7 +101,7 @@ pub spec fn is_closed_up(groups: [Group], spots: [Spot]) -> Bool {
   }
 }
 
-fn line_up(groups: [Group], streets: [Street], assigned: [Size]) -> List<Spot> {
+pub fn line_up(groups: [Group], streets: [Street], assigned: [Size]) -> List<Spot> {
   claim is_parked(groups, streets, result)
   claim is_nose_to_tail(groups, result)
   claim is_closed_up(groups, result)

@@ -4,6 +4,7 @@ import ./cues { Cue }
 import ./ordering
 import ./parking { Spot }
 import ./precedence
+import ./reparking
 import ./spacing { Crowding }
 import ./waiting
 
@@ -32,9 +33,10 @@ pub fn make(ceremony: Ceremony) -> Plan {
   crowding = spacing.find_crowding(ceremony.spacing, groups, offsets)
 
   // Tight streets may only be easy to fill in the order from before horses were put first.
-  spots = parking.park(groups, ceremony.streets, choice.compromise_places())
-  street_crowding =
-    waiting.find_crowding(ceremony.spacing.band_to_nervous_horses, groups, ceremony.streets, spots)
+  first_spots = parking.park(groups, ceremony.streets, choice.compromise_places())
+  wanted = ceremony.spacing.band_to_nervous_horses
+  spots = reparking.improve(wanted, groups, ceremony.streets, first_spots)
+  street_crowding = waiting.find_crowding(wanted, groups, ceremony.streets, spots)
 
   // A group has at least the gap to fall back, between its street and the column.
   prove every behind in 0..groups.size {

@@ -42,7 +42,7 @@ test "a band that marches past waiting horses is warned of" {
   groups = [band("Pipes", 30), walkers("Guests", 200), nervous_horses("Greys", 20)]
   ceremony = Ceremony {
     ..ceremony_of(groups),
-    streets: [street("Mews", 20, 20), street("Mall", 300, 200)],
+    streets: [street("Mews", 20, 20), street("Mall", 230, 200)],
   }
 
   expect render(ceremony, plans.make(ceremony)).contains("""

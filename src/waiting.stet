@@ -3,6 +3,7 @@
 import ./ceremony { Distance, Group, Street }
 import ./parking { Spot }
 import ./spacing { Crowding }
+import ./strain
 
 // Returns each pair whose earlier group waits or passes under `wanted` from the later one's spot,
 // by their places in the column.
@@ -40,8 +41,17 @@ pub fn find_crowding(
   found
 }
 
+// Adds up the squares of the meters that those pairs lack.
+pub fn total_cost(wanted: Distance, groups: [Group], streets: [Street], spots: [Spot]) -> i128 {
+  require spots.size == groups.size
+  proved require every spot in spots { spot.street < streets.size }
+
+  find_crowding(wanted, groups, streets, spots)
+    .sum(pair => i128(strain.cost(wanted, pair.distance)))
+}
+
 // Returns the meters of road between a spot and a group of this length that leaves ahead of it.
-fn closest_approach(streets: [Street], ahead: Spot, length: Int, behind: Spot) -> Int {
+pub fn closest_approach(streets: [Street], ahead: Spot, length: Int, behind: Spot) -> Int {
   if ahead.street == behind.street { return behind.depth - ahead.depth - length }
 
   // The group marches past the end of the spot's street, unless it joins the route further on.

@@ -1,0 +1,89 @@
+// Groups in their streets, scored by how near that puts bands to nervous horses. A search can
+// change a few streets, and score just what that touches.
+import ./ceremony { Distance, Group, Street }
+import ./parking { Spot }
+import ./spacing
+import ./strain { cost }
+import ./waiting
+
+// Each group's street, with the total cost of the warnings that those need.
+pub data Proposal { assigned: List<Size>, total: i128 }
+
+// Groups are known by their places in the column.
+pub type Layout {
+  wanted: Distance,
+  pub readonly groups: [Group],
+  streets: [Street],
+  bands: List<Size>,
+  nervous: List<Size>,
+  pub readonly spots: List<Spot>,         // A spot means nothing until its group is in a street.
+  pub readonly queues: List<List<Size>>,  // each street's groups, from its junction back
+  pub readonly rooms: List<Int>,          // the meters that are free in each street
+}
+
+// The streets are empty at first.
+pub fn Layout.new(wanted: Distance, groups: [Group], streets: [Street]) -> Layout {
+  places = List.filled_by(groups.size, place => Size(place))
+  Layout {
+    wanted,
+    groups,
+    streets,
+    bands: places.filter(place => groups[place].kind == :band),
+    nervous: places.filter(place => groups[place].is_nervous),
+    spots: List.filled(groups.size, Spot { street: 0, depth: 0 }),
+    queues: List.filled(streets.size, List<Size>()),
+    rooms: streets.map(street => Int(street.length)),
+  }
+}
+
+pub fn Layout.assigned(self) -> List<Size> { @spots.map(spot => spot.street) }
+
+// Parks the group that's next in marching order, and returns the cost that it adds.
+pub fn Layout.push(edit self, place: Size, street: Size) -> i128 {
+  @spots[place] = Spot { street, depth: @streets[street].length - @rooms[street] }
+  @rooms[street] -= @groups[place].length
+  @queues[street].push(place)
+  @cost_of_waiting(@queues[street])
+}
+
+// Takes away the group that was pushed last.
+pub fn Layout.pop(edit self, place: Size) {
+  street = @spots[place].street
+  _ = @queues[street].pop()
+  @rooms[street] += @groups[place].length
+}
+
+// Returns the cost of the pairs whose later group is the last of these, at the front of a street.
+fn Layout.cost_of_waiting(self, queue: [Size]) -> i128 {
+  behind = queue[queue.size - 1]
+  if @rivals_of(behind).is_empty() { return 0 }
+
+  // Groups from other streets only come close to one that waits near its junction.
+  var total: i128 = 0
+  if @spots[behind].depth < @wanted {
+    for ahead in @rivals_of(behind) {
+      if ahead > behind { break }
+      total += cost(@wanted, @distance(ahead, behind))
+    }
+  } else {
+    for ahead in reverse queue[..queue.size - 1] {
+      distance = @distance(ahead, behind)
+      if distance >= @wanted { break }
+      if spacing.is_frightening(@groups[ahead], @groups[behind]) {
+        total += cost(@wanted, distance)
+      }
+    }
+  }
+
+  total
+}
+
+// Returns the groups that this one has to be kept from, in marching order.
+fn Layout.rivals_of(self, place: Size) -> [Size] {
+  if @groups[place].kind == :band { return @nervous }
+  if @groups[place].is_nervous { @bands } else { [] }
+}
+
+fn Layout.distance(self, ahead: Size, behind: Size) -> Int {
+  waiting.closest_approach(@streets, @spots[ahead], @groups[ahead].length, @spots[behind])
+}

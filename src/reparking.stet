@@ -1,0 +1,75 @@
+// Chooses other streets when the first choice puts a band too near nervous horses.
+import ./allotment
+import ./ceremony { Distance, Group, Street }
+import ./layout { Layout, Proposal }
+import ./parking { Spot }
+import ./waiting
+
+// Trying a street for a group costs a step for every group in the column. Ten groups in four
+// streets take at most 4 + 4^2 + … + 4^10 = 1,398,100 tries, so they're always searched in full.
+const exhaustive_steps = 14_000_000
+
+// Returns the spots that were found to need the least costly warnings.
+pub fn improve(wanted: Distance, groups: [Group], streets: [Street], spots: [Spot]) -> List<Spot> {
+  proved require parking.is_lined_up(groups, streets, spots)
+  claim parking.is_lined_up(groups, streets, result)
+
+  // Nobody moves unless that's safer for the horses, so spots that need no warning are kept.
+  claim result == spots
+    or waiting.total_cost(wanted, groups, streets, result)
+      < waiting.total_cost(wanted, groups, streets, spots)
+
+  total = waiting.total_cost(wanted, groups, streets, spots)
+  if total == 0 { return copy spots }
+
+  var best = Proposal { assigned: spots.map(spot => spot.street), total }
+  search(wanted, groups, streets, edit best)
+  found = parking.line_up(groups, streets, best.assigned)
+  if waiting.total_cost(wanted, groups, streets, found) < total { found } else { copy spots }
+}
+
+fn search(wanted: Distance, groups: [Group], streets: [Street], edit best: Proposal) {
+  _ = try_every_street(wanted, groups, streets, edit best)
+}
+
+// Improves on `best` if it can, and returns false if the steps ran out first. Of streets that are
+// equally safe, earlier groups get those nearer the start line.
+fn try_every_street(
+  wanted: Distance,
+  groups: [Group],
+  streets: [Street],
+  edit best: Proposal,
+) -> Bool {
+  var layout = Layout.new(wanted, groups, streets), steps_left = exhaustive_steps
+  park_rest(edit layout, allotment.nearest_first(streets), 0, 0, edit steps_left, edit best)
+}
+
+// The groups before `place` are parked, at a cost of `total`.
+fn park_rest(
+  edit layout: Layout,
+  choices: [Size],
+  place: Size,
+  total: i128,
+  edit steps_left: Int,
+  edit best: Proposal,
+) -> Bool {
+  // More groups can only add cost, so a beginning that's already no better is dropped.
+  if total >= best.total { return true }
+  if place == layout.groups.size {
+    best = Proposal { assigned: layout.assigned(), total }
+    return true
+  }
+
+  for street in choices {
+    steps_left -= layout.groups.size
+    if steps_left < 0 { return false }
+    if layout.rooms[street] < layout.groups[place].length { continue }
+
+    extended = total + layout.push(place, street)
+    is_finished = park_rest(edit layout, choices, place + 1, extended, edit steps_left, edit best)
+    layout.pop(place)
+    if not is_finished { return false }
+  }
+
+  true
+}
