@@ -16,9 +16,10 @@ pub type Layout {
   streets: [Street],
   bands: List<Size>,
   nervous: List<Size>,
-  pub readonly spots: List<Spot>,         // A spot means nothing until its group is in a street.
+  pub readonly spots: List<Spot>,  // A spot means nothing until its group is in a street.
   pub readonly queues: List<List<Size>>,  // each street's groups, from its junction back
-  pub readonly rooms: List<Int>,          // the meters that are free in each street
+  pub readonly rooms: List<Int>,  // the meters that are free in each street
+  pub readonly work: Int = 0,  // Searches count steps and not time, so that their results repeat.
 }
 
 // The streets are empty at first.
@@ -43,7 +44,7 @@ pub fn Layout.push(edit self, place: Size, street: Size) -> i128 {
   @spots[place] = Spot { street, depth: @streets[street].length - @rooms[street] }
   @rooms[street] -= @groups[place].length
   @queues[street].push(place)
-  @cost_of_waiting(@queues[street])
+  @cost_of_waiting(street, @queues[street].size - 1)
 }
 
 // Takes away the group that was pushed last.
@@ -53,20 +54,68 @@ pub fn Layout.pop(edit self, place: Size) {
   @rooms[street] += @groups[place].length
 }
 
-// Returns the cost of the pairs whose later group is the last of these, at the front of a street.
-fn Layout.cost_of_waiting(self, queue: [Size]) -> i128 {
-  behind = queue[queue.size - 1]
+// Sends each of these groups from street `a` to street `b`, or from `b` to `a`. Doing so again
+// undoes it.
+pub fn Layout.exchange(edit self, a: Size, b: Size, movers: [Size]) {
+  for mover in movers {
+    (from, to) = if @spots[mover].street == a { (a, b) } else { (b, a) }
+    @queues[from].retain(place => place != mover)
+    @queues[to].insert(@queues[to].partition_point(place => place < mover), mover)
+  }
+
+  for street in [a, b] {
+    var depth = 0
+    for place in @queues[street] {
+      @spots[place] = Spot { street, depth }
+      depth += @groups[place].length
+    }
+
+    @rooms[street] = @streets[street].length - depth
+    @work += @queues[street].size
+  }
+}
+
+// Returns the cost of all the pairs that such an exchange could affect.
+pub fn Layout.cost_around(edit self, a: Size, b: Size, movers: [Size]) -> i128 {
+  var total: i128 = 0
+  for street in [a, b] {
+    for at in 0..@queues[street].size { total += @cost_of_waiting(street, at) }
+  }
+
+  // To a group that waits elsewhere, it only matters which street an earlier one comes from.
+  for mover in movers {
+    var work = 0
+    for behind in reverse @rivals_of(mover) {
+      if behind < mover { break }
+      work += 1
+      spot = @spots[behind]
+      if spot.depth < @wanted and spot.street != a and spot.street != b {
+        total += cost(@wanted, @distance(mover, behind))
+      }
+    }
+
+    @work += work
+  }
+
+  total
+}
+
+// Returns the cost of the pairs whose later group is the one at this position in a street.
+fn Layout.cost_of_waiting(edit self, street: Size, at: Size) -> i128 {
+  behind = @queues[street][at]
   if @rivals_of(behind).is_empty() { return 0 }
 
   // Groups from other streets only come close to one that waits near its junction.
-  var total: i128 = 0
+  var total: i128 = 0, work = 0
   if @spots[behind].depth < @wanted {
     for ahead in @rivals_of(behind) {
       if ahead > behind { break }
+      work += 1
       total += cost(@wanted, @distance(ahead, behind))
     }
   } else {
-    for ahead in reverse queue[..queue.size - 1] {
+    for ahead in reverse @queues[street][..at] {
+      work += 1
       distance = @distance(ahead, behind)
       if distance >= @wanted { break }
       if spacing.is_frightening(@groups[ahead], @groups[behind]) {
@@ -75,6 +124,7 @@ fn Layout.cost_of_waiting(self, queue: [Size]) -> i128 {
     }
   }
 
+  @work += work
   total
 }
 

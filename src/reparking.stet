@@ -3,6 +3,7 @@ import ./allotment
 import ./ceremony { Distance, Group, Street }
 import ./layout { Layout, Proposal }
 import ./parking { Spot }
+import ./shunting
 import ./waiting
 
 // Trying a street for a group costs a step for every group in the column. Ten groups in four
@@ -23,13 +24,15 @@ pub fn improve(wanted: Distance, groups: [Group], streets: [Street], spots: [Spo
   if total == 0 { return copy spots }
 
   var best = Proposal { assigned: spots.map(spot => spot.street), total }
-  search(wanted, groups, streets, edit best)
+  if not try_every_street(wanted, groups, streets, edit best) {
+    shunting.improve(wanted, groups, streets, edit best)
+
+    // A better total to beat prunes more of the search, so it may get further this time.
+    _ = try_every_street(wanted, groups, streets, edit best)
+  }
+
   found = parking.line_up(groups, streets, best.assigned)
   if waiting.total_cost(wanted, groups, streets, found) < total { found } else { copy spots }
-}
-
-fn search(wanted: Distance, groups: [Group], streets: [Street], edit best: Proposal) {
-  _ = try_every_street(wanted, groups, streets, edit best)
 }
 
 // Improves on `best` if it can, and returns false if the steps ran out first. Of streets that are

@@ -8,7 +8,7 @@ import ./samples { band, ceremony_of, nervous_horses, street, walkers }
 
 // The total that README.md describes, for groups in marching order and each one's street. It's none
 // if a street is overfull.
-fn model_total(ceremony: Ceremony, groups: [Group], assigned: [Size]) -> Int? {
+pub fn model_total(ceremony: Ceremony, groups: [Group], assigned: [Size]) -> Int? {
   var total = 0
   for place, behind in groups {
     home = ceremony.streets[assigned[place]]
@@ -62,7 +62,7 @@ fn expect_least(ceremony: Ceremony) {
 }
 
 // Many bands and nervous horses in a fixed order, with streets that have up to `spare` meters over.
-fn crowded(seed: u32, groups: Int, streets: Int, spare: Int) -> Ceremony {
+pub fn crowded(seed: u32, groups: Int, streets: Int, spare: Int) -> Ceremony {
   var rng = random.new(seed)
   column = List.filled_by(groups, at => match rng.below(3) {
     0 => band("G{at}", rng.between(10, 60), at + 1)

@@ -28,6 +28,7 @@ awk '
   /^(Warnings|Order of march|Assembly map|Cue sheet|Cue cards)$/ { sheet = $0 }
 
   sheet == "Warnings" && / marches / { fail("there is room to space this column") }
+  sheet == "Warnings" && / silent / { fail("other streets keep the bands from the horses") }
   sheet == "Order of march" && $1 + 0 > 0 {
     if (seen[$2]++) fail("a group marches twice")
     rank = $(NF - 5)

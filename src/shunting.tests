@@ -1,0 +1,43 @@
+import ./ceremony { Ceremony }
+import ./parades { parade }
+import ./parking
+import ./samples { ceremony_of, street, walkers }
+import ./streets { crowded, model_total }
+
+// Returns the totals before and after.
+fn shunt(ceremony: Ceremony, steps_per_group: Int) -> (Int, Int) {
+  (groups, wanted) = (ceremony.groups, ceremony.spacing.band_to_nervous_horses)
+  assigned = parking.park(groups, ceremony.streets).map(spot => spot.street)
+  before = model_total(ceremony, groups, assigned) else panic("no street is overfull")
+  var best = Proposal { assigned, total: before }
+  improve(wanted, groups, ceremony.streets, edit best, steps_per_group)
+
+  after = model_total(ceremony, groups, best.assigned) else panic("no street is overfull")
+  expect best.total == after
+  (before, after)
+}
+
+test "shunting overfills no street, keeps count of the cost and never adds to it" (seed: u32) {
+  for ceremony in [parade(seed, most_groups: 16, most_streets: 5), crowded(seed, 20, 6, 60)] {
+    (before, after) = shunt(ceremony, 2_000)
+    expect after <= before
+  }
+}
+
+test "shunting parts every band from the horses in a long column, where there's a way" {
+  // There's room for 100 m of walkers at the front of each street, and behind them for the bands in
+  // the even streets and the horses in the odd ones.
+  seed = u32(each(1, 2, 3))
+  rest = crowded(seed, 54, 1, 1).groups
+  var rooms = List.filled(6, 130)
+  for at, group in rest { rooms[at % 3 * 2 + Int(group.is_nervous)] += group.length }
+
+  (before, after) = shunt(
+    Ceremony {
+      ..ceremony_of(List.filled_by(6, at => walkers("W{at}", 100)) + rest),
+      streets: List.filled_by(6, at => street("S{at}", rooms[at], 30 * at)),
+    },
+    50_000,
+  )
+  expect before > 0 and after == 0
+}
