@@ -2,7 +2,10 @@
 
 ## Open questions about the spec
 
-None.
+- **Is the best order that's found enough for rule 9, in a column too long to search in full?**
+  Taken as yes. The horses get a search of their own, with the bands' spacing left out, and the
+  bands never take back what it gains. But it can miss the horses' very least total, and the
+  warnings then say that there were too many orders to try.
 
 ## Rules that must always hold
 

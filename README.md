@@ -111,6 +111,9 @@ long for all the streets together, that's so.
 - Every group marches exactly once, and the ranks and rules are kept.
 - No street holds more meters of procession than it has.
 
+Once the streets are filled, it's also checked on every run that groups only move to other streets
+if that lowers the total for the warnings there. Adding up that total is only tested.
+
 **Only tested:**
 - Reading the file, and the printed sheets. Random ceremonies are written as files and planned, and
   their warnings, order of march, map, cue sheet and cards are read back from the text. Those are
@@ -120,6 +123,6 @@ long for all the streets together, that's so.
   its step for the one ahead, for under two seconds.
 - That a band and nervous horses who follow their cards never come too close without a warning, give
   or take two seconds' march.
-- That a plan is found, that the other refusals and "no order is better spaced" are true, how good
-  the spacing is, and that bands are given other streets than nervous horses. Small cases are
+- That a plan is found, that the other refusals and "no order is better spaced" are true, that
+  horses come first in the order, and that no other streets are safer for them. Small cases are
   compared with trying every order and every way to park, and larger ones are built to have a plan.

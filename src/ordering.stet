@@ -55,7 +55,8 @@ fn calm_horses(ceremony: Ceremony, column: Blocks, order: [Size]) -> List<Size> 
 }
 
 // Weighs horses and bands together, which is the surest way to an order that spaces them all. Also
-// returns whether a better compromise was ruled out.
+// returns whether a better compromise was ruled out. Parking falls back on this order, so a change
+// to it can cost a ceremony with very tight streets its plan.
 fn find_compromise(ceremony: Ceremony, column: Blocks) -> (List<Size>, Bool) {
   var gauge = Gauge.new(ceremony, column, :compromise)
   var best = gauge.candidate(List.filled_by(column.count(), block => Size(block)))
