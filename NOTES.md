@@ -2,10 +2,11 @@
 
 ## Open questions about the spec
 
-- **Is the best order that's found enough for rule 9, in a column too long to search in full?**
-  Taken as yes. The horses get a search of their own, with the bands' spacing left out, and the
-  bands never take back what it gains. But it can miss the horses' very least total, and the
-  warnings then say that there were too many orders to try.
+- **Does a file have limits if they bar nothing,** as when only its streets have widths? Taken as
+  yes for refusals, so it gets the four for limits. But its groups wait just where they would with
+  no limits, so that writing down a street's width doesn't change the cards.
+- **Which streets count as nearer the start line, when one group's gain is another's loss?** Taken
+  as those that are nearer for the group that marches first, then for the second, and so on.
 
 ## Rules that must always hold
 
@@ -21,11 +22,16 @@
 8. The cards, the cue sheet and the map all show the one plan.
 9. No band is put nearer to nervous horses just to keep it from another band.
 10. Keeping horses and bands apart never breaks rules 2 to 4, and never costs a ceremony its plan.
+11. No group waits where a limit forbids, and tied groups always share a street.
+12. Limits never change the order of march, and never break rules 2 to 4 or hide a warning.
+13. Every refusal is true as it's worded.
 
 ## Other rules
 
 - If the groups are well spaced in the order listed, once sorted by precedence, that order is kept.
   Otherwise any group may move as far as its rank and the rules allow.
+- In a column too long to search in full, the best order that's found is enough for rule 9, since
+  the warnings say that there were too many to try.
 - A household rule doesn't overrule rank: one that contradicts the ranks is refused, with the
   reason. To exempt a group, leave out its rank.
 - If precedence leaves no well-spaced order, the plan is still printed, with a warning for each pair
@@ -33,12 +39,19 @@
 - Two bands need only be apart once both are in the column. A band may wait beside another, or march
   past one that's waiting, with no warning.
 - A group's pace is the fastest that it may be asked to go.
-- Streets differ only in length and position. Any group can wait in any street, in single file, and
-  leaves by the end that meets the route.
+- Groups wait in single file, however wide the street, and leave by the end that meets the route.
+- Limits outrank keeping bands from horses. Of the choices of streets that keep them, the plan has
+  the least total for those warnings, and then the streets nearest the start line.
+- With up to ten groups and four streets, the search for streets never gives up. A hundred groups in
+  twenty streets get a plan if some allowed choice leaves a tenth of each street free.
+- The refusals for precedence, for a group too long for every street and for too little street in
+  all come before those for limits.
+- A street's line on the map ends with its width and then its kinds, where given. Kinds appear once
+  each, in the order band, horses, carriage, walkers.
 - The same file always gives the same plan.
-- Streets are first filled from the one nearest the start line, unless room is too tight for that,
-  with bands and nervous horses in different streets where a move or a swap allows it. They only
-  change after that if it's safer for the horses, and a tie isn't enough.
+- If no limit bars anything, streets are first filled from the one nearest the start line, unless
+  room is too tight for that, with bands and nervous horses in different streets where a move or a
+  swap allows it. They only change after that if it's safer for the horses, and a tie isn't enough.
 - There's a warning if a band or nervous horses wait or pass within `band_to_nervous_horses` of
   where the other waits. That's measured along the streets and the route.
 - If a slow group has to set off before a quicker one ahead of it in its street would, both leave
@@ -52,6 +65,8 @@
 - The front group of a street steps off in the second that its place passes, and nobody behind it
   leaves sooner. So if `gap` is under a second's march, a group that leaves with it may reach the
   junction partway through the second that its card names, though never after its place does.
-- Two groups, or two streets, can't share a name. Names, in rules too, are compared without regard
-  to case or to spaces at their ends.
+- Two groups, or two streets, can't share a name. Names, in rules and `waits_in` too, are compared
+  without regard to case or to spaces at their ends.
+- Repeats in `admits`, `waits_in` and `wait_together` rules are harmless. An empty list, an unknown
+  kind, street or group, or a group that's tied to itself is an error.
 - An unknown field in the file is an error. Messages count list items from 0, as in `rules[0]`.
