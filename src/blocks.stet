@@ -52,6 +52,7 @@ fn for_each_demand<E>(ceremony: Ceremony, handle: fn(Demand) fails E) {
       }
       :before(ahead, behind) | :directly_before(ahead, behind) =>
         handle(Demand { ahead, behind, rule: at })
+      :wait_together(_, _) => {}
     }
   }
 }
@@ -193,6 +194,7 @@ fn describe(ceremony: Ceremony, demand: Demand) -> Text {
     :last(_) => "{behind} goes last by rules[{at}]"
     :before(_, _) => "{ahead} goes before {behind} by rules[{at}]"
     :directly_before(_, _) => "{ahead} goes directly before {behind} by rules[{at}]"
+    :wait_together(_, _) => panic("waiting together demands nothing of the order")
   }
 }
 

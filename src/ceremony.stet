@@ -22,6 +22,9 @@ pub table Kind | has_horses: Bool {
   walkers      | false
 }
 
+pub type Kinds = List<Kind> where not it.is_empty(), "can't be empty"
+pub type Names = List<Name> where not it.is_empty(), "can't be empty"
+
 pub data Group {
   name: Name,
   kind: Kind,
@@ -29,6 +32,8 @@ pub data Group {
   pace: Pace,
   rank: Rank? = none,  // A group with no rank may march anywhere that the rules allow.
   is_nervous: Bool = false,
+  width: Length? = none,
+  waits_in: Names? = none,  // the only streets where it may wait, spelled as they spell themselves
 } where kind.has_horses or not is_nervous, "only horses and carriages can be nervous"
 
 // The total length of the groups ahead of this place in a list.
@@ -37,10 +42,21 @@ pub spec fn meters_before(groups: [Group], place: Int) -> Int {
 }
 
 // A side street, which meets the route `junction` meters before the start line.
-pub data Street { name: Name, length: Length, junction: Distance }
+pub data Street {
+  name: Name,
+  length: Length,
+  junction: Distance,
+  width: Length? = none,
+  admits: Kinds? = none,  // the only kinds that may wait there
+}
 
 // One of the household's rules. The numbers are indexes into the ceremony's groups.
-pub type Rule = first(Size) | last(Size) | before(Size, Size) | directly_before(Size, Size)
+pub type Rule =
+  | first(Size)
+  | last(Size)
+  | before(Size, Size)
+  | directly_before(Size, Size)
+  | wait_together(Size, Size)  // in the same street, whatever their places in the column
 
 pub type Seniors = first | last
 

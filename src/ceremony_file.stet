@@ -18,7 +18,12 @@ data File {
   streets: List<Street>,
 }
 
-type NamedRule = first(Name) | last(Name) | before(Name, Name) | directly_before(Name, Name)
+type NamedRule =
+  | first(Name)
+  | last(Name)
+  | before(Name, Name)
+  | directly_before(Name, Name)
+  | wait_together(Name, Name)
 
 File is Json
 
@@ -31,7 +36,19 @@ pub fn parse(source: [u8]) -> Ceremony {
   }
 
   group_indexes = index_names("groups", file.groups.map(group => group.name))
-  _ = index_names("streets", file.streets.map(street => street.name))
+  street_indexes = index_names("streets", file.streets.map(street => street.name))
+
+  var groups = copy file.groups
+  for at, edit group in groups {
+    edit names = group.waits_in else continue
+    for item in 0..names.size {
+      street = street_indexes.get(unicode.name_key(names[item])) else fail Invalid {
+        message: "groups[{at}].waits_in[{item}]: no street is named \"{names[item]}\"",
+      }
+
+      names[item] = file.streets[street].name
+    }
+  }
 
   var rules = List<Rule>()
   for at, rule in file.rules {
@@ -45,7 +62,7 @@ pub fn parse(source: [u8]) -> Ceremony {
     start,
     seniors: file.seniors,
     spacing: file.spacing,
-    groups: file.groups,
+    groups,
     rules,
     streets: file.streets,
   }
@@ -103,6 +120,14 @@ fn resolve(rule: NamedRule, indexes: Map<Text, Size>) -> Rule {
     :directly_before(ahead, behind) => {
       (a, b) = find_pair(ahead, behind, indexes)
       :directly_before(a, b)
+    }
+    :wait_together(one, other) => {
+      (a, b) = (find_group(one, indexes), find_group(other, indexes))
+      if a == b {
+        fail Invalid { message: "\"{one}\" can't wait together with itself" }
+      }
+
+      :wait_together(a, b)
     }
   }
 }

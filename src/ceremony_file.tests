@@ -57,7 +57,7 @@ test "a misspelled field isn't ignored" {
   expect complaint("nervous", "nervus")
     == "line 4: nervus isn't allowed here. Did you mean nervous?"
   expect complaint("before", "befor")
-    == "line 7: rules[0].befor: its name must be first, last, before or directly_before"
+    == "line 7: rules[0].befor: its name must be first, last, before, directly_before or wait_together"
 }
 
 test "names are printable and distinct" {
@@ -77,4 +77,32 @@ test "a procession has at least one group" {
   expect parse(`{"start": "10:30", "groups": [], "streets": []}`) fails Invalid {
     message: "groups: there must be at least one",
   }
+}
+
+test "limits are read, and a group's streets get the streets' own spelling" {
+  ceremony = parse(
+    sample
+      .replace(`"rank": 1`, `"width": 4, "waits_in": [" MEWS", "mews"]`)
+      .replace(`"junction": 20`, `"junction": 20, "width": 5, "admits": ["horses", "carriage"]`)
+      .replace("before", "wait_together")
+  )
+  expect ceremony.groups[1].width == 4 and ceremony.groups[1].waits_in == ["Mews", "Mews"]
+  expect ceremony.streets[0].width == 5 and ceremony.streets[0].admits == [:horses, :carriage]
+  expect ceremony.rules == [:wait_together(0, 1), :last(1)]
+}
+
+test "a limit that's wrong is refused, with where it is" {
+  expect complaint(`"rank": 1`, `"width": 1000001`)
+    == "line 5: groups[1].width: must be 1 to 1000000"
+  expect complaint("20}", `20, "width": 0}`) == "line 8: streets[0].width: must be 1 to 1000000"
+  expect complaint("20}", `20, "admits": []}`) == "line 8: streets[0].admits: can't be empty"
+  expect complaint("20}", `20, "admits": ["band", "camels"]}`)
+    == "line 8: streets[0].admits[1]: must be band, horses, carriage or walkers"
+  expect complaint(`"rank": 1`, `"waits_in": []`) == "line 5: groups[1].waits_in: can't be empty"
+  expect complaint(`"rank": 1`, `"waits_in": ["Mews", "Mall"]`)
+    == `groups[1].waits_in[1]: no street is named "Mall"`
+  expect complaint(`"last": "Queen"`, `"wait_together": ["Queen", "Bays"]`)
+    == `rules[1]: no group is named "Bays"`
+  expect complaint(`"last": "Queen"`, `"wait_together": ["Queen", " queen"]`)
+    == `rules[1]: "Queen" can't wait together with itself`
 }

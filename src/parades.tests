@@ -86,9 +86,11 @@ pub fn file_of(ceremony: Ceremony) -> Text {
   (start, spacing) = (ceremony.start, ceremony.spacing)
   groups = ceremony.groups.map(each => {
     rank = each.rank.map(number => ", \"rank\": {number}") else ""
+    limits =
+      width_field(each.width) + (each.waits_in.map(names => list_field("waits_in", names)) else "")
     """
       \{"name": "{each.name}", "kind": "{each.kind.name}", "length": {each.length},
-        "pace": {each.pace}, "nervous": {each.is_nervous}{rank}}
+        "pace": {each.pace}, "nervous": {each.is_nervous}{rank}{limits}}
       """
   })
 
@@ -97,11 +99,17 @@ pub fn file_of(ceremony: Ceremony) -> Text {
     :last(a) => "\{\"last\": \"G{a}\"}"
     :before(a, b) => "\{\"before\": [\"G{a}\", \"G{b}\"]}"
     :directly_before(a, b) => "\{\"directly_before\": [\"G{a}\", \"G{b}\"]}"
+    :wait_together(a, b) => "\{\"wait_together\": [\"G{a}\", \"G{b}\"]}"
   })
 
-  streets = ceremony.streets.map(
-    each => "\{\"name\": \"{each.name}\", \"length\": {each.length}, \"junction\": {each.junction}}"
-  )
+  streets = ceremony.streets.map(each => {
+    admits =
+      each.admits.map(kinds => list_field("admits", kinds.map(kind => Text(kind.name)))) else ""
+    """
+      \{"name": "{each.name}", "length": {each.length},
+        "junction": {each.junction}{width_field(each.width)}{admits}}
+      """
+  })
 
   """
     \{
@@ -115,4 +123,10 @@ pub fn file_of(ceremony: Ceremony) -> Text {
       "streets": [{streets.join(", ")}]
     }
     """
+}
+
+fn width_field(width: Int?) -> Text { width.map(meters => ", \"width\": {meters}") else "" }
+
+fn list_field<T: Shown>(name: Str, items: [T]) -> Text {
+  ", \"{name}\": [{items.map(item => "\"{item}\"").join(", ")}]"
 }

@@ -39,6 +39,7 @@ pub spec fn keeps_rule(rule: Rule, order: [Size]) -> Bool {
       order.find(ahead) is some(i) and order.find(behind) is some(j) and i < j
     :directly_before(ahead, behind) =>
       order.find(ahead) is some(i) and order.find(behind) is some(j) and i + 1 == j
+    :wait_together(_, _) => true
   }
 }
 
@@ -91,6 +92,7 @@ fn obeys(rule: Rule, order: [Size]) -> Bool {
     :last(group) => order.last() == group
     :before(ahead, behind) => places_apart(order, ahead, behind) is some(places) and places > 0
     :directly_before(ahead, behind) => places_apart(order, ahead, behind) == 1
+    :wait_together(_, _) => true
   }
 }
 

@@ -92,6 +92,7 @@ pub fn model_allows(ceremony: Ceremony, order: [Size]) -> Bool {
     :last(a) => order[order.size - 1] == a
     :before(a, b) => order[position(order, a)..].has(b)
     :directly_before(a, b) => order.get(position(order, a) + 1) == b
+    :wait_together(_, _) => true
   })
 }
 
