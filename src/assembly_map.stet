@@ -1,6 +1,6 @@
 // Draws the route and its side streets, with each group where it waits.
 import unicode
-import ./ceremony { Ceremony, Group, Kind }
+import ./ceremony { Ceremony, Group, Kind, Street }
 import ./plan { Plan }
 import ./wording { heading, label, meters }
 
@@ -33,7 +33,7 @@ fn draw_street(ceremony: Ceremony, plan: Plan, index: Size, scale: Int) -> Text 
   waiting = plan.waiting_in(index)
   used = waiting.sum(place => plan.groups[place].length)
   title = "|   | {street.name}: {meters(street.junction)} before the start line, "
-    + "{used.with_commas()} of {meters(street.length)} used\n"
+    + "{used.with_commas()} of {meters(street.length)} used{describe_limits(street)}\n"
   if waiting.is_empty() { return title }
 
   width = street.length.ceil_div(scale)
@@ -50,6 +50,16 @@ fn draw_street(ceremony: Ceremony, plan: Plan, index: Size, scale: Int) -> Text 
 
   curb = "|   +{"-".repeat(width)}+\n"
   title + curb + unicode.format_table(rows, [:left, :right]) + curb
+}
+
+fn describe_limits(street: Street) -> Text {
+  var text = ""
+  if street.width is some(width) { text += ", {meters(width)} wide" }
+  if street.admits is some(kinds) {
+    text += ", admits " + Kind.all.filter(kind => kinds.has(kind)).map(kind => kind.name).join(", ")
+  }
+
+  text
 }
 
 fn symbol(group: Group) -> Str {

@@ -39,3 +39,17 @@ test "a full street is drawn full, whatever the rounding" {
   ceremony = Ceremony { ..ceremony_of([walkers("Guests", 33)]), streets: [street("Mews", 33)] }
   expect draw(ceremony, plan.make(ceremony)).contains("<{"W".repeat(17)}|")
 }
+
+test "a street's line ends with its width and then its kinds, each once and in the usual order" {
+  streets = [
+    Street { ..street("Yard", 20), width: 3, admits: [:walkers, :band, :walkers] },
+    Street { ..street("Park", 20, 10), width: 1200 },
+    Street { ..street("Mews", 20, 20), admits: [:carriage, :horses] },
+  ]
+  ceremony = Ceremony { ..ceremony_of([walkers("Guests")]), streets }
+  expect draw(ceremony, plan.make(ceremony)).lines().filter(line => line.contains(" used")) == [
+    "|   | Yard: 0 m before the start line, 10 of 20 m used, 3 m wide, admits band, walkers",
+    "|   | Park: 10 m before the start line, 0 of 20 m used, 1,200 m wide",
+    "|   | Mews: 20 m before the start line, 0 of 20 m used, admits horses, carriage",
+  ]
+}
