@@ -6,6 +6,7 @@ import io
 import system
 import ./blocks { Contradiction }
 import ./ceremony_file
+import ./misfits { Misfit }
 import ./parking { NoRoom }
 import ./plan
 import ./report
@@ -46,6 +47,19 @@ fn explain_no_room(reason: NoRoom) -> Failure {
   Failure { exit: if reason == :gave_up { :gave_up } else { :impossible }, message }
 }
 
+fn explain_misfit(misfit: Misfit) -> Failure {
+  message = match misfit {
+    :group(name, objections) => "no street can take \"{name}\": "
+      + objections.map(((street, objection)) => "{street} {objection.text}").join("; ")
+    :chain(names) =>
+      "no street can take these together: " + names.map(name => "\"{name}\"").join(", ")
+    :street(name, needed, available) =>
+      "the groups that must wait in {name} need {meters(needed)}, and it has {meters(available)}"
+  }
+
+  Failure { exit: :impossible, message }
+}
+
 fn run(options: Options) {
   // What's printed is the whole report, of the plan for the ceremony that was read.
   claim if succeeds {
@@ -65,6 +79,7 @@ fn run(options: Options) {
   planned = plan.make(ceremony) catch e {
     fail match e {
       Contradiction(contradiction) => explain_contradiction(contradiction)
+      Misfit(misfit) => explain_misfit(misfit)
       NoRoom(reason) => explain_no_room(reason)
     }
   }

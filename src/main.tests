@@ -3,7 +3,8 @@ import server/scenarios { CommandResult, run_command, start_command }
 
 const jubilee: [u8] = embed "../examples/jubilee.json"
 
-// Each NAME.json is a ceremony, and NAME.txt is all that the owner expects it to print.
+// Each NAME.json is a ceremony. If it has a plan, NAME.txt is all that the owner expects it to
+// print.
 const cases = embed "cases/"
 
 const small = """
@@ -108,6 +109,58 @@ test "the streets keep a band as far from nervous horses as they can" with scena
 
 test "a gap is warned of only if it's under two seconds' march" with scenarios {
   check_case(each("small_gap", "two_second_gap"))
+}
+
+fn check_refusal(input: Str, exit_code: u8, message: Str) {
+  with_tool(() => {
+    expect run_command("", input: input)
+      == CommandResult { exit_code, stderr: "procession: {message}\n" }
+  })
+}
+
+test "a group that no street can take is refused, with each street's first reason" with scenarios {
+  check_refusal(
+    case_file("no_street_for_group.json"),
+    1,
+    `no street can take "Coach": Abbey Street isn't on its list; Bell Yard is too narrow; `
+      + "Long Acre doesn't admit its kind; Mews is too short",
+  )
+}
+
+test "a chain that no street can take is named in full" with scenarios {
+  check_refusal(
+    case_file("no_street_for_chain.json"),
+    1,
+    `no street can take these together: "Heralds", "Coach", "Escort"`,
+  )
+}
+
+test "a street that's too short for those who have no other is named" with scenarios {
+  check_refusal(
+    case_file("too_many_for_mews.json"),
+    1,
+    "the groups that must wait in Mews need 110 m, and it has 100 m",
+  )
+}
+
+test "a lack of room is refused before any limit is" with scenarios {
+  (room, message) = each(
+    (39, `no street is long enough for "Guests", which needs 40 m`),
+    (59, "the groups need 60 m of street, and there is only 59 m"),
+  )
+  check_refusal(
+    small.replace(`"length": 60`, `"admits": ["band"], "length": ` + "{room}"),
+    1,
+    message,
+  )
+}
+
+test "an unknown street in a group's list exits with 2" with scenarios {
+  check_refusal(
+    case_file("unknown_street.json"),
+    2,
+    `groups[0].waits_in[1]: no street is named "Royal Mews"`,
+  )
 }
 
 test "the example needs no warning" {

@@ -48,6 +48,36 @@ pub fn parades(seed: u32) -> List<Ceremony> {
   List.filled_by(10, _ => parade(u32.wrap(rng.next())))
 }
 
+// Adds limits at random, so the ceremony may no longer have a plan.
+pub fn with_any_limits(seed: u32, take ceremony: Ceremony) -> Ceremony {
+  var rng = random.new(seed), limited = ceremony
+  odds = pick(edit rng, [0.1, 0.25, 0.5])
+  names = limited.streets.map(street => street.name)
+  for edit each in limited.groups {
+    if rng.chance(odds) { each.width = rng.between(2, 4) }
+    if rng.chance(odds) { each.waits_in = some_of(edit rng, names) }
+  }
+
+  for edit street in limited.streets {
+    if rng.chance(odds) { street.width = rng.between(2, 4) }
+    if rng.chance(odds) { street.admits = some_of(edit rng, Kind.all) }
+  }
+
+  for a in 0..limited.groups.size {
+    b = rng.below(limited.groups.size)
+    if a != b and rng.chance(odds) {
+      limited.rules.insert(rng.below(limited.rules.size + 1), :wait_together(a, b))
+    }
+  }
+
+  limited
+}
+
+// Returns at least one of the choices, and often the same one twice.
+fn some_of<T: Copy>(edit rng: Rng, choices: [T]) -> List<T> {
+  List.filled_by(rng.between(1, 2 * choices.size), _ => pick(edit rng, choices))
+}
+
 fn pick<T: Copy>(edit rng: Rng, choices: [T]) -> T { choices[rng.below(choices.size)] }
 
 fn group(edit rng: Rng, at: Int, scale: Scale) -> Group {

@@ -13,11 +13,8 @@ pub type NoRoom =
   | no_way_to_share
   | gave_up
 
-// `spare_turns` lists the groups' places in another order. If the search for room gives up, they
-// try taking their streets in that one.
-pub fn park(groups: [Group], streets: [Street], spare_turns: [Size]? = none) -> List<Spot> {
-  claim if succeeds { is_lined_up(groups, streets, result) }
-
+// Fails if the lengths alone show that there's no room.
+pub fn check_lengths(groups: [Group], streets: [Street]) {
   // These two refusals are true as they're worded.
   claim if fails NoRoom.group_too_long(name, length) {
     (any group in groups { group.name == name and group.length == length })
@@ -29,6 +26,22 @@ pub fn park(groups: [Group], streets: [Street], spare_turns: [Size]? = none) -> 
       and available == streets.sum(street => street.length)
       and needed > available
   }
+
+  for group in groups {
+    if streets.all(street => street.length < group.length) {
+      fail NoRoom.group_too_long(group.name, group.length)
+    }
+  }
+
+  lengths = groups.map(group => Int(group.length))
+  rooms = streets.map(street => Int(street.length))
+  if lengths.sum() > rooms.sum() { fail NoRoom.streets_too_short(lengths.sum(), rooms.sum()) }
+}
+
+// `spare_turns` lists the groups' places in another order. If the search for room gives up, they
+// try taking their streets in that one.
+pub fn park(groups: [Group], streets: [Street], spare_turns: [Size]? = none) -> List<Spot> {
+  claim if succeeds { is_lined_up(groups, streets, result) }
 
   var assigned = assign(groups, streets, spare_turns)
   allotment.part_bands_from_horses(groups, streets, edit assigned)
@@ -133,17 +146,10 @@ pub fn line_up(groups: [Group], streets: [Street], assigned: [Size]) -> List<Spo
 
 // Returns each group's street.
 fn assign(groups: [Group], streets: [Street], spare_turns: [Size]?) -> List<Size> {
-  for group in groups {
-    if streets.all(street => street.length < group.length) {
-      fail NoRoom.group_too_long(group.name, group.length)
-    }
-  }
+  if allotment.fill_in_turn(groups, streets) is some(assigned) { return assigned }
 
   lengths = groups.map(group => Int(group.length))
   rooms = streets.map(street => Int(street.length))
-  if lengths.sum() > rooms.sum() { fail NoRoom.streets_too_short(lengths.sum(), rooms.sum()) }
-  if allotment.fill_in_turn(groups, streets) is some(assigned) { return assigned }
-
   match packing.pack(lengths, rooms) {
     :packed(assigned) => assigned
     :impossible => fail NoRoom.no_way_to_share

@@ -35,8 +35,8 @@ test "streets are filled to the last meter when they have to be" {
 
 test "each way to lack room has its reason" {
   groups = [walkers("A", 20), walkers("B", 20), walkers("C", 20)]
-  expect park(groups, []) fails :group_too_long("A", 20)
-  expect park(groups, [street("X", 59)]) fails :streets_too_short(60, 59)
+  expect check_lengths(groups, []) fails :group_too_long("A", 20)
+  expect check_lengths(groups, [street("X", 59)]) fails :streets_too_short(60, 59)
   expect park(groups, [street("X", 30), street("Y", 39)]) fails :no_way_to_share
 }
 
@@ -67,9 +67,10 @@ test "with a few meters of street moved, groups are refused only if they can't f
 
     var rooms = streets.map(each => Int(each.length))
     if model_can_park(ceremony.groups, edit rooms) {
+      expect check_lengths(ceremony.groups, streets) succeeds
       expect park(ceremony.groups, streets) succeeds
     } else {
-      expect park(ceremony.groups, streets) fails :group_too_long(_, _) | :no_way_to_share
+      expect park(ceremony.groups, streets) fails :no_way_to_share
     }
   }
 }

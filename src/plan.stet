@@ -1,6 +1,8 @@
 // Makes the whole plan for a ceremony.
 import ./ceremony { Ceremony, Group, Pace }
 import ./cues { Cue }
+import ./limits
+import ./misfits
 import ./ordering
 import ./parking { Spot }
 import ./precedence
@@ -31,6 +33,9 @@ pub fn make(ceremony: Ceremony) -> Plan {
   groups = order.map(group => ceremony.groups[group])
   offsets = spacing.offsets(groups, ceremony.spacing.gap)
   crowding = spacing.find_crowding(ceremony.spacing, groups, offsets)
+
+  parking.check_lengths(groups, ceremony.streets)
+  if limits.are_given(ceremony) { misfits.check(ceremony) }
 
   // Tight streets may only be easy to fill in the order from before horses were put first.
   first_spots = parking.park(groups, ceremony.streets, choice.compromise_places())

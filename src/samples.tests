@@ -99,3 +99,13 @@ pub fn model_allows(ceremony: Ceremony, order: [Size]) -> Bool {
 fn position(order: [Size], group: Size) -> Size {
   order.find(group) else panic("an order has every group")
 }
+
+// Returns what a street has against a group, in the order that the ticket lists the reasons.
+pub fn model_objections(group: Group, street: Street) -> List<Text> {
+  var reasons = List<Text>()
+  if group.waits_in?.has(street.name) == false { reasons.push("isn't on its list") }
+  if street.admits?.has(group.kind) == false { reasons.push("doesn't admit its kind") }
+  if (group.width else 1) > (street.width else 1_000_000) { reasons.push("is too narrow") }
+  if group.length > street.length { reasons.push("is too short") }
+  reasons
+}
