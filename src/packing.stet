@@ -1,5 +1,6 @@
 // Shares the groups out among the streets when room is short. This is bin packing, so it only deals
-// in lengths: `lengths` are the groups', and `rooms` the streets'.
+// in lengths: `lengths` are the groups', and `rooms` the streets'. If there are limits, `may_use`
+// says for each group which streets they allow, and a chain of tied groups counts as one.
 import ./trading
 
 // Each is a second or two's work, and trading makes up to four attempts.
@@ -14,6 +15,7 @@ pub type Outcome =
 pub fn pack(
   lengths: [Int],
   rooms: [Int],
+  may_use: [List<Bool>]? = none,
   steps: Int = exhaustive_steps,
   trades: Int = max_trades,
 ) -> Outcome {
@@ -24,31 +26,64 @@ pub fn pack(
   if unit == 0 { return :packed([]) }
   needed = lengths.map(length => length / unit)
   usable = rooms.map(room => room / unit)
+  if may_use is some(allowed) { return try_every_packing(needed, usable, steps, allowed) }
 
   outcome = try_every_packing(needed, usable, steps)
   if outcome != :undecided { return outcome }
   :packed(trading.find_packing(needed, usable, trades) else return :undecided)
 }
 
-fn try_every_packing(lengths: [Int], rooms: [Int], steps: Int) -> Outcome {
-  longest_first =
-    List.filled_by(lengths.size, group => Size(group)).sorted_by(group => -lengths[group])
-  sorted = longest_first.map(group => lengths[group])
+// Lists the groups by how few streets could take them, and then from the longest down. Groups that
+// tie are alike in every way, so no search that takes them like this depends on the order of march.
+fn hardest_first(lengths: [Int], rooms: [Int], may_use: [List<Bool>]) -> List<Size> {
+  choices = List.filled_by(lengths.size, group => {
+    List
+      .filled_by(rooms.size, street => may_use[group][street] and lengths[group] <= rooms[street])
+      .count(fits => fits)
+  })
 
+  List
+    .filled_by(lengths.size, group => Size(group))
+    .sorted_by(group => (choices[group], -lengths[group], may_use[group][..]))
+}
+
+fn try_every_packing(
+  lengths: [Int],
+  rooms: [Int],
+  steps: Int,
+  may_use: [List<Bool>]? = none,
+) -> Outcome {
   // If the longest few can't fit by themselves, there's no need to search.
   var total = 0
-  for at, length in sorted {
+  for at, length in lengths.sorted_by(length => -length) {
     total += length
     if not might_fit(rooms, at + 1, total, length) { return :impossible }
   }
 
-  var search = Search { lengths: sorted, rooms: copy rooms, meters_left: total, steps_left: steps }
+  allowed = copy may_use else List.filled(lengths.size, List.filled(rooms.size, true))
+  turns = hardest_first(lengths, rooms, allowed)
+  users = List.filled_by(rooms.size, street => allowed.map(row => row[street]))
+  var search = Search {
+    lengths: turns.map(group => lengths[group]),
+    may_use: turns.map(group => allowed[group]),
+    repeats: List.filled_by(turns.size, at => {
+      at > 0
+        and lengths[turns[at]] == lengths[turns[at - 1]]
+        and allowed[turns[at]] == allowed[turns[at - 1]]
+    }),
+    sorts: users.map(column => users.find(column) else panic("it's in the list")),
+    shortest: lengths.min() else 1,
+    rooms: copy rooms,
+    meters_left: total,
+    steps_left: steps,
+  }
+
   if not search.place_rest() {
     return if search.steps_left > 0 { :impossible } else { :undecided }
   }
 
   var streets = List.filled(lengths.size, Size(0))
-  for at, group in longest_first { streets[group] = search.streets[at] }
+  for at, group in turns { streets[group] = search.streets[at] }
   :packed(streets)
 }
 
@@ -59,7 +94,11 @@ fn might_fit(rooms: [Int], count: Int, total: Int, shortest: Int) -> Bool {
 }
 
 type Search {
-  lengths: List<Int>,        // longest first
+  lengths: List<Int>,  // hardest first
+  may_use: List<List<Bool>>,
+  repeats: List<Bool>,  // whether each group has the length and the limits of the one before
+  sorts: List<Size>,    // for each street, the first that allows just the same groups
+  shortest: Int,
   rooms: List<Int>,          // what's still free in each street
   streets: List<Size> = [],  // for the groups that are placed so far
   meters_left: Int,
@@ -71,18 +110,17 @@ fn Search.place_rest(edit self) -> Bool {
   if next == @lengths.size { return true }
 
   @steps_left -= @rooms.size
-  shortest = @lengths[@lengths.size - 1]
-  if not might_fit(@rooms, @lengths.size - next, @meters_left, shortest) { return false }
+  if not might_fit(@rooms, @lengths.size - next, @meters_left, @shortest) { return false }
 
-  // Groups of the same length can change places, and so can streets with the same room. Only one
-  // of each such arrangement is tried.
+  // Groups of the same length can change places, and so can streets with the same room, if their
+  // limits are the same too. Only one of each such arrangement is tried.
   length = @lengths[next]
-  from = if next > 0 and @lengths[next - 1] == length { @streets[next - 1] } else { 0 }
+  from = if @repeats[next] { @streets[next - 1] } else { 0 }
   for street in from..@rooms.size {
     if @steps_left <= 0 { return false }
-    if @rooms[street] < length { continue }
+    if @rooms[street] < length or not @may_use[next][street] { continue }
     @steps_left -= street - from
-    if @rooms[from..street].has(@rooms[street]) { continue }
+    if @has_twin(from, street) { continue }
 
     @streets.push(street)
     @rooms[street] -= length
@@ -91,6 +129,15 @@ fn Search.place_rest(edit self) -> Bool {
     @meters_left += length
     @rooms[street] += length
     _ = @streets.pop()
+  }
+
+  false
+}
+
+// Whether an earlier street, counting from `from`, is now just like this one.
+fn Search.has_twin(self, from: Size, street: Size) -> Bool {
+  for other in from..street {
+    if @rooms[other] == @rooms[street] and @sorts[other] == @sorts[street] { return true }
   }
 
   false

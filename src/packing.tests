@@ -122,3 +122,39 @@ test "trading fills two hundred streets, which setbacks would keep from settling
   expect pack(lengths, rooms, steps: 0, trades: 5_000_000) is :packed(streets)
     and fits(lengths, rooms, streets)
 }
+
+fn keeps_to(may_use: [List<Bool>], streets: [Size]) -> Bool {
+  List.filled_by(streets.size, group => may_use[group][streets[group]]).all(is_kept => is_kept)
+}
+
+fn model_can_pack_within(lengths: [Int], rooms: [Int], may_use: [List<Bool>]) -> Bool {
+  length = lengths.first() else return true
+  for street, room in rooms {
+    if room < length or not may_use[0][street] { continue }
+    var rest = copy rooms
+    rest[street] -= length
+    if model_can_pack_within(lengths[1..], rest, may_use[1..]) { return true }
+  }
+
+  false
+}
+
+// There are few lengths and few kinds of limit, so that groups and streets often differ in just
+// one.
+test "up to ten groups in four streets are packed within their limits if they can be" (seed: u32) {
+  var rng = random.new(seed)
+  for _ in 0..20 {
+    lengths = List.filled_by(rng.between(1, 10), _ => rng.between(2, 5))
+    count = rng.between(1, 4)
+    rooms = List.filled_by(count, _ => lengths.sum().ceil_div(count) + rng.below(3))
+    rows = List.filled_by(rng.between(1, 4), _ => List.filled_by(count, _ => rng.chance(0.7)))
+    may_use = lengths.map(_ => rows[rng.below(rows.size)])
+    if model_can_pack_within(lengths, rooms, may_use) {
+      expect pack(lengths, rooms, may_use) is :packed(streets)
+        and fits(lengths, rooms, streets)
+        and keeps_to(may_use, streets)
+    } else {
+      expect pack(lengths, rooms, may_use) == :impossible
+    }
+  }
+}
