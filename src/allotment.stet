@@ -1,6 +1,7 @@
 // Chooses streets that suit the marshal: near the start line, and with bands apart from nervous
 // horses. An allotment lists each group's street.
 import ./ceremony { Group, Street }
+import ./parties { Parties, Party }
 
 data Occupancy { room: Int, bands: Int = 0, nervous: Int = 0 }
 
@@ -15,41 +16,54 @@ fn Occupancy.plus(self, group: Group, count: Int = 1) -> Occupancy {
   }
 }
 
+fn Occupancy.plus_party(self, groups: [Group], party: Party) -> Occupancy {
+  var occupancy = self
+  for member in party.members { occupancy = occupancy.plus(groups[member]) }
+  occupancy
+}
+
 // Lists the streets from the start line back.
 pub fn nearest_first(streets: [Street]) -> List<Size> {
   List.filled_by(streets.size, street => Size(street)).sorted_by(street => streets[street].junction)
 }
 
-// Each group in turn takes the street nearest the start line that has room. It passes over one
-// where a band and nervous horses would wait together, if it can. Returns none if one doesn't fit.
-pub fn fill_in_turn(groups: [Group], streets: [Street]) -> List<Size>? {
-  choices = nearest_first(streets)
-  var occupancies = streets.map(street => Occupancy { room: street.length })
-  var assigned = List<Size>()
-  for group in groups {
-    with_room = choices.filter(street => occupancies[street].room >= group.length)
-    street = try with_room.min_by(
-      street => occupancies[street].plus(group).clashes() - occupancies[street].clashes()
-    )
-    occupancies[street] = occupancies[street].plus(group)
-    assigned.push(street)
-  }
-
-  assigned
+// Each party in turn takes the street nearest the start line that allows it and has room. It passes
+// over one where a band and nervous horses would wait together, if it can. Returns none if one
+// doesn't fit.
+pub fn fill_in_turn(groups: [Group], streets: [Street], parties: Parties) -> List<Size>? {
+  fill_out_of_order(groups, streets, parties, List.filled_by(groups.size, place => Size(place)))
 }
 
-// Does the same, but the groups take their turns in the order that their places are listed.
-pub fn fill_out_of_order(groups: [Group], streets: [Street], turns: [Size]) -> List<Size>? {
+// Does the same, but the groups take their turns in the order that their places are listed. A party
+// goes at the first turn that one of its groups gets.
+pub fn fill_out_of_order(
+  groups: [Group],
+  streets: [Street],
+  parties: Parties,
+  turns: [Size],
+) -> List<Size>? {
   require turns.size == groups.size
 
-  by_turn = try fill_in_turn(turns.map(place => groups[place]), streets)
-  var assigned = List.filled(groups.size, Size(0))
-  for turn, place in turns { assigned[place] = by_turn[turn] }
-  assigned
+  choices = nearest_first(streets)
+  var occupancies = streets.map(street => Occupancy { room: street.length })
+  var homes = List.filled(parties.all.size, Size(0))
+  for index in Set.of(turns.map(place => parties.indexes[place])) {
+    party = parties.all[index]
+    open =
+      choices.filter(street => party.may_use[street] and occupancies[street].room >= party.length)
+    street = try open.min_by(
+      street => occupancies[street].plus_party(groups, party).clashes()
+        - occupancies[street].clashes()
+    )
+    occupancies[street] = occupancies[street].plus_party(groups, party)
+    homes[index] = street
+  }
+
+  parties.spread(homes)
 }
 
 // Moves and swaps groups for as long as that leaves fewer bands sharing a street with nervous
-// horses. Every street still has room afterward.
+// horses. Every street still has room afterward, but it takes no notice of limits.
 pub fn part_bands_from_horses(groups: [Group], streets: [Street], edit assigned: [Size]) {
   var occupancies = streets.map(street => Occupancy { room: street.length })
   for at, group in groups {

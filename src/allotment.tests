@@ -1,6 +1,5 @@
 import ./parades { parade }
-import ./parking
-import ./samples { band, nervous_horses, street, walkers }
+import ./samples { band, nervous_horses, park_untied, street, walkers }
 
 // Counts the pairs of a band and nervous horses that share a street.
 fn model_clashes(groups: [Group], assigned: [Size]) -> Int {
@@ -43,8 +42,17 @@ fn neighbors(assigned: [Size], streets: Size) -> List<List<Size>> {
 test "groups that don't fit in marching order may fit in another" {
   groups = [walkers("A", 20), walkers("B", 30), walkers("C", 10)]
   streets = [street("X", 40), street("Y", 20, 50)]
-  expect fill_in_turn(groups, streets) is none
-  expect fill_out_of_order(groups, streets, [1, 2, 0]) == [1, 0, 0]
+  parties = Parties.new(groups, streets)
+  expect fill_in_turn(groups, streets, parties) is none
+  expect fill_out_of_order(groups, streets, parties, [1, 2, 0]) == [1, 0, 0]
+}
+
+test "tied groups take a street together, at the first of their turns" {
+  groups = [walkers("A", 10), walkers("B", 20), walkers("C", 10)]
+  streets = [street("X", 20), street("Y", 20, 50)]
+  parties = Parties.new(groups, streets, [(2, 0)])
+  expect fill_in_turn(groups, streets, parties) == [0, 1, 0]
+  expect fill_out_of_order(groups, streets, parties, [1, 2, 0]) == [1, 0, 1]
 }
 
 test "a band moves to a street that has room, with nobody to swap with" {
@@ -57,7 +65,7 @@ test "a band moves to a street that has room, with nobody to swap with" {
 test "once the groups are parked, no move or swap would part more bands from horses" (seed: u32) {
   ceremony = parade(seed, most_groups: 12, most_streets: 4)
   (groups, streets) = (ceremony.groups, ceremony.streets)
-  assigned = parking.park(groups, streets).map(spot => spot.street)
+  assigned = park_untied(groups, streets).map(spot => spot.street)
   for other in neighbors(assigned, streets.size) {
     expect not fits(groups, streets, other)
       or model_clashes(groups, other) >= model_clashes(groups, assigned)

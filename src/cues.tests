@@ -1,12 +1,12 @@
 import ./spacing
-import ./samples { street, walkers }
+import ./samples { park_untied, street, walkers }
 
 fn paced(length: Int, pace: Int) -> Group { Group { ..walkers("G", length), pace } }
 
 // The groups wait nose to tail in one street, and march 10 m apart.
 fn cues_of(groups: [Group], junction: Int) -> List<(Int, Int)> {
   streets = [street("Mews", 1000, junction)]
-  spots = parking.park(groups, streets)
+  spots = park_untied(groups, streets)
   schedule(groups, streets, spacing.offsets(groups, 10), spots, column_pace(groups))
     .map(cue => (cue.leave, cue.join))
 }

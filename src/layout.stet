@@ -59,7 +59,7 @@ pub fn Layout.pop(edit self, place: Size) {
 pub fn Layout.exchange(edit self, a: Size, b: Size, movers: [Size]) {
   for mover in movers {
     (from, to) = if @spots[mover].street == a { (a, b) } else { (b, a) }
-    @queues[from].retain(place => place != mover)
+    _ = @queues[from].remove(@queues[from].partition_point(place => place < mover))
     @queues[to].insert(@queues[to].partition_point(place => place < mover), mover)
   }
 

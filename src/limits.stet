@@ -1,6 +1,6 @@
 // What the limits allow: widths, the kinds that a street admits, a group's list of streets, and the
 // rules that tie groups together.
-import ./ceremony { Ceremony, Group, Street }
+import ./ceremony { Ceremony, Group, Rule, Street }
 
 // Why a street can't take a group, even when it's empty.
 pub table Objection | text: Str {
@@ -67,4 +67,42 @@ pub fn are_given(ceremony: Ceremony) -> Bool {
 // Returns the pairs that wait together, as indexes into the ceremony's groups.
 pub fn ties(ceremony: Ceremony) -> List<(Size, Size)> {
   ceremony.rules.filter_map(rule => if rule is :wait_together(a, b) { (a, b) } else { none })
+}
+
+// Returns the same pairs by their places in the column.
+pub fn ties_by_place(ceremony: Ceremony, order: [Size]) -> List<(Size, Size)> {
+  ties(ceremony).map(((a, b)) => (place_of(a, order), place_of(b, order)))
+}
+
+fn place_of(group: Size, order: [Size]) -> Size {
+  order.find(group) else panic("an order has every group")
+}
+
+// No group waits where a limit forbids, and tied groups share a street. `assigned` has the street
+// for each place in the column.
+pub spec fn keeps_limits(ceremony: Ceremony, order: [Size], assigned: [Size]) -> Bool {
+  (every place, group in order {
+    may_wait(ceremony.groups[group], ceremony.streets[assigned[place]])
+  }) and every rule in ceremony.rules { keeps_tie(rule, order, assigned) }
+}
+
+spec fn keeps_tie(rule: Rule, order: [Size], assigned: [Size]) -> Bool {
+  :wait_together(a, b) = rule else return true
+  order.find(a) is some(i) and order.find(b) is some(j) and assigned[i] == assigned[j]
+}
+
+// This goes by the ceremony itself, and not by the parties that the searches work with.
+pub fn are_kept(ceremony: Ceremony, order: [Size], assigned: [Size]) -> Bool {
+  claim if result { keeps_limits(ceremony, order, assigned) }
+
+  for place, group in order {
+    if not allow(ceremony.groups[group], ceremony.streets[assigned[place]]) { return false }
+  }
+
+  for rule in ceremony.rules {
+    :wait_together(a, b) = rule else continue
+    if assigned[place_of(a, order)] != assigned[place_of(b, order)] { return false }
+  }
+
+  true
 }

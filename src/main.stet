@@ -6,6 +6,7 @@ import io
 import system
 import ./blocks { Contradiction }
 import ./ceremony_file
+import ./limits
 import ./misfits { Misfit }
 import ./parking { NoRoom }
 import ./plan
@@ -33,12 +34,13 @@ fn explain_contradiction(contradiction: Contradiction) -> Failure {
   Failure { exit: :impossible, message: "the precedence contradicts itself: {reasons}" }
 }
 
-fn explain_no_room(reason: NoRoom) -> Failure {
+fn explain_no_room(reason: NoRoom, has_limits: Bool) -> Failure {
   message = match reason {
     :group_too_long(name, length) =>
       "no street is long enough for \"{name}\", which needs {meters(length)}"
     :streets_too_short(needed, available) =>
       "the groups need {meters(needed)} of street, and there is only {meters(available)}"
+    :no_way_to_share if has_limits => "the streets can't hold every group where it may wait"
     :no_way_to_share => "the streets can't hold every group without splitting one"
     :gave_up =>
       "gave up looking for a way to fit the groups into the streets, though there may be one"
@@ -80,7 +82,7 @@ fn run(options: Options) {
     fail match e {
       Contradiction(contradiction) => explain_contradiction(contradiction)
       Misfit(misfit) => explain_misfit(misfit)
-      NoRoom(reason) => explain_no_room(reason)
+      NoRoom(reason) => explain_no_room(reason, limits.are_given(ceremony))
     }
   }
 

@@ -111,6 +111,14 @@ test "a gap is warned of only if it's under two seconds' march" with scenarios {
   check_case(each("small_gap", "two_second_gap"))
 }
 
+test "groups wait only where their limits allow" with scenarios {
+  check_case(each("too_narrow_for_coach", "chain_in_mews"))
+}
+
+test "limits outrank keeping a band from horses, and the warning is printed" with scenarios {
+  check_case("limits_before_horses")
+}
+
 fn check_refusal(input: Str, exit_code: u8, message: Str) {
   with_tool(() => {
     expect run_command("", input: input)
@@ -141,6 +149,14 @@ test "a street that's too short for those who have no other is named" with scena
     1,
     "the groups that must wait in Mews need 110 m, and it has 100 m",
   )
+}
+
+test "streets that can't be shared out are blamed on limits only if there are any" with scenarios {
+  input = case_file("no_way_within_limits.json")
+  check_refusal(input, 1, "the streets can't hold every group where it may wait")
+
+  free = input.replace(`200, "junction": 40, "admits": ["walkers"]`, `29, "junction": 40`)
+  check_refusal(free, 1, "the streets can't hold every group without splitting one")
 }
 
 test "a lack of room is refused before any limit is" with scenarios {
@@ -253,8 +269,8 @@ test "a lack of room exits with 1" with scenarios {
 }
 
 test "giving up isn't reported as impossible" {
-  expect explain_no_room(:gave_up).exit.code == 4
-  expect explain_no_room(:no_way_to_share).exit.code == 1
+  expect explain_no_room(:gave_up, each(false, true)).exit.code == 4
+  expect explain_no_room(:no_way_to_share, each(false, true)).exit.code == 1
 }
 
 test "a reader that goes away ends the tool with 141" with scenarios {

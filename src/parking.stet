@@ -3,6 +3,7 @@
 import ./ceremony { Group, Street, meters_before }
 import ./allotment
 import ./packing
+import ./parties { Parties }
 
 // `depth` is how many meters the group's head is from the junction.
 pub data Spot { street: Size, depth: Int }
@@ -40,11 +41,19 @@ pub fn check_lengths(groups: [Group], streets: [Street]) {
 
 // `spare_turns` lists the groups' places in another order. If the search for room gives up, they
 // try taking their streets in that one.
-pub fn park(groups: [Group], streets: [Street], spare_turns: [Size]? = none) -> List<Spot> {
+pub fn park(
+  groups: [Group],
+  streets: [Street],
+  parties: Parties,
+  spare_turns: [Size]? = none,
+) -> List<Spot> {
   claim if succeeds { is_lined_up(groups, streets, result) }
 
-  var assigned = assign(groups, streets, spare_turns)
-  allotment.part_bands_from_horses(groups, streets, edit assigned)
+  var assigned = assign(groups, streets, parties, spare_turns)
+  if parties.are_free() {
+    allotment.part_bands_from_horses(groups, streets, edit assigned)
+  }
+
   line_up(groups, streets, assigned)
 }
 
@@ -145,17 +154,28 @@ pub fn line_up(groups: [Group], streets: [Street], assigned: [Size]) -> List<Spo
 }
 
 // Returns each group's street.
-fn assign(groups: [Group], streets: [Street], spare_turns: [Size]?) -> List<Size> {
-  if allotment.fill_in_turn(groups, streets) is some(assigned) { return assigned }
+fn assign(
+  groups: [Group],
+  streets: [Street],
+  parties: Parties,
+  spare_turns: [Size]?,
+) -> List<Size> {
+  if allotment.fill_in_turn(groups, streets, parties) is some(assigned) { return assigned }
 
-  lengths = groups.map(group => Int(group.length))
+  lengths = parties.all.map(party => party.length)
   rooms = streets.map(street => Int(street.length))
-  match packing.pack(lengths, rooms) {
-    :packed(assigned) => assigned
+  outcome = if parties.are_free() {
+    packing.pack(lengths, rooms)
+  } else {
+    packing.pack(lengths, rooms, parties.all.map(party => party.may_use))
+  }
+
+  match outcome {
+    :packed(homes) => parties.spread(homes)
     :impossible => fail NoRoom.no_way_to_share
     :undecided => {
       turns = spare_turns else fail NoRoom.gave_up
-      allotment.fill_out_of_order(groups, streets, turns) else fail NoRoom.gave_up
+      allotment.fill_out_of_order(groups, streets, parties, turns) else fail NoRoom.gave_up
     }
   }
 }

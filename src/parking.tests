@@ -1,8 +1,8 @@
 import ./parades { parade, parades }
-import ./samples { band, nervous_horses, street, walkers }
+import ./samples { band, nervous_horses, park_untied, street, walkers }
 
 fn spots(groups: [Group], streets: [Street]) -> List<(Size, Int)> {
-  park(groups, streets).map(spot => (spot.street, spot.depth))
+  park_untied(groups, streets).map(spot => (spot.street, spot.depth))
 }
 
 test "the street nearest the start line fills first" {
@@ -37,12 +37,12 @@ test "each way to lack room has its reason" {
   groups = [walkers("A", 20), walkers("B", 20), walkers("C", 20)]
   expect check_lengths(groups, []) fails :group_too_long("A", 20)
   expect check_lengths(groups, [street("X", 59)]) fails :streets_too_short(60, 59)
-  expect park(groups, [street("X", 30), street("Y", 39)]) fails :no_way_to_share
+  expect park_untied(groups, [street("X", 30), street("Y", 39)]) fails :no_way_to_share
 }
 
 test "groups that are known to fit are parked, with more of them than can be tried" (seed: u32) {
   ceremony = parade(seed, most_groups: 16, most_streets: 5)
-  expect park(ceremony.groups, ceremony.streets) succeeds
+  expect park_untied(ceremony.groups, ceremony.streets) succeeds
 }
 
 // Tries every street for every group.
@@ -68,9 +68,9 @@ test "with a few meters of street moved, groups are refused only if they can't f
     var rooms = streets.map(each => Int(each.length))
     if model_can_park(ceremony.groups, edit rooms) {
       expect check_lengths(ceremony.groups, streets) succeeds
-      expect park(ceremony.groups, streets) succeeds
+      expect park_untied(ceremony.groups, streets) succeeds
     } else {
-      expect park(ceremony.groups, streets) fails :no_way_to_share
+      expect park_untied(ceremony.groups, streets) fails :no_way_to_share
     }
   }
 }

@@ -45,3 +45,13 @@ pub fn Parties.new(groups: [Group], streets: [Street], ties: [(Size, Size)] = []
 
   Parties { all, indexes }
 }
+
+pub fn Parties.of(self, group: Size) -> read Party { @all[@indexes[group]] }
+
+// Whether any group may wait in any street, whatever the others do.
+pub fn Parties.are_free(self) -> Bool {
+  @all.all(party => party.members.size == 1 and not party.may_use.has(false))
+}
+
+// Returns each group's street, given each party's.
+pub fn Parties.spread(self, streets: [Size]) -> List<Size> { @indexes.map(party => streets[party]) }

@@ -5,6 +5,7 @@ import ./limits
 import ./misfits
 import ./ordering
 import ./parking { Spot }
+import ./parties { Parties }
 import ./precedence
 import ./reparking
 import ./spacing { Crowding }
@@ -37,10 +38,16 @@ pub fn make(ceremony: Ceremony) -> Plan {
   parking.check_lengths(groups, ceremony.streets)
   if limits.are_given(ceremony) { misfits.check(ceremony) }
 
+  parties = Parties.new(groups, ceremony.streets, limits.ties_by_place(ceremony, order))
+
   // Tight streets may only be easy to fill in the order from before horses were put first.
-  first_spots = parking.park(groups, ceremony.streets, choice.compromise_places())
+  first_spots = parking.park(groups, ceremony.streets, parties, choice.compromise_places())
   wanted = ceremony.spacing.band_to_nervous_horses
-  spots = reparking.improve(wanted, groups, ceremony.streets, first_spots)
+  spots = reparking.improve(wanted, groups, ceremony.streets, parties, first_spots)
+  if not limits.are_kept(ceremony, order, spots.map(spot => spot.street)) {
+    panic("the chosen streets keep the limits")
+  }
+
   street_crowding = waiting.find_crowding(wanted, groups, ceremony.streets, spots)
 
   // A group has at least the gap to fall back, between its street and the column.
@@ -80,6 +87,7 @@ pub spec fn is_sound(ceremony: Ceremony, plan: Plan) -> Bool {
     and parking.is_parked(plan.groups, ceremony.streets, plan.spots)
     and parking.is_nose_to_tail(plan.groups, plan.spots)
     and parking.overfills_no_street(plan.groups, ceremony.streets, plan.spots)
+    and limits.keeps_limits(ceremony, plan.order, plan.spots.map(spot => spot.street))
     and is_timed(ceremony, plan)
     and is_warned(ceremony, plan)
 }

@@ -3,6 +3,7 @@ import ./allotment
 import ./ceremony { Distance, Group, Street }
 import ./layout { Layout, Proposal }
 import ./parking { Spot }
+import ./parties { Parties }
 import ./shunting
 import ./waiting
 
@@ -11,7 +12,13 @@ import ./waiting
 const exhaustive_steps = 14_000_000
 
 // Returns the spots that were found to need the least costly warnings.
-pub fn improve(wanted: Distance, groups: [Group], streets: [Street], spots: [Spot]) -> List<Spot> {
+pub fn improve(
+  wanted: Distance,
+  groups: [Group],
+  streets: [Street],
+  parties: Parties,
+  spots: [Spot],
+) -> List<Spot> {
   proved require parking.is_lined_up(groups, streets, spots)
   claim parking.is_lined_up(groups, streets, result)
 
@@ -24,11 +31,11 @@ pub fn improve(wanted: Distance, groups: [Group], streets: [Street], spots: [Spo
   if total == 0 { return copy spots }
 
   var best = Proposal { assigned: spots.map(spot => spot.street), total }
-  if not try_every_street(wanted, groups, streets, edit best) {
-    shunting.improve(wanted, groups, streets, edit best)
+  if not try_every_street(wanted, groups, streets, parties, edit best) {
+    shunting.improve(wanted, groups, streets, parties, edit best)
 
     // A better total to beat prunes more of the search, so it may get further this time.
-    _ = try_every_street(wanted, groups, streets, edit best)
+    _ = try_every_street(wanted, groups, streets, parties, edit best)
   }
 
   found = parking.line_up(groups, streets, best.assigned)
@@ -41,15 +48,25 @@ fn try_every_street(
   wanted: Distance,
   groups: [Group],
   streets: [Street],
+  parties: Parties,
   edit best: Proposal,
 ) -> Bool {
   var layout = Layout.new(wanted, groups, streets), steps_left = exhaustive_steps
-  park_rest(edit layout, allotment.nearest_first(streets), 0, 0, edit steps_left, edit best)
+  park_rest(
+    edit layout,
+    parties,
+    allotment.nearest_first(streets),
+    0,
+    0,
+    edit steps_left,
+    edit best,
+  )
 }
 
 // The groups before `place` are parked, at a cost of `total`.
 fn park_rest(
   edit layout: Layout,
+  parties: Parties,
   choices: [Size],
   place: Size,
   total: i128,
@@ -63,13 +80,20 @@ fn park_rest(
     return true
   }
 
+  party = parties.of(place)
+  leader = party.members[0]
   for street in choices {
+    if not party.may_use[street] or (leader < place and street != layout.spots[leader].street) {
+      continue
+    }
+
     steps_left -= layout.groups.size
     if steps_left < 0 { return false }
     if layout.rooms[street] < layout.groups[place].length { continue }
 
     extended = total + layout.push(place, street)
-    is_finished = park_rest(edit layout, choices, place + 1, extended, edit steps_left, edit best)
+    is_finished =
+      park_rest(edit layout, parties, choices, place + 1, extended, edit steps_left, edit best)
     layout.pop(place)
     if not is_finished { return false }
   }

@@ -1,5 +1,7 @@
 // Small ceremonies for the other tests, and a slow model of precedence.
 import ./ceremony { Ceremony, Group, Kind, Rule, Seniors, Street }
+import ./parking { Spot }
+import ./parties { Parties }
 
 pub fn walkers(name: Str, length: Int = 10, rank: Int? = none) -> Group {
   Group { name, kind: :walkers, length, pace: 60, rank }
@@ -25,6 +27,10 @@ pub fn ceremony_of(groups: [Group], rules: [Rule] = []) -> Ceremony {
     rules: copy rules,
     streets: [street("Mall", 1_000_000)],
   }
+}
+
+pub fn park_untied(groups: [Group], streets: [Street]) -> List<Spot> {
+  parking.park(groups, streets, Parties.new(groups, streets))
 }
 
 // Generated ceremonies use few values, so that ties and clashes are common.

@@ -1,9 +1,10 @@
 // Makes the streets safer for horses when there are too many choices to try, by simulated
-// annealing. No move ever overfills a street.
+// annealing. No move ever overfills a street or breaks a limit.
 import random
 import ./annealing
 import ./ceremony { Distance, Group, Street }
 import ./layout { Layout, Proposal }
+import ./parties { Parties }
 
 // About what it costs to draw a move.
 const steps_per_draw = 20
@@ -12,6 +13,7 @@ pub fn improve(
   wanted: Distance,
   groups: [Group],
   streets: [Street],
+  parties: Parties,
   edit best: Proposal,
   steps_per_group: Int = 150_000,
 ) {
@@ -20,7 +22,9 @@ pub fn improve(
   var layout = Layout.new(wanted, groups, streets), total: i128 = 0
   for place, street in best.assigned { total += layout.push(place, street) }
 
-  var rng = random.new(1), movers = List<Size>(), draws = 0
+  indexes = List.filled_by(streets.size, street => Size(street))
+  choices = parties.all.map(party => indexes.filter(street => party.may_use[street]))
+  var rng = random.new(1), drawn = List<Size>(), movers = List<Size>(), draws = 0
   budget = steps_per_group * groups.size
   hottest = F64(wanted).powi(2) / 4.0
   while best.total > 0 {
@@ -28,23 +32,30 @@ pub fn improve(
     if spent >= budget { break }
     draws += 1
 
-    // One group moves, and up to two more from either street, since tight ones need an even trade.
+    // One party moves, and up to two more from either street, since tight ones need an even trade.
     first = rng.below(groups.size)
     a = layout.spots[first].street
-    b = (a + 1 + rng.below(streets.size - 1)) % streets.size
-    movers.clear()
-    movers.push(first)
+    open = choices[parties.indexes[first]]
+    if open.size < 2 { continue }
+    b = open[(open.partition_point(street => street <= a) + rng.below(open.size - 1)) % open.size]
+    drawn.clear()
+    drawn.push(parties.indexes[first])
     for _ in 0..rng.below(4) {
       queue = layout.queues[if rng.chance(0.7) { b } else { a }]
-      if rng.choice(queue) is some(place) { movers.push_unique(place) }
+      place = rng.choice(queue) else continue
+      party = parties.of(place)
+      if party.may_use[a] and party.may_use[b] { drawn.push_unique(parties.indexes[place]) }
     }
 
-    meters_to_b = movers.sum(place => {
-      if layout.spots[place].street == a { groups[place].length } else { -groups[place].length }
+    meters_to_b = drawn.sum(index => {
+      party = parties.all[index]
+      if layout.spots[party.members[0]].street == a { party.length } else { -party.length }
     })
 
     if meters_to_b > layout.rooms[b] or -meters_to_b > layout.rooms[a] { continue }
 
+    movers.clear()
+    for index in drawn { movers.extend(parties.all[index].members) }
     cost_before = layout.cost_around(a, b, movers)
     layout.exchange(a, b, movers)
     change = layout.cost_around(a, b, movers) - cost_before

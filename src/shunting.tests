@@ -1,16 +1,22 @@
 import ./ceremony { Ceremony }
 import ./parades { parade }
-import ./parking
-import ./samples { ceremony_of, street, walkers }
+import ./samples { ceremony_of, park_untied, street, walkers }
 import ./streets { crowded, model_total }
 
 // Returns the totals before and after.
 fn shunt(ceremony: Ceremony, steps_per_group: Int) -> (Int, Int) {
   (groups, wanted) = (ceremony.groups, ceremony.spacing.band_to_nervous_horses)
-  assigned = parking.park(groups, ceremony.streets).map(spot => spot.street)
+  assigned = park_untied(groups, ceremony.streets).map(spot => spot.street)
   before = model_total(ceremony, groups, assigned) else panic("no street is overfull")
   var best = Proposal { assigned, total: before }
-  improve(wanted, groups, ceremony.streets, edit best, steps_per_group)
+  improve(
+    wanted,
+    groups,
+    ceremony.streets,
+    Parties.new(groups, ceremony.streets),
+    edit best,
+    steps_per_group,
+  )
 
   after = model_total(ceremony, groups, best.assigned) else panic("no street is overfull")
   expect best.total == after

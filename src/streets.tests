@@ -2,9 +2,8 @@
 import random
 import ./ceremony { Ceremony, Group, Street }
 import ./parades { parade }
-import ./parking
 import ./plan as plans { Plan }
-import ./samples { band, ceremony_of, nervous_horses, street, walkers }
+import ./samples { band, ceremony_of, nervous_horses, park_untied, street, walkers }
 
 // The total that README.md describes, for groups in marching order and each one's street. It's none
 // if a street is overfull.
@@ -93,7 +92,7 @@ test "no streets are safer for ten groups in four streets" {
 test "streets that need no warning as they're first filled are kept" (seed: u32) {
   for ceremony in parades.parades(seed) {
     plan = plans.make(ceremony)
-    first = parking.park(plan.groups, ceremony.streets)
+    first = park_untied(plan.groups, ceremony.streets)
     if model_total(ceremony, plan.groups, first.map(spot => spot.street)) == 0 {
       expect plan.spots == first
     }
