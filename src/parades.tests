@@ -2,6 +2,7 @@
 // way to park, so a refusal is always a bug, and no test is skipped for want of a plan.
 import random { Rng }
 import ./ceremony { Ceremony, Group, Kind, Rule, Seniors, Spacing, Street }
+import ./samples { park_untied }
 
 // The first two are life-size. The others make a second's march very long or very short.
 table Scale | meters: Int | slowest: Int | fastest: Int {
@@ -48,6 +49,11 @@ pub fn parades(seed: u32) -> List<Ceremony> {
   List.filled_by(10, _ => parade(u32.wrap(rng.next())))
 }
 
+pub fn parades_with_and_without_limits(seed: u32) -> List<Ceremony> {
+  free = parades(seed)
+  free + List.filled_by(4, at => with_fair_limits(seed +% u32(at), free[at]))
+}
+
 // Adds limits at random, so the ceremony may no longer have a plan.
 pub fn with_any_limits(seed: u32, take ceremony: Ceremony) -> Ceremony {
   var rng = random.new(seed), limited = ceremony
@@ -71,6 +77,28 @@ pub fn with_any_limits(seed: u32, take ceremony: Ceremony) -> Ceremony {
   }
 
   limited
+}
+
+// Adds limits at random, and then eases those that would bar a group from its street in `homes`.
+pub fn with_limits_around(seed: u32, ceremony: Ceremony, homes: [Size]) -> Ceremony {
+  var limited = with_any_limits(seed, ceremony)
+  for at, edit each in limited.groups {
+    edit home = limited.streets[homes[at]]
+    if edit each.waits_in is some(names) { names = names + [home.name] }
+    if edit home.admits is some(kinds) { kinds = kinds + [each.kind] }
+    if each.width is some(width) { home.width = home.width.map(meters => max(meters, width)) }
+  }
+
+  limited.rules.retain(rule => not (rule is :wait_together(a, b) and homes[a] != homes[b]))
+  limited
+}
+
+// Adds limits that leave the ceremony a plan. They're built around the streets filled from the
+// other end, so that they don't just allow what would have happened anyway.
+pub fn with_fair_limits(seed: u32, ceremony: Ceremony) -> Ceremony {
+  mirrored = ceremony.streets.map(each => Street { ..each, junction: 1_000_000 - each.junction })
+  spots = park_untied(ceremony.groups, mirrored) catch _ { panic("the groups fit") }
+  with_limits_around(seed, ceremony, spots.map(spot => spot.street))
 }
 
 // Returns at least one of the choices, and often the same one twice.

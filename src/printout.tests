@@ -15,7 +15,9 @@ pub fn print(ceremony: Ceremony) -> Printout {
   Printout { ceremony, text: report.render(parsed, planned) }
 }
 
-pub fn printouts(seed: u32) -> List<Printout> { parades.parades(seed).map(each => print(each)) }
+pub fn printouts(seed: u32) -> List<Printout> {
+  parades.parades_with_and_without_limits(seed).map(each => print(each))
+}
 
 // Returns the lines of one sheet that aren't blank, or no lines if it wasn't printed.
 pub fn Printout.sheet(self, title: Str) -> List<Text> {
@@ -162,7 +164,15 @@ fn Printout.read_card(self, lines: [Text]) -> Card {
 }
 
 // A street on the map, and a row of it. `bar` is what's drawn between the junction and the far end.
-pub data Drawing { name: Text, junction: Int, used: Int, length: Int, rows: List<Row> = [] }
+pub data Drawing {
+  name: Text,
+  junction: Int,
+  used: Int,
+  length: Int,
+  limits: Text,
+  rows: List<Row> = [],
+}
+
 pub data Row { bar: Text, depth: Int, label: Text }
 
 // Returns the meters to a character, and the streets from the top of the page down.
@@ -177,12 +187,13 @@ pub fn Printout.map(self) -> (Int, List<Drawing>) {
       row = fields(rest else "", "_ m _")
       streets[streets.size - 1].rows.push(Row { bar, depth: number(row[0]), label: row[1] })
     } else {
-      title = fields(line, "| | _: _ m before the start line, _ of _ m used")
+      title = fields(line, "| | _: _ m before the start line, _ of _ m used_")
       streets.push(Drawing {
         name: title[0],
         junction: number(title[1]),
         used: number(title[2]),
         length: number(title[3]),
+        limits: title[4],
       })
     }
   }

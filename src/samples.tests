@@ -115,3 +115,20 @@ pub fn model_objections(group: Group, street: Street) -> List<Text> {
   if group.length > street.length { reasons.push("is too short") }
   reasons
 }
+
+// `assigned` has the streets of the first groups in `order`, or of them all.
+pub fn model_keeps_limits(ceremony: Ceremony, order: [Size], assigned: [Size]) -> Bool {
+  for place, home in assigned {
+    if not model_objections(ceremony.groups[order[place]], ceremony.streets[home]).is_empty() {
+      return false
+    }
+  }
+
+  for rule in ceremony.rules {
+    :wait_together(a, b) = rule else continue
+    homes = [a, b].filter_map(group => assigned.get(position(order, group)))
+    if homes.size == 2 and homes[0] != homes[1] { return false }
+  }
+
+  true
+}

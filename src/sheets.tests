@@ -2,10 +2,10 @@
 import ./ceremony_file
 import ./parades
 import ./printout { Card, Printout, fields, number, printouts }
-import ./samples { model_allows }
+import ./samples { model_allows, model_keeps_limits }
 
 test "a file is read as it was written" (seed: u32) {
-  for ceremony in parades.parades(seed) {
+  for ceremony in parades.parades_with_and_without_limits(seed) {
     expect ceremony_file.parse(parades.file_of(ceremony)) == ceremony
   }
 }
@@ -57,6 +57,14 @@ test "the cards park the groups nose to tail, in the order that they leave" (see
   }
 }
 
+test "no group is sent where a limit forbids, and tied groups share a street" (seed: u32) {
+  for printed in printouts(seed) {
+    marchers = printed.marchers()
+    assigned = marchers.map(marcher => Size(number(marcher.street.name[1..])))
+    expect model_keeps_limits(printed.ceremony, marchers.map(marcher => marcher.index), assigned)
+  }
+}
+
 test "a card says whom to follow, how fast, and when to cross the start line" (seed: u32) {
   for printed in printouts(seed) {
     marchers = printed.marchers()
@@ -101,6 +109,10 @@ test "the map shows each group where its card puts it, to scale" (seed: u32) {
     streets = printed.ceremony.streets.sorted_by(street => street.junction)
     expect drawings.map(drawing => (drawing.name, drawing.length, drawing.junction))
       == streets.map(street => (Text(street.name), Int(street.length), Int(street.junction)))
+
+    for at, street in streets {
+      expect drawings[at].limits.is_empty() == (street.width is none and street.admits is none)
+    }
 
     for drawing in drawings {
       places = List.filled_by(cards.size, at => at).filter(at => cards[at].street == drawing.name)

@@ -1,25 +1,22 @@
 import ./ceremony { Ceremony }
-import ./parades { parade }
-import ./samples { ceremony_of, park_untied, street, walkers }
+import ./limits
+import ./parades { parade, with_fair_limits }
+import ./parking
+import ./samples { band, ceremony_of, model_keeps_limits, nervous_horses, street, walkers }
 import ./streets { crowded, model_total }
 
 // Returns the totals before and after.
 fn shunt(ceremony: Ceremony, steps_per_group: Int) -> (Int, Int) {
   (groups, wanted) = (ceremony.groups, ceremony.spacing.band_to_nervous_horses)
-  assigned = park_untied(groups, ceremony.streets).map(spot => spot.street)
+  parties = Parties.new(groups, ceremony.streets, limits.ties(ceremony))
+  assigned = parking.park(groups, ceremony.streets, parties).map(spot => spot.street)
   before = model_total(ceremony, groups, assigned) else panic("no street is overfull")
   var best = Proposal { assigned, total: before }
-  improve(
-    wanted,
-    groups,
-    ceremony.streets,
-    Parties.new(groups, ceremony.streets),
-    edit best,
-    steps_per_group,
-  )
+  improve(wanted, groups, ceremony.streets, parties, edit best, steps_per_group)
 
   after = model_total(ceremony, groups, best.assigned) else panic("no street is overfull")
   expect best.total == after
+  expect model_keeps_limits(ceremony, List.filled_by(groups.size, at => Size(at)), best.assigned)
   (before, after)
 }
 
@@ -28,6 +25,23 @@ test "shunting overfills no street, keeps count of the cost and never adds to it
     (before, after) = shunt(ceremony, 2_000)
     expect after <= before
   }
+}
+
+test "shunting keeps every limit" (seed: u32) {
+  (before, after) = shunt(with_fair_limits(seed, crowded(seed, 20, 6, 200)), 2_000)
+  expect after <= before
+}
+
+test "shunting moves a whole chain, to the one calm street that it may use" {
+  groups = [band("B"), walkers("W"), nervous_horses("H")]
+  streets = [
+    Street { ..street("X", 10), admits: [:band] },
+    street("Y", 20, 10),
+    Street { ..street("Z", 20, 500), admits: [:horses] },
+    street("Far", 20, 600),
+  ]
+  expect shunt(Ceremony { ..ceremony_of(groups, [:wait_together(1, 2)]), streets }, 2_000)
+    == (6400, 0)
 }
 
 test "shunting parts every band from the horses in a long column, where there's a way" {

@@ -1,9 +1,14 @@
 // Checks that the streets keep bands as far from nervous horses as any choice of streets would.
 import random
 import ./ceremony { Ceremony, Group, Street }
-import ./parades { parade }
+import ./misfits { Misfit }
+import ./ordering
+import ./parades { parade, with_any_limits, with_fair_limits }
+import ./parking { NoRoom }
 import ./plan as plans { Plan }
-import ./samples { band, ceremony_of, nervous_horses, park_untied, street, walkers }
+import ./samples {
+  band, ceremony_of, model_keeps_limits, nervous_horses, park_untied, street, walkers,
+}
 
 // The total that README.md describes, for groups in marching order and each one's street. It's none
 // if a street is overfull.
@@ -34,15 +39,21 @@ pub fn model_total(ceremony: Ceremony, groups: [Group], assigned: [Size]) -> Int
   total
 }
 
-// Tries every street for every group.
-fn model_least(ceremony: Ceremony, groups: [Group], edit assigned: List<Size>) -> Int? {
+// Tries every street for every group. It's none if there's no plan.
+fn model_least(
+  ceremony: Ceremony,
+  order: [Size],
+  groups: [Group],
+  edit assigned: List<Size>,
+) -> Int? {
+  if not model_keeps_limits(ceremony, order, assigned) { return none }
   total = try model_total(ceremony, groups[..assigned.size], assigned)
   if assigned.size == groups.size { return total }
 
   var totals = List<Int>()
   for street in 0..ceremony.streets.size {
     assigned.push(street)
-    if model_least(ceremony, groups, edit assigned) is some(least) { totals.push(least) }
+    if model_least(ceremony, order, groups, edit assigned) is some(least) { totals.push(least) }
     _ = assigned.pop()
   }
 
@@ -57,7 +68,7 @@ fn total_of(ceremony: Ceremony, plan: Plan) -> Int {
 fn expect_least(ceremony: Ceremony) {
   plan = plans.make(ceremony)
   var assigned = List<Size>()
-  expect model_least(ceremony, plan.groups, edit assigned) == total_of(ceremony, plan)
+  expect model_least(ceremony, plan.order, plan.groups, edit assigned) == total_of(ceremony, plan)
 }
 
 // Many bands and nervous horses in a fixed order, with streets that have up to `spare` meters over.
@@ -87,6 +98,36 @@ test "no streets are safer for the horses, however much room there is" (seed: u3
 
 test "no streets are safer for ten groups in four streets" {
   expect_least(crowded(each(1, 2, 3), 10, 4, 60))
+}
+
+test "no streets that keep the limits are safer for the horses" (seed: u32) {
+  expect_least(with_fair_limits(seed, parade(seed, most_groups: 8, most_streets: 4)))
+  for spare in [40, 300] {
+    expect_least(with_fair_limits(seed, crowded(seed, 7, 3, spare)))
+  }
+}
+
+test "no streets that keep the limits are safer for ten groups in four streets" {
+  seed = u32(each(1, 2, 3, 4))
+  expect_least(with_fair_limits(seed, crowded(seed, 10, 4, 200)))
+}
+
+test "limits are refused only if no choice of streets keeps them" (seed: u32) {
+  for spare in [20, 100, 300] {
+    ceremony = with_any_limits(seed, crowded(seed, 7, 4, spare))
+    order = ordering.choose(ceremony).order
+    var assigned = List<Size>()
+    if model_least(ceremony, order, ceremony.groups, edit assigned) is some(least) {
+      expect total_of(ceremony, plans.make(ceremony)) == least
+    } else {
+      expect plans.make(ceremony) fails Misfit(_) | NoRoom.no_way_to_share
+    }
+  }
+}
+
+test "limits make no difference to the order" (seed: u32) {
+  ceremony = parade(seed, most_groups: 8, most_streets: 4)
+  expect plans.make(with_fair_limits(seed, ceremony)).order == plans.make(ceremony).order
 }
 
 test "streets that need no warning as they're first filled are kept" (seed: u32) {
