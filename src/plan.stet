@@ -43,7 +43,11 @@ pub fn make(ceremony: Ceremony) -> Plan {
   // Tight streets may only be easy to fill in the order from before horses were put first.
   first_spots = parking.park(groups, ceremony.streets, parties, choice.compromise_places())
   wanted = ceremony.spacing.band_to_nervous_horses
-  spots = reparking.improve(wanted, groups, ceremony.streets, parties, first_spots)
+  var spots = reparking.improve(wanted, groups, ceremony.streets, parties, first_spots)
+  if not parties.are_free() {
+    spots = reparking.draw_nearer(wanted, groups, ceremony.streets, parties, spots)
+  }
+
   if not limits.are_kept(ceremony, order, spots.map(spot => spot.street)) {
     panic("the chosen streets keep the limits")
   }

@@ -1,4 +1,5 @@
-// Chooses other streets when the first choice puts a band too near nervous horses.
+// Chooses other streets when the first choice puts a band too near nervous horses, or when limits
+// have left groups further from the start line than they need be.
 import ./allotment
 import ./ceremony { Distance, Group, Street }
 import ./layout { Layout, Proposal }
@@ -40,6 +41,30 @@ pub fn improve(
 
   found = parking.line_up(groups, streets, best.assigned)
   if waiting.total_cost(wanted, groups, streets, found) < total { found } else { copy spots }
+}
+
+// Returns spots that are as safe, and as near the start line as were found.
+pub fn draw_nearer(
+  wanted: Distance,
+  groups: [Group],
+  streets: [Street],
+  parties: Parties,
+  spots: [Spot],
+) -> List<Spot> {
+  proved require parking.is_lined_up(groups, streets, spots)
+  claim parking.is_lined_up(groups, streets, result)
+  claim waiting.total_cost(wanted, groups, streets, result)
+    <= waiting.total_cost(wanted, groups, streets, spots)
+
+  // With one more to beat, the search takes the first streets that tie, which are the nearest.
+  total = waiting.total_cost(wanted, groups, streets, spots)
+  var best = Proposal { assigned: spots.map(spot => spot.street), total: total + 1 }
+  if not try_every_street(wanted, groups, streets, parties, edit best) {
+    shunting.move_nearer(wanted, groups, streets, parties, edit best.assigned)
+  }
+
+  found = parking.line_up(groups, streets, best.assigned)
+  if waiting.total_cost(wanted, groups, streets, found) <= total { found } else { copy spots }
 }
 
 // Improves on `best` if it can, and returns false if the steps ran out first. Of streets that are

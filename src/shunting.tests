@@ -44,6 +44,35 @@ test "shunting moves a whole chain, to the one calm street that it may use" {
     == (6400, 0)
 }
 
+test "parties move nearer the start line until none can for free" (seed: u32) {
+  ceremony = with_fair_limits(seed, crowded(seed, 14, 5, 200))
+  (groups, streets) = (ceremony.groups, ceremony.streets)
+  parties = Parties.new(groups, streets, limits.ties(ceremony))
+  order = List.filled_by(groups.size, at => Size(at))
+  var best = Proposal {
+    assigned: parking.park(groups, streets, parties).map(spot => spot.street),
+    total: 0,
+  }
+
+  best.total = model_total(ceremony, groups, best.assigned) else panic("no street is overfull")
+  improve(100, groups, streets, parties, edit best, 500)
+
+  var assigned = copy best.assigned
+  move_nearer(100, groups, streets, parties, edit assigned)
+  total = model_total(ceremony, groups, assigned) else panic("no street is overfull")
+  expect total <= best.total and model_keeps_limits(ceremony, order, assigned)
+  for party in parties.all {
+    for to, nearer in streets {
+      if nearer.junction >= streets[assigned[party.members[0]]].junction { continue }
+      moved = order.map(at => if party.members.has(at) { Size(to) } else { assigned[at] })
+      if model_keeps_limits(ceremony, order, moved)
+          and model_total(ceremony, groups, moved) is some(other) {
+        expect other > total
+      }
+    }
+  }
+}
+
 test "shunting parts every band from the horses in a long column, where there's a way" {
   // There's room for 100 m of walkers at the front of each street, and behind them for the bands in
   // the even streets and the horses in the odd ones.

@@ -1,6 +1,6 @@
 // Checks that the streets keep bands as far from nervous horses as any choice of streets would.
 import random
-import ./ceremony { Ceremony, Group, Street }
+import ./ceremony { Ceremony, Group, Kind, Street }
 import ./misfits { Misfit }
 import ./ordering
 import ./parades { parade, with_any_limits, with_fair_limits }
@@ -122,6 +122,48 @@ test "limits are refused only if no choice of streets keeps them" (seed: u32) {
     } else {
       expect plans.make(ceremony) fails Misfit(_) | NoRoom.no_way_to_share
     }
+  }
+}
+
+// Returns the first choice of streets with this total, when each group tries the nearest first.
+fn model_nearest(ceremony: Ceremony, plan: Plan, total: Int, assigned: [Size]) -> List<Size>? {
+  if not model_keeps_limits(ceremony, plan.order, assigned) { return none }
+  so_far = try model_total(ceremony, plan.groups[..assigned.size], assigned)
+  if assigned.size == plan.groups.size {
+    return if so_far == total { copy assigned } else { none }
+  }
+
+  indexes = List.filled_by(ceremony.streets.size, at => Size(at))
+  for home in indexes.sorted_by(at => ceremony.streets[at].junction) {
+    if model_nearest(ceremony, plan, total, assigned + [home]) is some(found) { return found }
+  }
+
+  none
+}
+
+// Adds a street that's too narrow for the first group, so that some limit bars something.
+fn with_alley(take ceremony: Ceremony) -> Ceremony {
+  var limited = ceremony
+  limited.streets.push(Street { ..street("Alley", 1), width: 1 })
+  limited.groups[0].width = limited.groups[0].width else 2
+  limited
+}
+
+test "of the safest streets that keep the limits, the nearest the start line are taken" (
+  seed: u32,
+) {
+  for free in [parade(seed, most_groups: 7, most_streets: 3), crowded(seed, 7, 3, 150)] {
+    ceremony = with_alley(with_fair_limits(seed, free))
+    plan = plans.make(ceremony)
+    expect model_nearest(ceremony, plan, total_of(ceremony, plan), [])
+      == plan.spots.map(spot => spot.street)
+  }
+}
+
+test "limits that bar nothing change no group's spot" (seed: u32) {
+  for free in parades.parades(seed) {
+    streets = free.streets.map(each => Street { ..each, width: 3, admits: Kind.all })
+    expect plans.make(Ceremony { ..free, streets }).spots == plans.make(free).spots
   }
 }
 
