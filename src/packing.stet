@@ -1,6 +1,7 @@
 // Shares the groups out among the streets when room is short. This is bin packing, so it only deals
 // in lengths: `lengths` are the groups', and `rooms` the streets'. If there are limits, `may_use`
 // says for each group which streets they allow, and a chain of tied groups counts as one.
+import ./jostling
 import ./trading
 
 // Each is a second or two's work, and trading makes up to four attempts.
@@ -26,21 +27,48 @@ pub fn pack(
   if unit == 0 { return :packed([]) }
   needed = lengths.map(length => length / unit)
   usable = rooms.map(room => room / unit)
-  if may_use is some(allowed) { return try_every_packing(needed, usable, steps, allowed) }
+  if may_use is some(allowed) { return pack_within(needed, usable, allowed, steps) }
 
   outcome = try_every_packing(needed, usable, steps)
   if outcome != :undecided { return outcome }
   :packed(trading.find_packing(needed, usable, trades) else return :undecided)
 }
 
+fn pack_within(lengths: [Int], rooms: [Int], allowed: [List<Bool>], steps: Int) -> Outcome {
+  // Limits often send the exhaustive search astray where jostling takes a moment, so it only gets a
+  // short try at first. Ten groups in four streets need under 4,000,000 steps.
+  outcome = try_every_packing(lengths, rooms, steps / 20, allowed)
+  if outcome != :undecided { return outcome }
+
+  turns = hardest_first(lengths, rooms, allowed)
+  sorted = turns.map(group => lengths[group])
+  may_use = turns.map(group => open_to(lengths[group], rooms, allowed[group]))
+  if jostling.find_packing(sorted, rooms, may_use, steps) is some(streets) {
+    return :packed(by_group(turns, streets))
+  }
+
+  try_every_packing(lengths, rooms, steps, allowed)
+}
+
+// Returns whether each street could take a group, if it were empty.
+fn open_to(length: Int, rooms: [Int], may_use: [Bool]) -> List<Bool> {
+  List.filled_by(rooms.size, street => may_use[street] and length <= rooms[street])
+}
+
+// Returns each group's street, given the street that was found at each turn.
+fn by_group(turns: [Size], found: [Size]) -> List<Size> {
+  var streets = List.filled(turns.size, Size(0))
+  for at, group in turns { streets[group] = found[at] }
+  streets
+}
+
 // Lists the groups by how few streets could take them, and then from the longest down. Groups that
 // tie are alike in every way, so no search that takes them like this depends on the order of march.
 fn hardest_first(lengths: [Int], rooms: [Int], may_use: [List<Bool>]) -> List<Size> {
-  choices = List.filled_by(lengths.size, group => {
-    List
-      .filled_by(rooms.size, street => may_use[group][street] and lengths[group] <= rooms[street])
-      .count(fits => fits)
-  })
+  choices = List.filled_by(
+    lengths.size,
+    group => open_to(lengths[group], rooms, may_use[group]).count(is_open => is_open),
+  )
 
   List
     .filled_by(lengths.size, group => Size(group))
@@ -82,9 +110,7 @@ fn try_every_packing(
     return if search.steps_left > 0 { :impossible } else { :undecided }
   }
 
-  var streets = List.filled(lengths.size, Size(0))
-  for at, group in turns { streets[group] = search.streets[at] }
-  :packed(streets)
+  :packed(by_group(turns, search.streets))
 }
 
 // Returns false only if `count` groups of this total length, none below `shortest`, can't fit.

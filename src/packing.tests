@@ -158,3 +158,48 @@ test "up to ten groups in four streets are packed within their limits if they ca
     }
   }
 }
+
+// Returns groups and streets built around a hidden packing that leaves a tenth of each street free.
+// Each group may use its hidden street, and a few others.
+fn tenth_free(seed: u32, groups: Int) -> (List<Int>, List<Int>, List<List<Bool>>) {
+  var rng = random.new(seed)
+  (style, others, is_even) = (rng.below(4), rng.between(1, 4), rng.chance(0.5))
+  lengths = List.filled_by(groups, at => match style {
+    0 => rng.between(10, 130)
+    1 => 15 * rng.between(2, 6)
+    2 => 2.pow(rng.below(16))
+    else => if at < 40 { rng.between(300, 900) } else { rng.between(1, 9) }
+  })
+
+  var loads = List.filled(20, 0), may_use = List.filled(groups, List.filled(20, false))
+  for group, length in lengths {
+    home = if is_even { group % 20 } else { rng.below(20) }
+    loads[home] += length
+    may_use[group][home] = true
+    for _ in 0..others { may_use[group][rng.below(20)] = true }
+  }
+
+  (lengths, loads.map(load => (10 * load).ceil_div(9)), may_use)
+}
+
+// With chains, a hundred groups may be far fewer to this module.
+test "a hundred groups are packed in twenty streets if a tenth of each can be free" (seed: u32) {
+  for groups in [100, 40] {
+    (lengths, rooms, may_use) = tenth_free(seed, groups)
+    turns = hardest_first(lengths, rooms, may_use)
+    sorted = turns.map(group => lengths[group])
+    open = turns.map(group => open_to(lengths[group], rooms, may_use[group]))
+    expect jostling.find_packing(sorted, rooms, open, exhaustive_steps) is some(streets)
+      and fits(sorted, rooms, streets)
+      and keeps_to(open, streets)
+  }
+}
+
+test "jostling takes over where the exhaustive search is lost, whatever the order of march" {
+  (lengths, rooms, may_use) = tenth_free(5, 100)
+  expect try_every_packing(lengths, rooms, 1_000_000, may_use) == :undecided
+  expect pack(lengths, rooms, may_use, steps: 1_000_000) is :packed(streets)
+    and fits(lengths, rooms, streets)
+    and keeps_to(may_use, streets)
+    and pack(lengths.reversed(), rooms, may_use.reversed(), steps: 1_000_000) is :packed(_)
+}

@@ -1,0 +1,136 @@
+// Looks for a packing that keeps the limits, by pushing groups out of overfull streets. A street
+// that stays overfull pushes ever harder, so it can set off a long run of moves through streets
+// that are full already. This can't show that there is no packing.
+import random
+
+// How often a group is moved at random when no move gives relief. Without that, a few long groups
+// can stay wedged in the wrong streets for good.
+const stirring = 0.3
+
+type Crowd {
+  lengths: [Int],
+  may_use: [List<Bool>],
+  loads: List<List<Size>>,  // each street's groups
+  rooms: List<Int>,         // negative in a street that's overfull
+  pressures: List<F64>,     // what each street makes of a meter too many
+  steps_left: Int,
+}
+
+// A group goes to another street, perhaps in exchange for one there. Each is known by its position
+// in its street's load.
+data Move { mover: Size, to: Size, partner: Size? }
+
+// Returns each group's street, or none if it finds no packing. Each group must have a street that
+// it may use.
+pub fn find_packing(
+  lengths: [Int],
+  rooms: [Int],
+  may_use: [List<Bool>],
+  steps: Int,
+) -> List<Size>? {
+  streets = List.filled_by(rooms.size, street => Size(street))
+  var crowd = Crowd {
+    lengths,
+    may_use,
+    loads: List.filled(rooms.size, List<Size>()),
+    rooms: copy rooms,
+    pressures: List.filled(rooms.size, 1.0),
+    steps_left: steps,
+  }
+
+  for group in 0..lengths.size {
+    roomiest = crowd.streets_for(group).max_by(street => crowd.rooms[street])
+      else panic("a group has a street")
+    crowd.add(roomiest, group)
+  }
+
+  var rng = random.new(1)
+  while rng.choice(streets.filter(street => crowd.rooms[street] < 0)) is some(from) {
+    if crowd.steps_left <= 0 { return none }
+    if crowd.best_move(from) is some(move) {
+      crowd.apply(from, move)
+    } else if rng.chance(stirring) {
+      crowd.stir(edit rng)
+    } else {
+      crowd.press(from, 1.0 + rng.float())
+    }
+  }
+
+  var homes = List.filled(lengths.size, Size(0))
+  for street, load in crowd.loads {
+    for group in load { homes[group] = street }
+  }
+
+  homes
+}
+
+// Returns the move out of this street that gives the most relief, if any gives some.
+fn Crowd.best_move(edit self, from: Size) -> Move? {
+  var best: Move? = none, most = 0.0, steps = @rooms.size
+  for mover, group in @loads[from] {
+    steps += @rooms.size
+    for to, load in @loads {
+      if to == from or not @may_use[group][to] { continue }
+      steps += load.size
+      alone = @relief(from, to, @lengths[group])
+      if alone > most {
+        best = Move { mover, to, partner: none }
+        most = alone
+      }
+
+      for partner, other in load {
+        relief = @relief(from, to, @lengths[group] - @lengths[other])
+        if relief > most and @may_use[other][from] {
+          best = Move { mover, to, partner }
+          most = relief
+        }
+      }
+    }
+  }
+
+  @steps_left -= steps
+  best
+}
+
+// Returns how much easier two streets would be if these meters went from one to the other.
+fn Crowd.relief(self, from: Size, to: Size, meters: Int) -> F64 {
+  @pressures[from] * F64(overflow(@rooms[from]) - overflow(@rooms[from] + meters))
+    + @pressures[to] * F64(overflow(@rooms[to]) - overflow(@rooms[to] - meters))
+}
+
+fn overflow(room: Int) -> Int { max(-room, 0) }
+
+fn Crowd.apply(edit self, from: Size, move: Move) {
+  if move.partner is some(partner) { @add(from, @remove(move.to, partner)) }
+  @add(move.to, @remove(from, move.mover))
+}
+
+fn Crowd.stir(edit self, edit rng: random.Rng) {
+  from = rng.below(@loads.size)
+  if @loads[from].is_empty() { return }
+  group = @remove(from, rng.below(@loads[from].size))
+  @add(rng.choice(@streets_for(group)) else panic("a group has a street"), group)
+}
+
+fn Crowd.streets_for(self, group: Size) -> List<Size> {
+  List.filled_by(@rooms.size, street => Size(street)).filter(street => @may_use[group][street])
+}
+
+fn Crowd.add(edit self, street: Size, group: Size) {
+  @loads[street].push(group)
+  @rooms[street] -= @lengths[group]
+}
+
+fn Crowd.remove(edit self, street: Size, position: Size) -> Size {
+  group = @loads[street].swap_remove(position)
+  @rooms[street] += @lengths[group]
+  group
+}
+
+// Only the ratios matter, so all pressures are scaled back long before one could become infinite.
+fn Crowd.press(edit self, street: Size, factor: F64) {
+  @pressures[street] *= factor
+  if @pressures[street] > 1e30 {
+    for edit pressure in @pressures { pressure = max(pressure / 1e15, 1.0) }
+  }
+}
