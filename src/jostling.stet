@@ -7,6 +7,10 @@ import random
 // can stay wedged in the wrong streets for good.
 const stirring = 0.3
 
+pub type Outcome =
+  | packed(List<Size>)  // each group's street
+  | jammed(List<Bool>)  // whether each street was among those that never found relief
+
 type Crowd {
   lengths: [Int],
   may_use: [List<Bool>],
@@ -20,14 +24,8 @@ type Crowd {
 // in its street's load.
 data Move { mover: Size, to: Size, partner: Size? }
 
-// Returns each group's street, or none if it finds no packing. Each group must have a street that
-// it may use.
-pub fn find_packing(
-  lengths: [Int],
-  rooms: [Int],
-  may_use: [List<Bool>],
-  steps: Int,
-) -> List<Size>? {
+// Each group must have a street that it may use.
+pub fn find_packing(lengths: [Int], rooms: [Int], may_use: [List<Bool>], steps: Int) -> Outcome {
   streets = List.filled_by(rooms.size, street => Size(street))
   var crowd = Crowd {
     lengths,
@@ -46,7 +44,7 @@ pub fn find_packing(
 
   var rng = random.new(1)
   while rng.choice(streets.filter(street => crowd.rooms[street] < 0)) is some(from) {
-    if crowd.steps_left <= 0 { return none }
+    if crowd.steps_left <= 0 { return :jammed(crowd.jam()) }
     if crowd.best_move(from) is some(move) {
       crowd.apply(from, move)
     } else if rng.chance(stirring) {
@@ -61,7 +59,7 @@ pub fn find_packing(
     for group in load { homes[group] = street }
   }
 
-  homes
+  :packed(homes)
 }
 
 // Returns the move out of this street that gives the most relief, if any gives some.
@@ -110,6 +108,12 @@ fn Crowd.stir(edit self, edit rng: random.Rng) {
   if @loads[from].is_empty() { return }
   group = @remove(from, rng.below(@loads[from].size))
   @add(rng.choice(@streets_for(group)) else panic("a group has a street"), group)
+}
+
+// The pressure in streets that can't hold their groups leaves that in the others far behind.
+fn Crowd.jam(self) -> List<Bool> {
+  highest = @pressures.max_by(pressure => pressure) else panic("there are streets")
+  @pressures.map(pressure => pressure >= highest.sqrt())
 }
 
 fn Crowd.streets_for(self, group: Size) -> List<Size> {

@@ -43,11 +43,33 @@ fn pack_within(lengths: [Int], rooms: [Int], allowed: [List<Bool>], steps: Int) 
   turns = hardest_first(lengths, rooms, allowed)
   sorted = turns.map(group => lengths[group])
   may_use = turns.map(group => open_to(lengths[group], rooms, allowed[group]))
-  if jostling.find_packing(sorted, rooms, may_use, steps) is some(streets) {
-    return :packed(by_group(turns, streets))
+  match jostling.find_packing(sorted, rooms, may_use, steps) {
+    :packed(streets) => :packed(by_group(turns, streets))
+    :jammed(jam) if is_hopeless(sorted, rooms, may_use, jam, steps / 4) => :impossible
+    :jammed(_) => try_every_packing(lengths, rooms, steps, allowed)
   }
+}
 
-  try_every_packing(lengths, rooms, steps, allowed)
+// Returns true only if the streets of a jam can't even hold the groups that have no other. Those
+// are often few enough to search in full.
+fn is_hopeless(
+  lengths: [Int],
+  rooms: [Int],
+  may_use: [List<Bool>],
+  jam: [Bool],
+  steps: Int,
+) -> Bool {
+  streets = List.filled_by(rooms.size, street => Size(street))
+  trapped = List
+    .filled_by(lengths.size, group => Size(group))
+    .filter(group => streets.all(street => jam[street] or not may_use[group][street]))
+  outcome = try_every_packing(
+    trapped.map(group => lengths[group]),
+    streets.map(street => if jam[street] { rooms[street] } else { 0 }),
+    steps,
+    trapped.map(group => may_use[group]),
+  )
+  outcome == :impossible
 }
 
 // Returns whether each street could take a group, if it were empty.

@@ -189,7 +189,7 @@ test "a hundred groups are packed in twenty streets if a tenth of each can be fr
     turns = hardest_first(lengths, rooms, may_use)
     sorted = turns.map(group => lengths[group])
     open = turns.map(group => open_to(lengths[group], rooms, may_use[group]))
-    expect jostling.find_packing(sorted, rooms, open, exhaustive_steps) is some(streets)
+    expect jostling.find_packing(sorted, rooms, open, exhaustive_steps) is :packed(streets)
       and fits(sorted, rooms, streets)
       and keeps_to(open, streets)
   }
@@ -202,4 +202,25 @@ test "jostling takes over where the exhaustive search is lost, whatever the orde
     and fits(lengths, rooms, streets)
     and keeps_to(may_use, streets)
     and pack(lengths.reversed(), rooms, may_use.reversed(), steps: 1_000_000) is :packed(_)
+}
+
+test "groups that overfill the three streets that they share are refused, among many that fit" {
+  // Twelve groups may use the first two streets, and twelve the second and third.
+  lengths = List.filled_by(100, at => 20 + at)
+  may_use = List.filled_by(100, at => {
+    first = if at < 24 { at % 2 } else { 3 + at % 16 }
+    List.filled_by(20, street => first <= street <= first + 1)
+  })
+
+  rooms = [250, 255, 250] + List.filled(17, 1000)
+  expect lengths[..24].sum() == 756
+  expect try_every_packing(lengths, rooms, 1_000_000, may_use) == :undecided
+  expect pack(lengths, rooms, may_use, steps: 1_000_000) == :impossible
+  expect pack(lengths, [250, 256] + rooms[2..], may_use, steps: 1_000_000) is :packed(_)
+}
+
+test "no choice of streets for a jam makes groups that fit look hopeless" (seed: u32) {
+  (lengths, rooms, may_use) = tenth_free(seed, 30)
+  var rng = random.new(seed)
+  expect not is_hopeless(lengths, rooms, may_use, rooms.map(_ => rng.chance(0.8)), 20_000)
 }
