@@ -93,6 +93,7 @@ spec fn keeps_tie(rule: Rule, order: [Size], assigned: [Size]) -> Bool {
 
 // This goes by the ceremony itself, and not by the parties that the searches work with.
 pub fn are_kept(ceremony: Ceremony, order: [Size], assigned: [Size]) -> Bool {
+  require assigned.size == order.size
   claim if result { keeps_limits(ceremony, order, assigned) }
 
   for place, group in order {

@@ -32,6 +32,12 @@ fn check_group(group: Group, streets: [Street]) {
     not limits.may_wait(group, street) or street.length < group.length
   }
 
+  claim if fails Misfit.group(name, reasons) {
+    name == group.name and reasons.size == streets.size and every at, street in streets {
+      reasons[at].0 == street.name and limits.objection(group, street) == reasons[at].1
+    }
+  }
+
   var objections = List<(Text, Objection)>()
   for street in streets {
     objection = limits.objection(group, street) else return
