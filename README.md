@@ -9,12 +9,14 @@ cue sheet for the marshal and a cue card for each group.
 
 With no file, or `-`, it reads standard input. Here are a street from the map, and a card:
 
-    |   | Abbey Street: 40 m before the start line, 195 of 200 m used
-    |   +-----------------------------+
-    |   <HH                           |   0 m  No. 1 Mounted Police
-    |   <  BBBBBBB                    |  20 m  No. 2 Band of the Guards
-    |   <         WWWWWWWWWWWWWWWWWW  |  65 m  No. 3 City Guilds
-    |   +-----------------------------+
+    |   | Palace Mews: 340 m before the start line, 145 of 150 m used, 6 m wide
+    |   +----------------------+
+    |   <WWWW                  |   0 m  No. 8 Judges
+    |   <    CC                |  30 m  No. 11 The Duke's Landau
+    |   <      WW              |  45 m  No. 12 Heralds
+    |   <        !!!!          |  60 m  No. 13 The State Coach
+    |   <            HHHHHHHH  |  85 m  No. 14 Sovereign's Escort
+    |   +----------------------+
 
     No. 2 Band of the Guards
     Wait      In Abbey Street, 20 m in, behind No. 1 Mounted Police.

@@ -184,6 +184,13 @@ test "the example needs no warning" {
   expect not report.render(ceremony, plan.make(ceremony)).contains("Warnings")
 }
 
+test "the example parks the State Coach and its escort in Palace Mews" {
+  ceremony = ceremony_file.parse(jubilee)
+  lines = report.render(ceremony, plan.make(ceremony)).lines()
+  row = each(" 13  The State Coach ", " 14  Sovereign's Escort ")
+  expect lines.any(line => line.starts_with(row) and line.ends_with("Palace Mews"))
+}
+
 test "the largest and smallest numbers can be planned" {
   (length, pace, distance) = (each(1, 1_000_000), each(1, 1_000_000), each(0, 1_000_000))
   source = """
