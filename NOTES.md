@@ -41,11 +41,13 @@
 - A group's pace is the fastest that it may be asked to go.
 - Groups wait in single file, however wide the street, and leave by the end that meets the route.
 - Limits outrank keeping bands from horses. Of the choices of streets that keep them, the plan has
-  the least total for those warnings, and then the streets nearest the start line.
+  the least total for those warnings, and then the streets nearest the start line. So with limits, a
+  band and nervous horses may share a near street, if they're far enough apart in it.
 - With up to ten groups and four streets, the search for streets never gives up. A hundred groups in
   twenty streets get a plan if some allowed choice leaves a tenth of each street free.
 - The refusals for precedence, for a group too long for every street and for too little street in
-  all come before those for limits.
+  all come before those for limits. Those take groups and streets in the file's order, and a chain
+  by its first group there.
 - A street's line on the map ends with its width and then its kinds, where given. Kinds appear once
   each, in the order band, horses, carriage, walkers.
 - The same file always gives the same plan.

@@ -47,10 +47,19 @@ Distances are whole meters and paces are whole meters a minute, each up to 1,000
 | `start` | When the head of the column crosses the start line, as `10:30` or `10:30:15`. |
 | `groups` | `kind` is `band`, `horses`, `carriage` or `walkers`. Horses and carriages may be `nervous`. Rank 1 is the most senior. Equal ranks may go in any order, and a group with no `rank` may go anywhere. |
 | `streets` | `length` is the room for waiting, and `junction` is how far before the start line the street meets the route. Groups wait nose to tail, so count any standing room in their lengths. |
-| `rules` | Optional. Each is `{"first": A}`, `{"last": A}`, `{"before": [A, B]}` or `{"directly_before": [A, B]}`, where A and B are names of groups. |
+| `rules` | Optional. Each is `{"first": A}`, `{"last": A}`, `{"before": [A, B]}`, `{"directly_before": [A, B]}` or `{"wait_together": [A, B]}`, where A and B are names of groups. |
 | `seniors` | Optional. Whether senior ranks march `"first"`, which is the default, or `"last"`. |
 | `spacing` | Optional. The defaults are `{"gap": 10, "between_bands": 150, "band_to_nervous_horses": 100}`, each from tail to head. `gap` is the space behind every group. |
 | `title` | Optional. |
+
+Four optional limits say where groups may wait. They all apply at once.
+
+| Limit | On | Meaning |
+|-|-|-|
+| `"width": 4` | groups and streets | A group can't wait in a narrower street. Equal widths fit, and if either is missing there's no limit. |
+| `"admits": ["band", "walkers"]` | a street | The only kinds that may wait there. |
+| `"waits_in": ["Abbey Street"]` | a group | The only streets where it may wait. |
+| `{"wait_together": [A, B]}` | `rules` | The two share a street, though others may wait between them. Such rules chain, and say nothing of the order of march. |
 
 ## How it plans
 
@@ -65,6 +74,17 @@ least total for such pairs, costed in the same way. So the two may share a stree
 the start line may stay empty. With up to ten groups and four streets it finds the very least, and
 with more it gives the best that it found.
 
+Limits outrank all of that but the order. Of the choices of streets that keep them, it takes the
+least total, and then the streets nearest the start line. With up to ten groups and four streets it
+never gives up. If the limits leave no plan, it gives the first of these that applies:
+
+    no street can take "Coach": Bell Yard is too narrow; Mews is too short
+    no street can take these together: "Heralds", "Coach", "Escort"
+    the groups that must wait in Mews need 110 m, and it has 100 m
+    the streets can't hold every group where it may wait
+
+The third counts each lone group or whole chain that no other street could take, even if empty.
+
 It warns of any pair that's still too close, in the column or the streets, and says whether a better
 order has been ruled out. It also warns if `gap` is under two seconds' march, which cues in whole
 seconds can't keep.
@@ -75,10 +95,10 @@ spare can add ten seconds more.
 | Exit code | Meaning |
 |-|-|
 | 0 | The plan was printed, with any warnings near its top. |
-| 1 | No plan exists: the precedence contradicts itself, or the groups don't fit the streets. |
+| 1 | No plan exists: the precedence contradicts itself, or the groups don't fit the streets where they may wait. |
 | 2 | The file or the command line is wrong. |
 | 3 | The output couldn't be written. |
-| 4 | The streets are so tight that the search gave up, though a plan may exist. |
+| 4 | The streets or their limits are so tight that the search gave up, though a plan may exist. |
 
 ## What's proved and what's tested
 
@@ -106,15 +126,18 @@ The proofs stop there. The words, the digits and the layout are only tested, and
 which of the plan's numbers goes in each other place on the page. That the report shows every
 warning in the plan is only tested too.
 
-**Proved,** of two refusals: when a group is said to be too long for every street, or the groups too
-long for all the streets together, that's so.
+**Proved,** of three refusals: when a group is said to be too long for every street, or the groups
+too long for all the streets together, that's so. When no street is said to take a group, that's so
+too, and each street's reason is the first that applies.
 
 **Checked on every run,** by checks that are proved to let no bad plan through:
 - Every group marches exactly once, and the ranks and rules are kept.
 - No street holds more meters of procession than it has.
+- No group waits where a limit forbids, and tied groups share a street.
 
-Once the streets are filled, it's also checked on every run that groups only move to other streets
-if that lowers the total for the warnings there. Adding up that total is only tested.
+Once the streets are filled, it's also checked on every run that the search for safer streets only
+moves groups if that lowers the total for the warnings there, and that the search for nearer ones
+never raises it. Adding up that total is only tested.
 
 **Only tested:**
 - Reading the file, and the printed sheets. Random ceremonies are written as files and planned, and
@@ -126,5 +149,8 @@ if that lowers the total for the warnings there. Adding up that total is only te
 - That a band and nervous horses who follow their cards never come too close without a warning, give
   or take two seconds' march.
 - That a plan is found, that the other refusals and "no order is better spaced" are true, that
-  horses come first in the order, and that no other streets are safer for them. Small cases are
-  compared with trying every order and every way to park, and larger ones are built to have a plan.
+  horses come first in the order, and that no other streets are safer for them, or with limits as
+  safe and nearer. Small cases are compared with trying every order and every way to park, and larger
+  ones are built to have a plan.
+- That a hundred groups in twenty streets get a plan if some allowed choice leaves a tenth of each
+  street free. The search for it is a heuristic, and is tried on random cases that are built so.
