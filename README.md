@@ -150,7 +150,7 @@ never raises it. Adding up that total is only tested.
   or take two seconds' march.
 - That a plan is found, that the other refusals and "no order is better spaced" are true, that
   horses come first in the order, and that no other streets are safer for them, or with limits as
-  safe and nearer. Small cases are compared with trying every order and every way to park, and larger
-  ones are built to have a plan.
+  safe and nearer. Small cases are compared with trying every order and every way to park, and
+  larger ones are built to have a plan.
 - That a hundred groups in twenty streets get a plan if some allowed choice leaves a tenth of each
   street free. The search for it is a heuristic, and is tried on random cases that are built so.

@@ -13,7 +13,8 @@ check() {
       load[home] += meters
       kind = i % 7 ? "\"walkers\"" : i % 3 ? "\"band\"" : "\"horses\", \"nervous\": true"
       a = i * i * 13 % 101 % streets; b = i * 17 % 103 % streets
-      printf "%s{\"name\": \"G%d\", \"kind\": %s, \"length\": %d, \"pace\": 70,", i ? "," : "", i, kind, meters
+      printf "%s{\"name\": \"G%d\", \"kind\": %s, \"length\": %d, \"pace\": 70,",
+        i ? "," : "", i, kind, meters
       printf "\"waits_in\": [\"S%d\", \"S%d\", \"S%d\"]}\n", a, b, home
       print "may", "G" i, "S" a "\nmay", "G" i, "S" b "\nmay", "G" i, "S" home > "limits"
     }
@@ -25,7 +26,8 @@ check() {
     printf "], \"streets\": ["
     for (i = 0; i < streets; i++) {
       room = int((10 * load[i] + 8) / 9)
-      printf "%s{\"name\": \"S%d\", \"length\": %d, \"junction\": %d}\n", i ? "," : "", i, room, 60 * i
+      printf "%s{\"name\": \"S%d\", \"length\": %d, \"junction\": %d}\n",
+        i ? "," : "", i, room, 60 * i
       print "room", "S" i, room > "limits"
     }
     print "]}"
@@ -47,7 +49,8 @@ check() {
       if (failed) exit 1
       if (parked != groups) fail("a group is missing")
       for (name in street) {
-        if (("tie", name) in told && street[told["tie", name]] != street[name]) fail(name " is parted")
+        if (!(("tie", name) in told)) continue
+        if (street[told["tie", name]] != street[name]) fail(name " is parted")
       }
     }
   ' limits out
