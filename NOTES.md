@@ -2,11 +2,11 @@
 
 ## Open questions about the spec
 
-- **Does a file have limits if they bar nothing,** as when only its streets have widths? Taken as
-  yes for refusals, so it gets the four for limits. But its groups wait just where they would with
-  no limits, so that writing down a street's width doesn't change the cards.
-- **Which streets count as nearer the start line, when one group's gain is another's loss?** Taken
-  as those that are nearer for the group that marches first, then for the second, and so on.
+- **What if `end` needs a faster pace than some group has?** The ticket's pace would then break
+  rule 5, and a slower one rule 14. Taken as no plan: exit 1, with the pace that's needed, the
+  slowest group, and the first whole second by which its pace clears the start line. That can be a
+  second after the tail's time in the summary, which is rounded down. So the jubilee, whose tail is
+  shown at 10:41:55, is refused for that `end` and planned for 10:41:56.
 
 ## Rules that must always hold
 
@@ -25,6 +25,9 @@
 11. No group waits where a limit forbids, and tied groups always share a street.
 12. Limits never change the order of march, and never break rules 2 to 4 or hide a warning.
 13. Every refusal is true as it's worded.
+14. No plan has its tail cross the start line after `end`, and at 1 m/min slower it wouldn't be
+    across by then.
+15. `end` never changes who marches where or who waits where.
 
 ## Other rules
 
@@ -43,11 +46,18 @@
 - Limits outrank keeping bands from horses. Of the choices of streets that keep them, the plan has
   the least total for those warnings, and then the streets nearest the start line. So with limits, a
   band and nervous horses may share a near street, if they're far enough apart in it.
+- Nearness to the start line goes by marching order: the streets that are nearer for the group that
+  marches first win, then those that are nearer for the second, and so on.
+- A file whose limits bar nothing, as when only its streets have widths, gets the four refusals for
+  limits. But its groups wait just where they would with no limits.
 - With up to ten groups and four streets, the search for streets never gives up. A hundred groups in
   twenty streets get a plan if some allowed choice leaves a tenth of each street free.
 - The refusals for precedence, for a group too long for every street and for too little street in
   all come before those for limits. Those take groups and streets in the file's order, and a chain
   by its first group there.
+- An `end` that's too soon is refused after all of those that need no search for room, and before
+  that search, so it never exits 4. Of equally slow groups, it names the first in the file.
+- An `end` of `null` is the same as none, as for `rank`.
 - A street's line on the map ends with its width and then its kinds, where given. Kinds appear once
   each, in the order band, horses, carriage, walkers.
 - The same file always gives the same plan.
