@@ -9,6 +9,7 @@ pub type Rank = Int where it >= 1                   // 1 is the most senior.
 
 pub const seconds_per_day = 24 * 60 * 60
 pub type SecondOfDay = Int where 0 <= it < seconds_per_day
+pub type Slot = Int where 1 <= it < seconds_per_day  // seconds
 
 pub type Name = Text
   where not it.is_blank(), "can't be blank", is_printable(it), "can't have control characters"
@@ -70,6 +71,7 @@ pub data Spacing {
 pub data Ceremony {
   title: Name,
   start: SecondOfDay,  // when the head of the column crosses the start line
+  slot: Slot? = none,  // how long after that its tail has to be across
   seniors: Seniors = :first,
   spacing: Spacing = Spacing {},
   groups: List<Group>,

@@ -3,14 +3,17 @@ import json { Json }
 import scan
 import time
 import unicode
-import ./ceremony { Ceremony, Group, Name, Rule, SecondOfDay, Seniors, Spacing, Street }
+import ./ceremony {
+  Ceremony, Group, Name, Rule, SecondOfDay, Seniors, Slot, Spacing, Street, seconds_per_day,
+}
 
 pub data Invalid { message: Text }
 
-// The file differs from a Ceremony in that its rules name their groups, and its time is text.
+// The file differs from a Ceremony in that its rules name their groups, and its times are text.
 data File {
   title: Name = "Procession",
   start: Text,
+  end: Text? = none,
   seniors: Seniors = :first,
   spacing: Spacing = Spacing {},
   groups: List<Group>,
@@ -29,8 +32,8 @@ File is Json
 
 pub fn parse(source: [u8]) -> Ceremony {
   file = json.decode_strict<File>(source) catch e { fail Invalid { message: describe(e, source) } }
-  start = parse_time(file.start)
-    else fail Invalid { message: "start: must be a time of day, such as 10:30 or 10:30:15" }
+  start = read_time("start", file.start)
+  slot = file.end.map(end => slot_between(start, read_time("end", end)))
   if file.groups.is_empty() {
     fail Invalid { message: "groups: there must be at least one" }
   }
@@ -60,6 +63,7 @@ pub fn parse(source: [u8]) -> Ceremony {
   Ceremony {
     title: file.title,
     start,
+    slot,
     seniors: file.seniors,
     spacing: file.spacing,
     groups,
@@ -80,6 +84,25 @@ fn describe(error: json.Error, source: [u8]) -> Text {
   if not error.path.is_empty() { parts.push(error.path) }
   parts.push(reason)
   parts.join(": ")
+}
+
+fn read_time(field: Str, text: Str) -> SecondOfDay {
+  parse_time(text)
+    else fail Invalid { message: "{field}: must be a time of day, such as 10:30 or 10:30:15" }
+}
+
+// An end that's earlier on the clock than the start is on the next day.
+fn slot_between(start: SecondOfDay, end: SecondOfDay) -> Slot {
+  claim fails == (end == start)
+  claim if succeeds {
+    start + result == if end > start { end } else { end + seconds_per_day }
+  }
+
+  if end == start {
+    fail Invalid { message: "end: can't be the same time as start" }
+  }
+
+  (end - start).floor_mod(seconds_per_day)
 }
 
 fn parse_time(text: Str) -> SecondOfDay? {

@@ -38,6 +38,23 @@ test "a time has hours and minutes, and may have seconds" {
     is none
 }
 
+test "an end is read as the seconds from the start, on the next day if it's earlier" {
+  (end, slot) = each(("10:30:01", 1), ("10:45", 900), ("0:00", 48_600), ("10:29:59", 86_399))
+  expect parse(sample.replace(`"groups"`, "\"end\": \"{end}\", \"groups\"")).slot == slot
+}
+
+test "an end of null is none" {
+  expect parse(sample.replace(`"groups"`, `"end": null, "groups"`)) == parse(sample)
+}
+
+test "an end that's the start, or isn't a time of day, is refused by name" {
+  expect complaint(`"groups"`, `"end": "10:30:00", "groups"`)
+    == "end: can't be the same time as start"
+  expect complaint(`"groups"`, `"end": ` + each(`"noon"`, `""`, `"24:00"`) + `, "groups"`)
+    == "end: must be a time of day, such as 10:30 or 10:30:15"
+  expect complaint(`"groups"`, `"end": 1045, "groups"`) == "line 3: end: must be a string"
+}
+
 test "a value that's out of range is named, with its line" {
   expect complaint(`"length": 30`, `"length": 0`)
     == "line 4: groups[0].length: must be 1 to 1000000"
