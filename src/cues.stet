@@ -18,14 +18,6 @@ pub data Cue {
   join: Int,       // when the group's head turns onto the route
 }
 
-// The fastest pace that every group can keep up.
-pub fn column_pace(groups: [Group]) -> Pace {
-  claim every group in groups { result <= group.pace }
-  claim any group in groups { result == group.pace }
-
-  (groups.min_by(group => group.pace) else panic("a procession has a group")).pace
-}
-
 // Returns the whole seconds that it takes to go this far.
 pub fn walking_time(meters: Int, pace: Pace) -> Int {
   claim (result - 1) * pace < meters * 60 <= result * pace

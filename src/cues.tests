@@ -1,3 +1,4 @@
+import ./pacing
 import ./spacing
 import ./samples { park_untied, street, walkers }
 
@@ -7,8 +8,14 @@ fn paced(length: Int, pace: Int) -> Group { Group { ..walkers("G", length), pace
 fn cues_of(groups: [Group], junction: Int) -> List<(Int, Int)> {
   streets = [street("Mews", 1000, junction)]
   spots = park_untied(groups, streets)
-  schedule(groups, streets, spacing.offsets(groups, 10), spots, column_pace(groups))
-    .map(cue => (cue.leave, cue.join))
+  offsets = spacing.offsets(groups, 10)
+  schedule(
+    groups,
+    streets,
+    offsets,
+    spots,
+    pacing.choose(groups, spacing.length(groups, offsets), none),
+  ).map(cue => (cue.leave, cue.join))
 }
 
 test "a group walks to its junction at its own pace" {

@@ -5,13 +5,15 @@ import cli
 import io
 import system
 import ./blocks { Contradiction }
+import ./ceremony { Ceremony }
 import ./ceremony_file
 import ./limits
 import ./misfits { Misfit }
+import ./pacing { TooSoon }
 import ./parking { NoRoom }
 import ./plan
 import ./report
-import ./wording { meters }
+import ./wording { clock, meters, speed }
 
 // Orders a procession, parks its groups in side streets and times their departures.
 data Options {
@@ -62,6 +64,14 @@ fn explain_misfit(misfit: Misfit) -> Failure {
   Failure { exit: :impossible, message }
 }
 
+fn explain_too_soon(ceremony: Ceremony, reason: TooSoon) -> Failure {
+  message = "end is too soon: to clear the start line by {clock(ceremony, reason.slot)}, "
+    + "a column of {meters(reason.length)} needs {speed(reason.needed)}, "
+    + "and \"{reason.slowest.name}\" can only go at {speed(reason.slowest.pace)}, "
+    + "which clears it by {clock(ceremony, reason.shortest_slot)}"
+  Failure { exit: :impossible, message }
+}
+
 fn run(options: Options) {
   // What's printed is the whole report, of the plan for the ceremony that was read.
   claim if succeeds {
@@ -83,6 +93,7 @@ fn run(options: Options) {
       Contradiction(contradiction) => explain_contradiction(contradiction)
       Misfit(misfit) => explain_misfit(misfit)
       NoRoom(reason) => explain_no_room(reason, limits.are_given(ceremony))
+      TooSoon(reason) => explain_too_soon(ceremony, reason)
     }
   }
 

@@ -119,6 +119,14 @@ test "limits outrank keeping a band from horses, and the warning is printed" wit
   check_case("limits_before_horses")
 }
 
+test "an end sets the pace, and every time follows from it" with scenarios {
+  check_case(each("end_met_exactly", "end_with_seconds", "end_after_midnight", "end_far_off"))
+}
+
+test "with an end, only the warning for a small gap goes by the new pace" with scenarios {
+  check_case(each("end_widens_gap", "end_with_limits"))
+}
+
 fn check_refusal(input: Str, exit_code: u8, message: Str) {
   with_tool(() => {
     expect run_command("", input: input)
@@ -177,6 +185,50 @@ test "an unknown street in a group's list exits with 2" with scenarios {
     2,
     `groups[0].waits_in[1]: no street is named "Royal Mews"`,
   )
+}
+
+test "an end that's the start, or isn't a time of day, exits with 2" with scenarios {
+  (end, message) = each(
+    ("10:30:00", "end: can't be the same time as start"),
+    ("noon", "end: must be a time of day, such as 10:30 or 10:30:15"),
+  )
+  check_refusal(case_file("end_met_exactly.json").replace("10:34", end), 2, message)
+}
+
+fn ending(input: Str, end: Str) -> Text {
+  input.replace(`"start"`, "\"end\": \"{end}\", \"start\"")
+}
+
+fn jubilee_summary(end: Str) -> List<Text> {
+  ceremony = ceremony_file.parse(ending(jubilee.utf8_lossy(), end))
+  report.render(ceremony, plan.make(ceremony)).lines()[1..4].map(line => Text(line))
+}
+
+test "the example fills a slot of a quarter of an hour" {
+  expect jubilee_summary("10:45") == [
+    "14 groups in a column of 775 m, at 52 m/min.",
+    "Its head crosses the start line at 10:30:00, and its tail at 10:44:54.",
+    "Its pace is set to clear the start line by 10:45:00.",
+  ]
+}
+
+// At the Veterans' pace, the tail crosses 0.4 s after 10:41:55.
+test "an end that's too soon for a group exits with 1, and names one that isn't" with scenarios {
+  check_refusal(
+    ending(jubilee.utf8_lossy(), "10:41:55"),
+    1,
+    "end is too soon: to clear the start line by 10:41:55, a column of 775 m needs 66 m/min, "
+      + `and "Veterans" can only go at 65 m/min, which clears it by 10:41:56`,
+  )
+  expect jubilee_summary("10:41:56")[0] == "14 groups in a column of 775 m, at 65 m/min."
+}
+
+test "an end that's too soon is refused after a misfit, and before the search for room" {
+  misfit = ceremony_file.parse(ending(case_file("too_many_for_mews.json"), "10:30:01"))
+  expect plan.make(misfit) fails Misfit.street(_, _, _)
+
+  unshared = ceremony_file.parse(ending(case_file("no_way_within_limits.json"), "10:30:01"))
+  expect plan.make(unshared) fails TooSoon { .. }
 }
 
 test "the example needs no warning" {

@@ -4,6 +4,7 @@ import ./cues { Cue }
 import ./limits
 import ./misfits
 import ./ordering
+import ./pacing
 import ./parking { Spot }
 import ./parties { Parties }
 import ./precedence
@@ -38,6 +39,9 @@ pub fn make(ceremony: Ceremony) -> Plan {
   parking.check_lengths(groups, ceremony.streets)
   if limits.are_given(ceremony) { misfits.check(ceremony) }
 
+  // This comes before the search for room, which could give up on a ceremony that has no plan.
+  pace = pacing.choose(ceremony.groups, spacing.length(groups, offsets), ceremony.slot)
+
   parties = Parties.new(groups, ceremony.streets, limits.ties_by_place(ceremony, order))
 
   // Tight streets may only be easy to fill in the order from before horses were put first.
@@ -64,7 +68,6 @@ pub fn make(ceremony: Ceremony) -> Plan {
     }
   }
 
-  pace = cues.column_pace(groups)
   timed = cues.schedule(groups, ceremony.streets, offsets, spots, pace)
   plan = Plan {
     pace,
@@ -104,7 +107,10 @@ spec fn is_ordered(ceremony: Ceremony, plan: Plan) -> Bool {
 
 spec fn is_timed(ceremony: Ceremony, plan: Plan) -> Bool {
   plan.cues.size == plan.groups.size
-    and (any group in plan.groups { plan.pace == group.pace })
+    and match ceremony.slot {
+      none => any group in plan.groups { plan.pace == group.pace }
+      some(slot) => pacing.is_lowest_in_time(plan.pace, plan.length(), slot)
+    }
     and cues.leave_front_first(plan.spots, plan.cues)
     and every place, cue in plan.cues {
       spot = plan.spots[place]
@@ -131,10 +137,7 @@ spec fn is_warned(ceremony: Ceremony, plan: Plan) -> Bool {
     )
 }
 
-pub fn Plan.length(self) -> Int {
-  last = @groups.size - 1
-  @offsets[last] + @groups[last].length
-}
+pub fn Plan.length(self) -> Int { spacing.length(@groups, @offsets) }
 
 pub fn Plan.places(self) -> List<Size> { List.filled_by(@groups.size, place => Size(place)) }
 

@@ -24,13 +24,15 @@ pub fn render(ceremony: Ceremony, plan: Plan) -> Text {
 }
 
 fn summary(ceremony: Ceremony, plan: Plan) -> Text {
-  end = plan.time_to_pass(plan.length())
-  """
+  tail = plan.time_to_pass(plan.length())
+  column = """
     {ceremony.title}
     {plan.groups.size.with_noun("group")} in a column of {meters(plan.length())}, at {speed(plan.pace)}.
-    Its head crosses the start line at {clock(ceremony, 0)}, and its tail at {clock(ceremony, end)}.
+    Its head crosses the start line at {clock(ceremony, 0)}, and its tail at {clock(ceremony, tail)}.
 
     """
+  slot = ceremony.slot else return column
+  column + "Its pace is set to clear the start line by {clock(ceremony, slot)}.\n"
 }
 
 fn marching_warnings(plan: Plan) -> List<Text> {

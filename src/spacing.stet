@@ -19,6 +19,12 @@ pub spec fn are_offsets(groups: [Group], gap: Int, heads: [Int]) -> Bool {
     and every at in 0..groups.size { heads[at] == meters_before(groups, at) + at * gap }
 }
 
+// Returns the meters from the head of the column to its tail.
+pub fn length(groups: [Group], heads: [Int]) -> Int {
+  last = groups.size - 1
+  heads[last] + groups[last].length
+}
+
 // How far apart two groups should be, whichever is ahead. It's none if it doesn't matter.
 fn wanted_between(spacing: Spacing, a: Group, b: Group) -> Distance? {
   if a.kind == :band and b.kind == :band { return spacing.between_bands }
