@@ -49,9 +49,29 @@ pub fn parades(seed: u32) -> List<Ceremony> {
   List.filled_by(10, _ => parade(u32.wrap(rng.next())))
 }
 
-pub fn parades_with_and_without_limits(seed: u32) -> List<Ceremony> {
+// Some have limits, some an end, some both and some neither.
+pub fn parades_of_every_sort(seed: u32) -> List<Ceremony> {
   free = parades(seed)
-  free + List.filled_by(4, at => with_fair_limits(seed +% u32(at), free[at]))
+  untimed = free + List.filled_by(4, at => with_fair_limits(seed +% u32(at), free[at]))
+  untimed + List.filled_by(6, at => with_fair_end(seed +% u32(at), untimed[6 + at]))
+}
+
+pub fn column_length(ceremony: Ceremony) -> Int {
+  ceremony.groups.sum(each => each.length) + ceremony.spacing.gap * (ceremony.groups.size - 1)
+}
+
+pub fn slowest_pace(ceremony: Ceremony) -> Int {
+  ceremony.groups.map(each => Int(each.pace)).min() else panic("there's a group")
+}
+
+// Adds an end that every group can keep up with, unless the column takes all day to pass.
+pub fn with_fair_end(seed: u32, ceremony: Ceremony) -> Ceremony {
+  var rng = random.new(seed)
+  least = (column_length(ceremony) * 60).ceil_div(slowest_pace(ceremony))
+  if least > 86_399 { return ceremony }
+
+  most = pick(edit rng, [least, least + 2, 2 * least, 10 * least, 86_399])
+  Ceremony { ..ceremony, slot: rng.between(least, min(most, 86_399)) }
 }
 
 // Adds limits at random, so the ceremony may no longer have a plan.
@@ -142,6 +162,7 @@ fn streets_for(edit rng: Rng, groups: [Group], count: Int, scale: Scale) -> List
 // Writes the marshal's file as README.md describes it, without the program's help.
 pub fn file_of(ceremony: Ceremony) -> Text {
   (start, spacing) = (ceremony.start, ceremony.spacing)
+  end = ceremony.slot.map(slot => " \"end\": \"{time_of_day(start + slot)}\",") else ""
   groups = ceremony.groups.map(each => {
     rank = each.rank.map(number => ", \"rank\": {number}") else ""
     limits =
@@ -172,7 +193,7 @@ pub fn file_of(ceremony: Ceremony) -> Text {
   """
     \{
       "title": "{ceremony.title}",
-      "start": "{start / 3600}:{(start / 60 % 60).zero_pad(2)}:{(start % 60).zero_pad(2)}",
+      "start": "{time_of_day(start)}",{end}
       "seniors": "{ceremony.seniors.name}",
       "spacing": \{"gap": {spacing.gap}, "between_bands": {spacing.between_bands},
         "band_to_nervous_horses": {spacing.band_to_nervous_horses}},
@@ -181,6 +202,10 @@ pub fn file_of(ceremony: Ceremony) -> Text {
       "streets": [{streets.join(", ")}]
     }
     """
+}
+
+fn time_of_day(second: Int) -> Text {
+  "{second / 3600 % 24}:{(second / 60 % 60).zero_pad(2)}:{(second % 60).zero_pad(2)}"
 }
 
 fn width_field(width: Int?) -> Text { width.map(meters => ", \"width\": {meters}") else "" }

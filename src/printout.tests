@@ -16,7 +16,7 @@ pub fn print(ceremony: Ceremony) -> Printout {
 }
 
 pub fn printouts(seed: u32) -> List<Printout> {
-  parades.parades_with_and_without_limits(seed).map(each => print(each))
+  parades.parades_of_every_sort(seed).map(each => print(each))
 }
 
 // Returns the lines of one sheet that aren't blank, or no lines if it wasn't printed.
@@ -91,9 +91,18 @@ pub fn Printout.marchers(self) -> List<Marcher> {
   marchers
 }
 
-// The column goes at the pace of its slowest group.
+// The column goes at the pace of its slowest group. With an end, it goes at the lowest whole pace
+// at which its length takes no longer than the slot, which is found here by halving.
 pub fn Printout.pace(self) -> Int {
-  @ceremony.groups.map(group => Int(group.pace)).min() else panic("there's a group")
+  slot = @ceremony.slot else return parades.slowest_pace(@ceremony)
+  length = parades.column_length(@ceremony)
+  var too_slow = 0, enough = length * 60
+  while enough - too_slow > 1 {
+    pace = (too_slow + enough) / 2
+    if pace * slot >= length * 60 { enough = pace } else { too_slow = pace }
+  }
+
+  enough
 }
 
 // Returns the second in which a point of the column passes a point this far ahead of it at the

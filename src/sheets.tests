@@ -1,11 +1,14 @@
 // Checks the rules on the printed sheets, from the marshal's file to the text.
+import ./ceremony { Ceremony }
 import ./ceremony_file
+import ./pacing { TooSoon }
 import ./parades
+import ./plan
 import ./printout { Card, Printout, fields, number, printouts }
 import ./samples { model_allows, model_keeps_limits }
 
 test "a file is read as it was written" (seed: u32) {
-  for ceremony in parades.parades_with_and_without_limits(seed) {
+  for ceremony in parades.parades_of_every_sort(seed) {
     expect ceremony_file.parse(parades.file_of(ceremony)) == ceremony
   }
 }
@@ -27,12 +30,59 @@ test "the groups are the gap apart, and the summary is of that column" (seed: u3
     }
 
     summary = printed.sheet("")
-    expect summary.size == 3 and summary[0] == printed.ceremony.title
+    expect summary[0] == printed.ceremony.title
     sizes = fields(summary[1], "_ _ in a column of _ m, at _ m/min.")
     expect number(sizes[0]) == printed.ceremony.groups.size
     expect number(sizes[2]) == tail and number(sizes[3]) == printed.pace()
     times = fields(summary[2], "Its head crosses the start line at _, and its tail at _.")
     expect times.map(time => printed.seconds(time)) == [0, printed.second_after(tail)]
+    ends = summary[3..].map(line => {
+      printed.seconds(fields(line, "Its pace is set to clear the start line by _.")[0])
+    })
+
+    expect ends == if printed.ceremony.slot is some(slot) { [Int(slot)] } else { [] }
+  }
+}
+
+test "the last group's card gets it across by the end, which 1 m/min less wouldn't" (seed: u32) {
+  for printed in printouts(seed) {
+    slot = printed.ceremony.slot else continue
+    last = printed.ceremony.groups.size - 1
+    (marcher, card) = (printed.marchers()[last], printed.cards()[last])
+    expect (marcher.street.junction + marcher.group.length) * 60
+      <= (slot - card.turn) * card.march_pace
+    expect (marcher.offset + marcher.group.length) * 60 > slot * (card.march_pace - 1)
+    expect printed.ceremony.groups.all(group => card.march_pace <= group.pace)
+  }
+}
+
+test "an end changes neither the order of march, the streets nor the other warnings" (seed: u32) {
+  for printed in printouts(seed) {
+    if printed.ceremony.slot is none { continue }
+    untimed = printout.print(Ceremony { ..printed.ceremony, slot: none })
+    for title in ["Order of march", "Assembly map"] {
+      expect printed.sheet(title) == untimed.sheet(title)
+    }
+
+    expect printed.sheet("Warnings").filter(line => not line.starts_with("! A gap of"))
+      == untimed.sheet("Warnings").filter(line => not line.starts_with("! A gap of"))
+  }
+}
+
+test "an end is refused only if the tail can't be across by then, at the slowest group's pace" (
+  seed: u32,
+) {
+  for ceremony in parades.parades(seed) {
+    (length, pace) = (parades.column_length(ceremony), parades.slowest_pace(ceremony))
+    shown = length * 60 / pace
+    for slot in [1, shown - 1, shown, shown + 1, 86_399].filter(each => 1 <= each <= 86_399) {
+      timed = Ceremony { ..ceremony, slot }
+      if slot * pace < length * 60 {
+        expect plan.make(timed) fails TooSoon { .. }
+      } else {
+        expect plan.make(timed).pace <= pace
+      }
+    }
   }
 }
 
