@@ -1,5 +1,5 @@
 // Makes the whole plan for a ceremony.
-import ./ceremony { Ceremony, Group, Pace }
+import ./ceremony { Ceremony, Group, Pace, meters_before }
 import ./cues { Cue }
 import ./limits
 import ./misfits
@@ -107,10 +107,7 @@ spec fn is_ordered(ceremony: Ceremony, plan: Plan) -> Bool {
 
 spec fn is_timed(ceremony: Ceremony, plan: Plan) -> Bool {
   plan.cues.size == plan.groups.size
-    and match ceremony.slot {
-      none => any group in plan.groups { plan.pace == group.pace }
-      some(slot) => pacing.is_lowest_in_time(plan.pace, plan.length(), slot)
-    }
+    and is_paced(ceremony, plan)
     and cues.leave_front_first(plan.spots, plan.cues)
     and every place, cue in plan.cues {
       spot = plan.spots[place]
@@ -125,6 +122,13 @@ spec fn is_timed(ceremony: Ceremony, plan: Plan) -> Bool {
               ceremony.streets, plan.offsets, plan.spots, plan.pace, place, cue.leave,
             )))
     }
+}
+
+spec fn is_paced(ceremony: Ceremony, plan: Plan) -> Bool {
+  slot = ceremony.slot else return any group in plan.groups { plan.pace == group.pace }
+  count = plan.groups.size
+  length = meters_before(plan.groups, count) + (count - 1) * ceremony.spacing.gap
+  pacing.is_lowest_in_time(plan.pace, length, slot)
 }
 
 spec fn is_warned(ceremony: Ceremony, plan: Plan) -> Bool {
