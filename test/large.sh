@@ -21,8 +21,9 @@ awk 'BEGIN {
   print "]}"
 }' > large.json
 "$PROGRAM" large.json | tr -d , > out
+sed '1s/{/{"end": "23:30", /' large.json | "$PROGRAM" | tr -d , > out_with_end
 
-awk '
+rules='
   function fail(why) { print why ": " $0; failed = 1; exit 1 }
   function seconds(time, f) { split(time, f, ":"); return f[1] * 3600 + f[2] * 60 + f[3] }
   /^(Warnings|Order of march|Assembly map|Cue sheet|Cue cards)$/ { sheet = $0 }
@@ -49,10 +50,10 @@ awk '
     if (leave < last_leave[here]) fail("a group waits behind one that leaves after it")
     last_leave[here] = leave
 
-    # These are the seconds until its place passes the junction. The column makes 70 m a minute.
-    left = 9 * 3600 + (offset[name] - 60 * substr(here, 2)) * 60 / 70 - leave
+    # These are the seconds until its place passes the junction. The column goes at `pace`.
+    left = 9 * 3600 + (offset[name] - 60 * substr(here, 2)) * 60 / pace - leave
     if (left * (70 + substr(name, 2) * 13 % 50) < depth * 60 - 0.001) fail("a cue is too late")
-    if (left > depth * 60 / 70 + 2) fail("a cue is too early")
+    if (left > depth * 60 / pace + 2) fail("a cue is too early")
 
     early = left - depth * 60 / $(NF - 1)
     if (early < -0.001 || early > 2) fail("the pace on a card does not bring a group to its place")
@@ -62,4 +63,10 @@ awk '
     if (early < -0.001 || early > 0.999) fail("a group is sent onto the route in the wrong second")
   }
   END { if (!failed && cards != 1000) { print "expected 1000 cards, but got " cards; exit 1 } }
-' out
+'
+awk -v pace=70 "$rules" out
+
+# The column is about 50 km long and has 870 minutes, so it goes at 58 m/min. Nobody moves for that.
+awk -v pace=58 "$rules" out_with_end
+sed -n '/^Order of march$/,/^Cue sheet$/p' out > places
+sed -n '/^Order of march$/,/^Cue sheet$/p' out_with_end | cmp - places
