@@ -45,6 +45,7 @@ Distances are whole meters and paces are whole meters a minute, each up to 1,000
 | Field | Meaning |
 |-|-|
 | `start` | When the head of the column crosses the start line, as `10:30` or `10:30:15`. |
+| `end` | Optional. When the tail has to be across the start line, written like `start`. If it's earlier on the clock, it's on the next day. It can't be the same as `start`. |
 | `groups` | `kind` is `band`, `horses`, `carriage` or `walkers`. Horses and carriages may be `nervous`. Rank 1 is the most senior. Equal ranks may go in any order, and a group with no `rank` may go anywhere. |
 | `streets` | `length` is the room for waiting, and `junction` is how far before the start line the street meets the route. Groups wait nose to tail, so count any standing room in their lengths. |
 | `rules` | Optional. Each is `{"first": A}`, `{"last": A}`, `{"before": [A, B]}`, `{"directly_before": [A, B]}` or `{"wait_together": [A, B]}`, where A and B are names of groups. |
@@ -63,10 +64,22 @@ Four optional limits say where groups may wait. They all apply at once.
 
 ## How it plans
 
-The column moves at its slowest group's pace. Of the orders that keep the ranks and rules, the
-program looks for the best spaced: each pair that's too close costs the square of the meters that
-it lacks. Horses come first, so the best order has the least total for pairs of a band and nervous
-horses, and the total for pairs of bands only decides between orders that tie on that.
+The column moves at its slowest group's pace. With `end`, it moves at the lowest whole number of
+meters a minute that gets its tail across by then. For the jubilee's 775 m and `"end": "10:45"`,
+that's 52 m/min, and the summary says:
+
+    Its head crosses the start line at 10:30:00, and its tail at 10:44:54.
+    Its pace is set to clear the start line by 10:45:00.
+
+Every time on the sheets follows from that pace, and so does the warning for a small gap. Groups
+still walk up their streets at their own paces, and the order, the streets and the other warnings
+don't change. No group is asked to go faster than its own pace, so an `end` that needs that is
+refused, with the soonest time by which the tail can be across.
+
+Of the orders that keep the ranks and rules, the program looks for the best spaced: each pair that's
+too close costs the square of the meters that it lacks. Horses come first, so the best order has the
+least total for pairs of a band and nervous horses, and the total for pairs of bands only decides
+between orders that tie on that.
 
 Then it fills the streets, and never changes the order for their sake. If a band and nervous horses
 would come too close while one of them is still in its street, it looks for the streets with the
@@ -95,7 +108,7 @@ spare can add ten seconds more.
 | Exit code | Meaning |
 |-|-|
 | 0 | The plan was printed, with any warnings near its top. |
-| 1 | No plan exists: the precedence contradicts itself, or the groups don't fit the streets where they may wait. |
+| 1 | No plan exists: the precedence contradicts itself, the groups don't fit the streets where they may wait, or `end` is too soon for the slowest group. |
 | 2 | The file or the command line is wrong. |
 | 3 | The output couldn't be written. |
 | 4 | The streets or their limits are so tight that the search gave up, though a plan may exist. |
@@ -105,8 +118,10 @@ spare can add ten seconds more.
 **Proved,** of every plan that's made:
 - Groups wait nose to tail from the junction back, with no overlap. No group waits behind one that
   leaves after it.
-- The column goes at its slowest group's pace, and each group joins in the second that its place
-  passes its junction. A group that waits at the junction steps off in that very second.
+- The column goes no faster than any of its groups can. With no `end`, it goes at the slowest one's
+  pace. With `end`, its tail is across the start line by then, and at 1 m/min slower it wouldn't be.
+- Each group joins in the second that its place passes its junction. A group that waits at the
+  junction steps off in that very second.
 - At its own pace, each group can be at its junction no later than its place is. If `gap` is at
   least a second's march, it can be there as its second to join begins.
 - No cue asks for more than the group's own pace. A group that keeps to its cue's pace is never
@@ -130,6 +145,10 @@ warning in the plan is only tested too.
 too long for all the streets together, that's so. When no street is said to take a group, that's so
 too, and each street's reason is the first that applies.
 
+**Proved,** of choosing the pace for a column of a given length: an `end` is refused just when some
+group couldn't go that far by then, and the refusal has the true paces and soonest time. That a
+refused column's length is the right one is only tested.
+
 **Checked on every run,** by checks that are proved to let no bad plan through:
 - Every group marches exactly once, and the ranks and rules are kept.
 - No street holds more meters of procession than it has.
@@ -143,6 +162,8 @@ never raises it. Adding up that total is only tested.
 - Reading the file, and the printed sheets. Random ceremonies are written as files and planned, and
   their warnings, order of march, map, cue sheet and cards are read back from the text. Those are
   checked against the file, each other and the rules above.
+- That `end` changes neither the order, the streets nor any warning but the one for a small gap.
+  Random ceremonies are printed with and without one, and compared.
 - That groups who follow their printed cards don't run into each other, unless the plan warns that
   `gap` is too small. The rehearsal tries such gaps too, down to 0, where a group may have to check
   its step for the one ahead, for under two seconds.
