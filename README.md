@@ -120,43 +120,45 @@ spare can add ten seconds more.
   leaves after it.
 - The column goes no faster than any of its groups can. With no `end`, it goes at the slowest one's
   pace. With `end`, its tail is across the start line by then, and at 1 m/min slower it wouldn't be.
-- Each group joins in the second that its place passes its junction. A group that waits at the
-  junction steps off in that very second.
-- At its own pace, each group can be at its junction no later than its place is. If `gap` is at
-  least a second's march, it can be there as its second to join begins.
-- No cue asks for more than the group's own pace. A group that keeps to its cue's pace is never
-  late at its junction, and is under two seconds early. Nor is it two seconds early if it walks at
-  the column's pace.
-- The plan lists just the pairs that are too close, each once and with its true distance: a band and
-  another band or nervous horses in the column, and a band and nervous horses where one waits or
-  passes near the other's waiting spot.
+- Each group is cued to join in the second that its place in the column passes its junction. A group
+  that waits at the junction steps off in that very second.
+- Every cue leaves the group time to reach its junction, at its own pace, before its place has gone
+  by. If `gap` is at least a second's march, it can be there as its second to join begins.
+- No cue asks for more than the group's own pace. A group that keeps to its cue's pace is never late
+  at its junction. At that pace, or at the column's, it's less than two seconds early.
+- The plan lists just the pairs that are too close, each once and with its distance:
+  - In the column, that's a band and another band or nervous horses.
+  - In the streets, it's a band and nervous horses, where the one that marches first waits or passes
+    near the other's waiting spot, even if the other has left by then. The distance is along the
+    streets and the route, so two that wait in neighboring streets may be nearer as the crow flies.
 
-**Proved,** on the way to paper:
-- A run that succeeds prints the whole report of the plan that was made from the ceremony it read.
-- The lines of a card that set its group off and send it onto the route have its cue's times.
-- The cue sheet's order has every group once, by time, and never before one that waits ahead of it.
+**Proved,** of refusals:
+- If a group is said to be too long for every street, or the groups too long for all the streets
+  together, that's true.
+- If the message is that no street can take a group, that's true, and each street's reason is the
+  first that applies.
+- An `end` is too soon just when some group couldn't march the column's length by then, and the
+  refusal has the true paces and soonest time. Working out that length for a refusal is only tested.
+
+**Proved,** of printing:
+- A run only succeeds if all the text that it made from the plan was written out.
+- A card's lines for stepping off and for turning onto the route are given its cue's times.
+- The order worked out for the cue sheet has every group once, by time, and never before one that
+  waits ahead of it.
 - A time's hours, minutes, seconds and days add up to the moment that's meant.
 
-The proofs stop there. The words, the digits and the layout are only tested, and so is the choice of
-which of the plan's numbers goes in each other place on the page. That the report shows every
-warning in the plan is only tested too.
-
-**Proved,** of three refusals: when a group is said to be too long for every street, or the groups
-too long for all the streets together, that's so. When no street is said to take a group, that's so
-too, and each street's reason is the first that applies.
-
-**Proved,** of choosing the pace for a column of a given length: an `end` is refused just when some
-group couldn't go that far by then, and the refusal has the true paces and soonest time. That a
-refused column's length is the right one is only tested.
+The proofs begin once the file has been read, and stop short of the page. That the sheets show every
+card, cue and warning, with the right numbers in the right places, is only tested. So are the words,
+digits and layout of the sheets and the refusals.
 
 **Checked on every run,** by checks that are proved to let no bad plan through:
 - Every group marches exactly once, and the ranks and rules are kept.
 - No street holds more meters of procession than it has.
 - No group waits where a limit forbids, and tied groups share a street.
 
-Once the streets are filled, it's also checked on every run that the search for safer streets only
-moves groups if that lowers the total for the warnings there, and that the search for nearer ones
-never raises it. Adding up that total is only tested.
+Every run also checks any change to its first choice of streets. A change for the horses' sake has
+to lower the total for the warnings in the streets, and a change to nearer streets mustn't raise it.
+Adding up that total is only tested.
 
 **Only tested:**
 - Reading the file, and the printed sheets. Random ceremonies are written as files and planned, and
