@@ -107,6 +107,10 @@ test "the streets keep a band as far from nervous horses as they can" with scena
   )
 }
 
+test "a warning that names two groups is repeated on both their cards" with scenarios {
+  check_case("warnings_on_cards")
+}
+
 test "a gap is warned of only if it's under two seconds' march" with scenarios {
   check_case(each("small_gap", "two_second_gap"))
 }

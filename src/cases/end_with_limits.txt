@@ -50,6 +50,8 @@ Wait      In Abbey Street, at the junction.
 08:59:08  Step off onto the route, and march at 47 m/min.
           You lead the procession.
 09:00:00  Cross the start line.
+! No. 2 Coach marches 10 m behind No. 1 Pipers, and should be 100 m away.
+! No. 1 Pipers comes within 60 m of No. 2 Coach, which waits in Mews. Keep the band silent there.
 
 - - - - - - - - - - - - - - - - - - - - - - - - - - - - - - - - - - - - - - - -
 
@@ -59,6 +61,8 @@ Wait      In Mews, at the junction.
           Follow 10 m behind No. 1 Pipers.
           They join further on, at Abbey Street, so don't close up.
 09:00:57  Cross the start line.
+! No. 2 Coach marches 10 m behind No. 1 Pipers, and should be 100 m away.
+! No. 1 Pipers comes within 60 m of No. 2 Coach, which waits in Mews. Keep the band silent there.
 
 - - - - - - - - - - - - - - - - - - - - - - - - - - - - - - - - - - - - - - - -
 

@@ -53,6 +53,9 @@ Wait      In Abbey Street, at the junction.
 10:29:20  Step off onto the route, and march at 60 m/min.
           You lead the procession.
 10:30:00  Cross the start line.
+! No. 4 Pipers marches 90 m behind No. 1 Greys, and should be 100 m away.
+! No. 4 Pipers waits 60 m behind No. 1 Greys in Abbey Street. Keep the band silent there.
+! No. 5 Drums waits 90 m behind No. 1 Greys in Abbey Street. Keep the band silent there.
 
 - - - - - - - - - - - - - - - - - - - - - - - - - - - - - - - - - - - - - - - -
 
@@ -80,6 +83,9 @@ Wait      In Abbey Street, 80 m in, behind No. 3 Judges.
 10:31:10  Turn onto the route, and march at 60 m/min.
           Follow 10 m behind No. 3 Judges.
 10:31:50  Cross the start line.
+! No. 4 Pipers marches 90 m behind No. 1 Greys, and should be 100 m away.
+! No. 5 Drums marches 10 m behind No. 4 Pipers, and should be 150 m away.
+! No. 4 Pipers waits 60 m behind No. 1 Greys in Abbey Street. Keep the band silent there.
 
 - - - - - - - - - - - - - - - - - - - - - - - - - - - - - - - - - - - - - - - -
 
@@ -89,4 +95,6 @@ Wait      In Abbey Street, 110 m in, behind No. 4 Pipers.
 10:31:50  Turn onto the route, and march at 60 m/min.
           Follow 10 m behind No. 4 Pipers.
 10:32:30  Cross the start line.
+! No. 5 Drums marches 10 m behind No. 4 Pipers, and should be 150 m away.
+! No. 5 Drums waits 90 m behind No. 1 Greys in Abbey Street. Keep the band silent there.
 

@@ -68,6 +68,7 @@ Wait      In Abbey Street, 120 m in, behind No. 2 Guilds.
 10:31:40  Turn onto the route, and march at 60 m/min.
           Follow 10 m behind No. 2 Guilds.
 10:32:20  Cross the start line.
+! No. 5 Drums marches 70 m behind No. 3 Pipers, and should be 150 m away.
 
 - - - - - - - - - - - - - - - - - - - - - - - - - - - - - - - - - - - - - - - -
 
@@ -86,4 +87,5 @@ Wait      In Abbey Street, 200 m in, behind No. 4 Mayors.
 10:33:20  Turn onto the route, and march at 60 m/min.
           Follow 10 m behind No. 4 Mayors.
 10:34:00  Cross the start line.
+! No. 5 Drums marches 70 m behind No. 3 Pipers, and should be 150 m away.
 

@@ -53,6 +53,7 @@ Wait      In Abbey Street, at the junction.
 10:29:20  Step off onto the route, and march at 60 m/min.
           You lead the procession.
 10:30:00  Cross the start line.
+! No. 1 Pipers comes within 70 m of No. 3 Greys, which waits in Chandlers Row. Keep the band silent there.
 
 - - - - - - - - - - - - - - - - - - - - - - - - - - - - - - - - - - - - - - - -
 
@@ -71,4 +72,5 @@ Wait      In Chandlers Row, at the junction.
           Follow 10 m behind No. 2 Guilds.
           They join further on, at Bell Yard, so don't close up.
 10:32:30  Cross the start line.
+! No. 1 Pipers comes within 70 m of No. 3 Greys, which waits in Chandlers Row. Keep the band silent there.
 

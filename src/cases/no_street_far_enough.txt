@@ -49,6 +49,7 @@ Wait      In Abbey Street, at the junction.
 10:29:40  Step off onto the route, and march at 60 m/min.
           You lead the procession.
 10:30:00  Cross the start line.
+! No. 1 Pipers comes within 80 m of No. 3 Greys, which waits in Mews. Keep the band silent there.
 
 - - - - - - - - - - - - - - - - - - - - - - - - - - - - - - - - - - - - - - - -
 
@@ -67,4 +68,5 @@ Wait      In Mews, at the junction.
           Follow 10 m behind No. 2 Guilds.
           They join further on, at Abbey Street, so don't close up.
 10:32:20  Cross the start line.
+! No. 1 Pipers comes within 80 m of No. 3 Greys, which waits in Mews. Keep the band silent there.
 
