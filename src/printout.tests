@@ -122,6 +122,7 @@ pub data Card {
   march_pace: Int,
   advice: List<Text>,
   cross: Int,
+  warnings: List<Text>,  // all that follows the line for crossing
 }
 
 pub fn Card.depth(self) -> Int { @walk?.depth else 0 }
@@ -159,7 +160,8 @@ fn Printout.read_card(self, lines: [Text]) -> Card {
     step_off = step[0]
   }
 
-  last = lines.size - 1
+  last = lines.find_where(line => line.ends_with("Cross the start line."))
+    else panic("a card says when to cross")
   Card {
     label: lines[0],
     street,
@@ -168,6 +170,7 @@ fn Printout.read_card(self, lines: [Text]) -> Card {
     march_pace: number(turn[1]),
     advice: lines[if walk is none { 3 } else { 4 }..last].map(line => Text(line.trim())),
     cross: @seconds(fields(lines[last], "_ Cross the start line.")[0]),
+    warnings: copy lines[last + 1..],
     walk,
   }
 }

@@ -276,3 +276,11 @@ test "the warnings are of just the pairs that are too close, with their distance
     expect printed.sheet("Warnings").sorted() == warnings_due(printed).sorted()
   }
 }
+
+test "every card has just the warnings that name its group, as they are at the top" (seed: u32) {
+  for printed in printouts(seed) {
+    for card in printed.cards() {
+      expect card.warnings == printed.sheet("Warnings").filter(line => line.contains(card.label))
+    }
+  }
+}
