@@ -28,6 +28,7 @@
 14. No plan has its tail cross the start line after `end`, and at 1 m/min slower it wouldn't be
     across by then.
 15. `end` never changes who marches where or who waits where.
+16. Every group's card has just the warnings that name it.
 
 ## Other rules
 

@@ -3,6 +3,7 @@ import unicode
 import ./ceremony { Ceremony }
 import ./cues { FinePace }
 import ./plan as plans { Plan }
+import ./warnings { Warning }
 import ./wording { clock, fine_speed, heading, label, meters, speed }
 
 pub fn cue_sheet(ceremony: Ceremony, plan: Plan) -> Text {
@@ -17,11 +18,17 @@ pub fn cue_sheet(ceremony: Ceremony, plan: Plan) -> Text {
   heading("Cue sheet") + unicode.format_table(rows, [])
 }
 
-pub fn cards(ceremony: Ceremony, plan: Plan) -> Text {
+pub fn cards(ceremony: Ceremony, plan: Plan, due: [Warning]) -> Text {
   proved require plans.is_sound(ceremony, plan)
 
   cut_line = "- ".repeat(39) + "-\n"
-  heading("Cue cards") + plan.places().map(place => card(ceremony, plan, place)).join(cut_line)
+  own = warnings.by_place(due, plan.groups.size)
+  heading("Cue cards")
+    + plan.places()
+      .map(place => {
+        "\n{card(ceremony, plan, place)}{warnings.lines(own[place])}\n"
+      })
+      .join(cut_line)
 }
 
 fn card(ceremony: Ceremony, plan: Plan, place: Size) -> Text {
@@ -30,7 +37,7 @@ fn card(ceremony: Ceremony, plan: Plan, place: Size) -> Text {
   var rows = way_to_route(ceremony, plan, place)
   for line in following(ceremony, plan, place) { rows.push(["", line]) }
   rows.push([clock(ceremony, plan.time_to_pass(plan.offsets[place])), "Cross the start line."])
-  "\n{label(plan, place)}\n{unicode.format_table(rows, [])}\n"
+  "{label(plan, place)}\n{unicode.format_table(rows, [])}"
 }
 
 // Returns the rows that take a group from its spot onto the route.

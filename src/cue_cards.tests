@@ -69,7 +69,7 @@ test "with no gap, the front group still isn't sent onto the route before its pl
     streets: [street("Mews", 100, 133)],
   }
 
-  printed = cards(ceremony, plans.make(ceremony))
+  printed = cards(ceremony, plans.make(ceremony), [])
   expect printed.contains("09:58:04  Step off onto the route")
   expect printed.contains("09:58:04  Step off at your own pace, 69 m/min.\n09:58:54  Turn")
 }

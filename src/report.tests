@@ -59,7 +59,10 @@ test "a band that joins further on is warned of only if its junction is too near
   streets = [street("Mall", 230, 20), street("Mews", 20, 20 + apart)]
   ceremony = Ceremony { ..ceremony_of(groups), streets }
   printed = render(ceremony, plans.make(ceremony))
-  expect printed.count("! No. 1 Pipes comes within {apart} m of No. 3 Greys") == Int(apart < 100)
+
+  // It's at the top, and on two cards.
+  expect printed.count("! No. 1 Pipes comes within {apart} m of No. 3 Greys")
+    == 3 * Int(apart < 100)
   expect printed.contains("Warnings") == (apart < 100)
 }
 
@@ -101,4 +104,12 @@ test "a gap is too small as soon as the column marches further in two seconds" {
   pace = each(299, 300, 301)
   ceremony = ceremony_of([Group { ..walkers("A"), pace }, Group { ..walkers("B"), pace: 900 }])
   expect render(ceremony, plans.make(ceremony)).contains("! A gap of 10 m") == (pace == 301)
+}
+
+test "a card doesn't get a warning just because another group's name has its label in it" {
+  groups = [walkers("Guests"), band("No. 1 Guests", rank: 1), band("Drums", rank: 2)]
+  ceremony = ceremony_of(groups, [:first(0)])
+  printed = render(ceremony, plans.make(ceremony))
+  expect printed.count("! No. 3 Drums marches 10 m behind No. 2 No. 1 Guests,") == 3
+  expect printed.contains("You lead the procession.\n10:00:00  Cross the start line.\n\n")
 }

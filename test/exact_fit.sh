@@ -31,7 +31,7 @@ BEGIN {
 }' > exact.json
 "$PROGRAM" exact.json > out
 
-grep '^!' out > warnings
+sed '/^Order of march$/,$d' out | grep '^!' > warnings
 diff - warnings <<'END'
 ! No. 5 Drums marches 70 m behind No. 3 Pipers, and should be 150 m away.
 ! No order that keeps the precedence is better spaced.
