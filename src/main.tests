@@ -123,6 +123,11 @@ test "limits outrank keeping a band from horses, and the warning is printed" wit
   check_case("limits_before_horses")
 }
 
+test "streets that are filled to the last meter still suit nervous horses" with scenarios {
+  set_time_limit(120s)
+  check_case("exact_fit_with_nerves")
+}
+
 test "an end sets the pace, and every time follows from it" with scenarios {
   check_case(each("end_met_exactly", "end_with_seconds", "end_after_midnight", "end_far_off"))
 }
