@@ -1,12 +1,9 @@
 // Shares the groups out among the streets when room is short. This is bin packing, so it only deals
 // in lengths: `lengths` are the groups', and `rooms` the streets'. If there are limits, `may_use`
 // says for each group which streets they allow, and a chain of tied groups counts as one.
+import ./effort { full_effort }
 import ./jostling
 import ./trading
-
-// Each is a second or two's work, and trading makes up to four attempts.
-const exhaustive_steps = 200_000_000
-const max_trades = 50_000_000
 
 pub type Outcome =
   | packed(List<Size>)  // each group's street
@@ -17,8 +14,8 @@ pub fn pack(
   lengths: [Int],
   rooms: [Int],
   may_use: [List<Bool>]? = none,
-  steps: Int = exhaustive_steps,
-  trades: Int = max_trades,
+  steps: Int = full_effort.packing_steps,
+  trades: Int = full_effort.trades,
 ) -> Outcome {
   // Lengths are often round numbers, so the searches count in the largest unit that divides them
   // all. If that's 5 m, a street of 99 m holds 19.

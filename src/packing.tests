@@ -55,7 +55,7 @@ test "trading fills thirty streets to the last meter, where the exhaustive searc
   var lengths = List.filled_by(120, _ => rng.between(8, 90))
   rooms = lengths.chunks(4).map(chunk => chunk.sum())
   rng.shuffle(edit lengths)
-  expect try_every_packing(lengths, rooms, exhaustive_steps) == :undecided
+  expect try_every_packing(lengths, rooms, full_effort.packing_steps) == :undecided
   expect pack(lengths, rooms) is :packed(streets) and fits(lengths, rooms, streets)
 }
 
@@ -189,7 +189,7 @@ test "a hundred groups are packed in twenty streets if a tenth of each can be fr
     turns = hardest_first(lengths, rooms, may_use)
     sorted = turns.map(group => lengths[group])
     open = turns.map(group => open_to(lengths[group], rooms, may_use[group]))
-    expect jostling.find_packing(sorted, rooms, open, exhaustive_steps) is :packed(streets)
+    expect jostling.find_packing(sorted, rooms, open, full_effort.packing_steps) is :packed(streets)
       and fits(sorted, rooms, streets)
       and keeps_to(open, streets)
   }

@@ -2,6 +2,7 @@
 // filled from its junction back in that order, so nobody is ever blocked in.
 import ./ceremony { Group, Street, meters_before }
 import ./allotment
+import ./effort { Effort, full_effort }
 import ./packing
 import ./parties { Parties }
 
@@ -46,10 +47,11 @@ pub fn park(
   streets: [Street],
   parties: Parties,
   spare_turns: [Size]? = none,
+  effort: Effort = full_effort,
 ) -> List<Spot> {
   claim if succeeds { is_lined_up(groups, streets, result) }
 
-  var assigned = assign(groups, streets, parties, spare_turns)
+  var assigned = assign(groups, streets, parties, spare_turns, effort)
   if parties.are_free() {
     allotment.part_bands_from_horses(groups, streets, edit assigned)
   }
@@ -159,15 +161,17 @@ fn assign(
   streets: [Street],
   parties: Parties,
   spare_turns: [Size]?,
+  effort: Effort,
 ) -> List<Size> {
   if allotment.fill_in_turn(groups, streets, parties) is some(assigned) { return assigned }
 
   lengths = parties.all.map(party => party.length)
   rooms = streets.map(street => Int(street.length))
+  (steps, trades) = (effort.packing_steps, effort.trades)
   outcome = if parties.are_free() {
-    packing.pack(lengths, rooms)
+    packing.pack(lengths, rooms, none, steps, trades)
   } else {
-    packing.pack(lengths, rooms, parties.all.map(party => party.may_use))
+    packing.pack(lengths, rooms, parties.all.map(party => party.may_use), steps, trades)
   }
 
   match outcome {

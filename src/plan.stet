@@ -1,6 +1,7 @@
 // Makes the whole plan for a ceremony.
 import ./ceremony { Ceremony, Group, Pace, meters_before }
 import ./cues { Cue }
+import ./effort { Effort, full_effort }
 import ./limits
 import ./misfits
 import ./ordering
@@ -25,7 +26,7 @@ pub data Plan {
   cues: List<Cue>,
 }
 
-pub fn make(ceremony: Ceremony) -> Plan {
+pub fn make(ceremony: Ceremony, effort: Effort = full_effort) -> Plan {
   claim if succeeds { is_sound(ceremony, result) }
 
   choice = ordering.choose(ceremony)
@@ -45,11 +46,11 @@ pub fn make(ceremony: Ceremony) -> Plan {
   parties = Parties.new(groups, ceremony.streets, limits.ties_by_place(ceremony, order))
 
   // Tight streets may only be easy to fill in the order from before horses were put first.
-  first_spots = parking.park(groups, ceremony.streets, parties, choice.compromise_places())
+  first_spots = parking.park(groups, ceremony.streets, parties, choice.compromise_places(), effort)
   wanted = ceremony.spacing.band_to_nervous_horses
-  var spots = reparking.improve(wanted, groups, ceremony.streets, parties, first_spots)
+  var spots = reparking.improve(wanted, groups, ceremony.streets, parties, first_spots, effort)
   if not parties.are_free() {
-    spots = reparking.draw_nearer(wanted, groups, ceremony.streets, parties, spots)
+    spots = reparking.draw_nearer(wanted, groups, ceremony.streets, parties, spots, effort)
   }
 
   if not limits.are_kept(ceremony, order, spots.map(spot => spot.street)) {

@@ -2,15 +2,12 @@
 // have left groups further from the start line than they need be.
 import ./allotment
 import ./ceremony { Distance, Group, Street }
+import ./effort { Effort }
 import ./layout { Layout, Proposal }
 import ./parking { Spot }
 import ./parties { Parties }
 import ./shunting
 import ./waiting
-
-// Trying a street for a group costs a step for every group in the column. Ten groups in four
-// streets take at most 4 + 4^2 + … + 4^10 = 1,398,100 tries, so they're always searched in full.
-const exhaustive_steps = 14_000_000
 
 // Returns the spots that were found to need the least costly warnings.
 pub fn improve(
@@ -19,6 +16,7 @@ pub fn improve(
   streets: [Street],
   parties: Parties,
   spots: [Spot],
+  effort: Effort,
 ) -> List<Spot> {
   proved require parking.is_lined_up(groups, streets, spots)
   claim parking.is_lined_up(groups, streets, result)
@@ -32,11 +30,11 @@ pub fn improve(
   if total == 0 { return copy spots }
 
   var best = Proposal { assigned: spots.map(spot => spot.street), total }
-  if not try_every_street(wanted, groups, streets, parties, edit best) {
-    shunting.improve(wanted, groups, streets, parties, edit best)
+  if not try_every_street(wanted, groups, streets, parties, edit best, effort) {
+    shunting.improve(wanted, groups, streets, parties, edit best, effort.shunting_steps)
 
     // A better total to beat prunes more of the search, so it may get further this time.
-    _ = try_every_street(wanted, groups, streets, parties, edit best)
+    _ = try_every_street(wanted, groups, streets, parties, edit best, effort)
   }
 
   found = parking.line_up(groups, streets, best.assigned)
@@ -50,6 +48,7 @@ pub fn draw_nearer(
   streets: [Street],
   parties: Parties,
   spots: [Spot],
+  effort: Effort,
 ) -> List<Spot> {
   proved require parking.is_lined_up(groups, streets, spots)
   claim parking.is_lined_up(groups, streets, result)
@@ -59,7 +58,7 @@ pub fn draw_nearer(
   // With one more to beat, the search takes the first streets that tie, which are the nearest.
   total = waiting.total_cost(wanted, groups, streets, spots)
   var best = Proposal { assigned: spots.map(spot => spot.street), total: total + 1 }
-  if not try_every_street(wanted, groups, streets, parties, edit best) {
+  if not try_every_street(wanted, groups, streets, parties, edit best, effort) {
     shunting.move_nearer(wanted, groups, streets, parties, edit best.assigned)
   }
 
@@ -75,8 +74,9 @@ fn try_every_street(
   streets: [Street],
   parties: Parties,
   edit best: Proposal,
+  effort: Effort,
 ) -> Bool {
-  var layout = Layout.new(wanted, groups, streets), steps_left = exhaustive_steps
+  var layout = Layout.new(wanted, groups, streets), steps_left = effort.reparking_steps
   park_rest(
     edit layout,
     parties,

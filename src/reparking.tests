@@ -1,3 +1,4 @@
+import ./effort { full_effort }
 import ./samples { band, nervous_horses, street, walkers }
 
 test "ten groups in four streets are searched in full, even if nothing can be ruled out early" {
@@ -5,7 +6,8 @@ test "ten groups in four streets are searched in full, even if nothing can be ru
   groups = [band("B")] + List.filled_by(8, at => walkers("W{at}")) + [nervous_horses("H")]
   streets = List.filled_by(4, at => street("S{at}", 100, 10 * at))
   var best = Proposal { assigned: [], total: 1000 * 1000 }
-  expect try_every_street(1000, groups, streets, Parties.new(groups, streets), edit best)
+  parties = Parties.new(groups, streets)
+  expect try_every_street(1000, groups, streets, parties, edit best, full_effort)
 
   // The horses wait behind all 80 m of walkers, 30 m before the band's junction.
   expect best == Proposal { assigned: [0, 3, 3, 3, 3, 3, 3, 3, 3, 3], total: 890 * 890 }

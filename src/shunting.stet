@@ -16,7 +16,7 @@ pub fn improve(
   streets: [Street],
   parties: Parties,
   edit best: Proposal,
-  steps_per_group: Int = 150_000,
+  steps_per_group: Int,
 ) {
   if streets.size < 2 { return }
 
