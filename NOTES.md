@@ -22,6 +22,7 @@
 8. The cards, the cue sheet and the map all show the one plan.
 9. No band is put nearer to nervous horses just to keep it from another band.
 10. Keeping horses and bands apart never breaks rules 2 to 4, and never costs a ceremony its plan.
+    A file that gets a plan with every horse calm gets one with any of them nervous.
 11. No group waits where a limit forbids, and tied groups always share a street.
 12. Limits never change the order of march, and never break rules 2 to 4 or hide a warning.
 13. Every refusal is true as it's worded.

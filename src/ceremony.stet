@@ -79,6 +79,10 @@ pub data Ceremony {
   streets: List<Street>,
 }
 
+pub fn with_calm_horses(groups: [Group]) -> List<Group> {
+  groups.map(group => Group { ..group, is_nervous: false })
+}
+
 pub Group is Json { is_nervous as "nervous" }
 pub Street is Json
 pub Seniors is Json

@@ -17,11 +17,11 @@ pub data Choice {
   compromise: List<Size>,  // the order that the search for this one began from
 }
 
-// Returns the groups' places in the chosen order, listed as the compromise has the groups.
-pub fn Choice.compromise_places(self) -> List<Size> {
+// Returns the groups' places in the chosen order, listed as another order has the groups.
+pub fn Choice.places_of(self, other: [Size]) -> List<Size> {
   var places = List.filled(@order.size, Size(0))
   for place, group in @order { places[group] = place }
-  @compromise.map(group => places[group])
+  other.map(group => places[group])
 }
 
 pub fn choose(ceremony: Ceremony) -> Choice {

@@ -1,6 +1,6 @@
 // Gives each group a spot in a side street. The groups come in marching order, and each street is
 // filled from its junction back in that order, so nobody is ever blocked in.
-import ./ceremony { Group, Street, meters_before }
+import ./ceremony { Group, Street, meters_before, with_calm_horses }
 import ./allotment
 import ./effort { Effort, full_effort }
 import ./packing
@@ -51,7 +51,28 @@ pub fn park(
 ) -> List<Spot> {
   claim if succeeds { is_lined_up(groups, streets, result) }
 
-  var assigned = assign(groups, streets, parties, spare_turns, effort)
+  settle(groups, streets, parties, assign(groups, streets, parties, spare_turns, effort))
+}
+
+// Fills the streets as they would be if no horse were nervous, and the groups marched in the order
+// that `turns` lists their places.
+pub fn park_as_if_calm(
+  groups: [Group],
+  streets: [Street],
+  parties: Parties,
+  turns: [Size],
+) -> List<Spot> {
+  claim if succeeds { is_lined_up(groups, streets, result) }
+
+  assigned = allotment.fill_out_of_order(with_calm_horses(groups), streets, parties, turns)
+    else fail NoRoom.gave_up
+  settle(groups, streets, parties, assigned)
+}
+
+fn settle(groups: [Group], streets: [Street], parties: Parties, first: [Size]) -> List<Spot> {
+  claim is_lined_up(groups, streets, result)
+
+  var assigned = copy first
   if parties.are_free() {
     allotment.part_bands_from_horses(groups, streets, edit assigned)
   }

@@ -1,12 +1,12 @@
 // Makes the whole plan for a ceremony.
-import ./ceremony { Ceremony, Group, Pace, meters_before }
+import ./ceremony { Ceremony, Group, Pace, meters_before, with_calm_horses }
 import ./cues { Cue }
 import ./effort { Effort, full_effort }
 import ./limits
 import ./misfits
-import ./ordering
+import ./ordering { Choice }
 import ./pacing
-import ./parking { Spot }
+import ./parking { NoRoom, Spot }
 import ./parties { Parties }
 import ./precedence
 import ./reparking
@@ -44,9 +44,7 @@ pub fn make(ceremony: Ceremony, effort: Effort = full_effort) -> Plan {
   pace = pacing.choose(ceremony.groups, spacing.length(groups, offsets), ceremony.slot)
 
   parties = Parties.new(groups, ceremony.streets, limits.ties_by_place(ceremony, order))
-
-  // Tight streets may only be easy to fill in the order from before horses were put first.
-  first_spots = parking.park(groups, ceremony.streets, parties, choice.compromise_places(), effort)
+  first_spots = find_room(ceremony, choice, groups, parties, effort)
   wanted = ceremony.spacing.band_to_nervous_horses
   var spots = reparking.improve(wanted, groups, ceremony.streets, parties, first_spots, effort)
   if not parties.are_free() {
@@ -87,6 +85,26 @@ pub fn make(ceremony: Ceremony, effort: Effort = full_effort) -> Plan {
   prove is_timed(ceremony, plan)
   prove is_warned(ceremony, plan)
   plan
+}
+
+// Tight streets may only be easy to fill in the order from before horses were put first, or just as
+// they would be with every horse calm. The search for room needn't be run again for calm horses,
+// since it goes by lengths and limits alone, in whatever order they come.
+fn find_room(
+  ceremony: Ceremony,
+  choice: Choice,
+  groups: [Group],
+  parties: Parties,
+  effort: Effort,
+) -> List<Spot> {
+  claim if succeeds { parking.is_lined_up(groups, ceremony.streets, result) }
+
+  spare_turns = choice.places_of(choice.compromise)
+  parking.park(groups, ceremony.streets, parties, spare_turns, effort) catch :gave_up {
+    if not groups.any(group => group.is_nervous) { fail NoRoom.gave_up }
+    calm = ordering.choose(Ceremony { ..ceremony, groups: with_calm_horses(ceremony.groups) })
+    parking.park_as_if_calm(groups, ceremony.streets, parties, choice.places_of(calm.order))
+  }
 }
 
 // All that's proved of a plan. Nothing may be printed from a plan that isn't sound.
