@@ -128,6 +128,10 @@ test "streets that are filled to the last meter still suit nervous horses" with 
   check_case("exact_fit_with_nerves")
 }
 
+test "streets at one junction are equally near, so the later groups decide" with scenarios {
+  check_case(each("crossroads", "two_crossroads"))
+}
+
 test "an end sets the pace, and every time follows from it" with scenarios {
   check_case(each("end_met_exactly", "end_with_seconds", "end_after_midnight", "end_far_off"))
 }
