@@ -125,20 +125,25 @@ test "limits are refused only if no choice of streets keeps them" (seed: u32) {
   }
 }
 
-// Returns the first choice of streets with this total, when each group tries the nearest first.
-fn model_nearest(ceremony: Ceremony, plan: Plan, total: Int, assigned: [Size]) -> List<Size>? {
-  if not model_keeps_limits(ceremony, plan.order, assigned) { return none }
-  so_far = try model_total(ceremony, plan.groups[..assigned.size], assigned)
+// Returns every choice of streets that begins with `assigned`, keeps the limits and has this total.
+fn model_choices(ceremony: Ceremony, plan: Plan, total: Int, assigned: [Size]) -> List<List<Size>> {
+  if not model_keeps_limits(ceremony, plan.order, assigned) { return [] }
+  so_far = model_total(ceremony, plan.groups[..assigned.size], assigned) else return []
+  if so_far > total { return [] }
   if assigned.size == plan.groups.size {
-    return if so_far == total { copy assigned } else { none }
+    return if so_far == total { [copy assigned] } else { [] }
   }
 
-  indexes = List.filled_by(ceremony.streets.size, at => Size(at))
-  for home in indexes.sorted_by(at => ceremony.streets[at].junction) {
-    if model_nearest(ceremony, plan, total, assigned + [home]) is some(found) { return found }
-  }
+  List
+    .filled_by(ceremony.streets.size, at => Size(at))
+    .flat_map(home => model_choices(ceremony, plan, total, assigned + [home]))
+}
 
-  none
+// Nearness decides, in marching order. Only if all are equally near does the file's order decide.
+fn expect_nearest(ceremony: Ceremony, plan: Plan) {
+  ranked = model_choices(ceremony, plan, total_of(ceremony, plan), [])
+    .map(homes => (homes.map(home => ceremony.streets[home].junction), homes))
+  expect ranked.min()?.1 == plan.spots.map(spot => spot.street)
 }
 
 // Adds a street that's too narrow for the first group, so that some limit bars something.
@@ -154,10 +159,32 @@ test "of the safest streets that keep the limits, the nearest the start line are
 ) {
   for free in [parade(seed, most_groups: 7, most_streets: 3), crowded(seed, 7, 3, 150)] {
     ceremony = with_alley(with_fair_limits(seed, free))
-    plan = plans.make(ceremony)
-    expect model_nearest(ceremony, plan, total_of(ceremony, plan), [])
-      == plan.spots.map(spot => spot.street)
+    expect_nearest(ceremony, plans.make(ceremony))
   }
+}
+
+// Moves the streets to a few junctions, so that most share theirs with another.
+fn at_crossroads(seed: u32, ceremony: Ceremony) -> Ceremony {
+  var rng = random.new(seed)
+  streets = ceremony.streets.map(each => Street { ..each, junction: 60 * rng.below(3) })
+  Ceremony { ..ceremony, streets }
+}
+
+test "the nearest streets are taken when several meet the route at one junction" (seed: u32) {
+  for free in [parade(seed, most_groups: 7, most_streets: 4), crowded(seed, 7, 4, 100)] {
+    ceremony = with_alley(with_fair_limits(seed, at_crossroads(seed, free)))
+    expect_nearest(ceremony, plans.make(ceremony))
+  }
+}
+
+test "the nearest streets are taken for ten groups in four streets at crossroads" {
+  seed = u32(each(1..=8))
+  var ceremony = with_fair_limits(seed, at_crossroads(seed, crowded(seed, 10, 4, 100)))
+
+  // An alley would be a fifth street, so a list makes sure that some limit bars something.
+  home = ceremony.streets[plans.make(ceremony).spots[9].street].name
+  ceremony.groups[9].waits_in = [home]
+  expect_nearest(ceremony, plans.make(ceremony))
 }
 
 test "limits that bar nothing change no group's spot" (seed: u32) {
