@@ -49,7 +49,9 @@
   the least total for those warnings, and then the streets nearest the start line. So with limits, a
   band and nervous horses may share a near street, if they're far enough apart in it.
 - Nearness to the start line goes by marching order: the streets that are nearer for the group that
-  marches first win, then those that are nearer for the second, and so on.
+  marches first win, then those that are nearer for the second, and so on. Streets at one
+  junction are equally near. Only if every group is equally near does the file's order of streets
+  decide, again in marching order.
 - A file whose limits bar nothing, as when only its streets have widths, gets the four refusals for
   limits. But its groups wait just where they would with no limits.
 - With up to ten groups and four streets, the search for streets never gives up. A hundred groups in

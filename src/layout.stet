@@ -9,11 +9,22 @@ import ./waiting
 // Each group's street, with the total cost of the warnings that those need.
 pub data Proposal { assigned: List<Size>, total: i128 }
 
+// The safer proposal is preferred. If they tie, the first group that one puts nearer the start line
+// decides. Only if there's none does the order of the streets in the file decide.
+pub fn Proposal.is_preferred_to(self, other: Proposal, streets: [Street]) -> Bool {
+  (@total, @junctions(streets), @assigned[..])
+    < (other.total, other.junctions(streets), other.assigned[..])
+}
+
+fn Proposal.junctions(self, streets: [Street]) -> List<Distance> {
+  @assigned.map(street => streets[street].junction)
+}
+
 // Groups are known by their places in the column.
 pub type Layout {
   wanted: Distance,
   pub readonly groups: [Group],
-  streets: [Street],
+  pub readonly streets: [Street],
   bands: List<Size>,
   nervous: List<Size>,
   pub readonly spots: List<Spot>,  // A spot means nothing until its group is in a street.
@@ -38,6 +49,17 @@ pub fn Layout.new(wanted: Distance, groups: [Group], streets: [Street]) -> Layou
 }
 
 pub fn Layout.assigned(self) -> List<Size> { @spots.map(spot => spot.street) }
+
+// Whether the groups before `place` already wait further back than a proposal has them. As above,
+// the first that isn't equally near decides.
+pub fn Layout.is_further_back(self, place: Size, proposal: Proposal) -> Bool {
+  for at, spot in @spots[..place] {
+    (own, other) = (@streets[spot.street].junction, @streets[proposal.assigned[at]].junction)
+    if own != other { return own > other }
+  }
+
+  false
+}
 
 // Parks the group that's next in marching order, and returns the cost that it adds.
 pub fn Layout.push(edit self, place: Size, street: Size) -> i128 {

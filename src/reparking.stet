@@ -9,6 +9,9 @@ import ./parties { Parties }
 import ./shunting
 import ./waiting
 
+// What a search does with streets that are just as safe as the best so far.
+type Ties = keep_first | take_nearest
+
 // Returns the spots that were found to need the least costly warnings.
 pub fn improve(
   wanted: Distance,
@@ -30,11 +33,11 @@ pub fn improve(
   if total == 0 { return copy spots }
 
   var best = Proposal { assigned: spots.map(spot => spot.street), total }
-  if not try_every_street(wanted, groups, streets, parties, edit best, effort) {
+  if not try_every_street(wanted, groups, streets, parties, :keep_first, edit best, effort) {
     shunting.improve(wanted, groups, streets, parties, edit best, effort.shunting_steps)
 
     // A better total to beat prunes more of the search, so it may get further this time.
-    _ = try_every_street(wanted, groups, streets, parties, edit best, effort)
+    _ = try_every_street(wanted, groups, streets, parties, :keep_first, edit best, effort)
   }
 
   found = parking.line_up(groups, streets, best.assigned)
@@ -55,10 +58,9 @@ pub fn draw_nearer(
   claim waiting.total_cost(wanted, groups, streets, result)
     <= waiting.total_cost(wanted, groups, streets, spots)
 
-  // With one more to beat, the search takes the first streets that tie, which are the nearest.
   total = waiting.total_cost(wanted, groups, streets, spots)
-  var best = Proposal { assigned: spots.map(spot => spot.street), total: total + 1 }
-  if not try_every_street(wanted, groups, streets, parties, edit best, effort) {
+  var best = Proposal { assigned: spots.map(spot => spot.street), total }
+  if not try_every_street(wanted, groups, streets, parties, :take_nearest, edit best, effort) {
     shunting.move_nearer(wanted, groups, streets, parties, edit best.assigned)
   }
 
@@ -66,13 +68,14 @@ pub fn draw_nearer(
   if waiting.total_cost(wanted, groups, streets, found) <= total { found } else { copy spots }
 }
 
-// Improves on `best` if it can, and returns false if the steps ran out first. Of streets that are
-// equally safe, earlier groups get those nearer the start line.
+// Improves on `best` if it can, and returns false if the steps ran out first. Earlier groups try
+// the streets nearer the start line first.
 fn try_every_street(
   wanted: Distance,
   groups: [Group],
   streets: [Street],
   parties: Parties,
+  ties: Ties,
   edit best: Proposal,
   effort: Effort,
 ) -> Bool {
@@ -80,6 +83,7 @@ fn try_every_street(
   park_rest(
     edit layout,
     parties,
+    ties,
     allotment.nearest_first(streets),
     0,
     0,
@@ -92,6 +96,7 @@ fn try_every_street(
 fn park_rest(
   edit layout: Layout,
   parties: Parties,
+  ties: Ties,
   choices: [Size],
   place: Size,
   total: i128,
@@ -99,9 +104,14 @@ fn park_rest(
   edit best: Proposal,
 ) -> Bool {
   // More groups can only add cost, so a beginning that's already no better is dropped.
-  if total >= best.total { return true }
+  if total > best.total { return true }
+  if total == best.total and (ties == :keep_first or layout.is_further_back(place, best)) {
+    return true
+  }
+
   if place == layout.groups.size {
-    best = Proposal { assigned: layout.assigned(), total }
+    found = Proposal { assigned: layout.assigned(), total }
+    if found.is_preferred_to(best, layout.streets) { best = found }
     return true
   }
 
@@ -117,8 +127,16 @@ fn park_rest(
     if layout.rooms[street] < layout.groups[place].length { continue }
 
     extended = total + layout.push(place, street)
-    is_finished =
-      park_rest(edit layout, parties, choices, place + 1, extended, edit steps_left, edit best)
+    is_finished = park_rest(
+      edit layout,
+      parties,
+      ties,
+      choices,
+      place + 1,
+      extended,
+      edit steps_left,
+      edit best,
+    )
     layout.pop(place)
     if not is_finished { return false }
   }
