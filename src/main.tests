@@ -132,6 +132,8 @@ test "streets at one junction are equally near, so the later groups decide" with
   check_case(each("crossroads", "two_crossroads"))
 }
 
+test "spare streets don't send a group far back" with scenarios { check_case("spare_streets") }
+
 test "an end sets the pace, and every time follows from it" with scenarios {
   check_case(each("end_met_exactly", "end_with_seconds", "end_after_midnight", "end_far_off"))
 }
