@@ -52,6 +52,8 @@
   marches first win, then those that are nearer for the second, and so on. Streets at one
   junction are equally near. Only if every group is equally near does the file's order of streets
   decide, again in marching order.
+- The jubilee with its limits, any junctions, up to three more streets of 200 m and every length
+  changed by up to 30% gets the very nearest streets that need no warning, if its plan has none.
 - A file whose limits bar nothing, as when only its streets have widths, gets the four refusals for
   limits. But its groups wait just where they would with no limits.
 - With up to ten groups and four streets, the search for streets never gives up. A hundred groups in

@@ -88,8 +88,13 @@ the start line may stay empty. With up to ten groups and four streets it finds t
 with more it gives the best that it found.
 
 Limits outrank all of that but the order. Of the choices of streets that keep them, it takes the
-least total, and then the streets nearest the start line. With up to ten groups and four streets it
-never gives up. If the limits leave no plan, it gives the first of these that applies:
+least total, and then the streets nearest the start line. Nearness goes by marching order, and
+streets at one junction are equally near. With up to ten groups and four streets it never gives up,
+and finds the very nearest. So it does for the jubilee with its limits, in up to seven streets.
+Otherwise, past ten groups or four streets, it gives the nearest that it found, and nearer ones may
+exist.
+
+If the limits leave no plan, it gives the first of these that applies:
 
     no street can take "Coach": Bell Yard is too narrow; Mews is too short
     no street can take these together: "Heralds", "Coach", "Escort"

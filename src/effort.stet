@@ -10,6 +10,9 @@ pub data Effort {
   // streets take at most 4 + 4^2 + … + 4^10 = 1,398,100 tries, so they're always searched in full.
   reparking_steps: Int = 14_000_000,
   shunting_steps: Int = 150_000,  // for each group
+
+  // The jubilee in seven streets is counted at 803,000,000, whatever its lengths and junctions.
+  dealing_steps: Int = 1_000_000_000,
 }
 
 pub const full_effort = Effort {}

@@ -2,7 +2,9 @@
 import random { Rng }
 import ./ceremony { Ceremony, Street }
 import ./ceremony_file
-import ./effort { Effort }
+import ./dealing
+import ./effort { Effort, full_effort }
+import ./layout { Proposal }
 import ./limits
 import ./parties { Parties }
 import ./plan as plans
@@ -39,7 +41,7 @@ fn variation(seed: u32) -> Ceremony {
 test "a variation on the jubilee that needs no warning has the nearest streets that need none" {
   set_time_limit(120s)
   var checked = 0
-  for seed in 0..60 {
+  for seed in 0..80 {
     ceremony = variation(u32(seed))
     plan = plans.make(ceremony) catch _ { continue }
     if not plan.street_crowding.is_empty() { continue }
@@ -52,5 +54,15 @@ test "a variation on the jubilee that needs no warning has the nearest streets t
     checked += 1
   }
 
-  expect checked >= 15
+  expect checked >= 30
+}
+
+// Lengths and junctions don't come into the count of steps, so this goes for every variation.
+test "the jubilee with three more streets is small enough to be dealt out" {
+  var ceremony = jubilee()
+  for lane in 0..3 { ceremony.streets.push(street("Lane {lane}", 200)) }
+  (groups, streets) = (ceremony.groups, ceremony.streets)
+  parties = Parties.new(groups, streets, limits.ties(ceremony))
+  var best = Proposal { assigned: List.filled(groups.size, Size(0)), total: 0 }
+  expect dealing.find_best(100, groups, streets, parties, edit best, full_effort.dealing_steps)
 }

@@ -2,6 +2,7 @@
 // have left groups further from the start line than they need be.
 import ./allotment
 import ./ceremony { Distance, Group, Street }
+import ./dealing
 import ./effort { Effort }
 import ./layout { Layout, Proposal }
 import ./parking { Spot }
@@ -60,7 +61,9 @@ pub fn draw_nearer(
 
   total = waiting.total_cost(wanted, groups, streets, spots)
   var best = Proposal { assigned: spots.map(spot => spot.street), total }
-  if not try_every_street(wanted, groups, streets, parties, :take_nearest, edit best, effort) {
+  is_best = try_every_street(wanted, groups, streets, parties, :take_nearest, edit best, effort)
+    or dealing.find_best(wanted, groups, streets, parties, edit best, effort.dealing_steps)
+  if not is_best {
     shunting.move_nearer(wanted, groups, streets, parties, edit best.assigned)
   }
 

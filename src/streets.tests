@@ -1,6 +1,7 @@
 // Checks that the streets keep bands as far from nervous horses as any choice of streets would.
 import random
 import ./ceremony { Ceremony, Group, Kind, Street }
+import ./effort { Effort }
 import ./misfits { Misfit }
 import ./ordering
 import ./parades { parade, with_any_limits, with_fair_limits }
@@ -65,8 +66,9 @@ fn total_of(ceremony: Ceremony, plan: Plan) -> Int {
     else panic("no street is overfull")
 }
 
-fn expect_least(ceremony: Ceremony) {
-  plan = plans.make(ceremony)
+fn expect_least(ceremony: Ceremony) { expect_safest(ceremony, plans.make(ceremony)) }
+
+fn expect_safest(ceremony: Ceremony, plan: Plan) {
   var assigned = List<Size>()
   expect model_least(ceremony, plan.order, plan.groups, edit assigned) == total_of(ceremony, plan)
 }
@@ -185,6 +187,18 @@ test "the nearest streets are taken for ten groups in four streets at crossroads
   home = ceremony.streets[plans.make(ceremony).spots[9].street].name
   ceremony.groups[9].waits_in = [home]
   expect_nearest(ceremony, plans.make(ceremony))
+}
+
+test "with no steps for the other searches, dealing finds the safest streets and the nearest" (
+  seed: u32,
+) {
+  sorts = [parade(seed, most_groups: 8, most_streets: 4), crowded(seed, 7, 4, 100)]
+  for free in sorts + sorts.map(each => at_crossroads(seed, each)) {
+    ceremony = with_alley(with_fair_limits(seed, free))
+    plan = plans.make(ceremony, Effort { reparking_steps: 0, shunting_steps: 0 })
+    expect_safest(ceremony, plan)
+    expect_nearest(ceremony, plan)
+  }
 }
 
 test "limits that bar nothing change no group's spot" (seed: u32) {
