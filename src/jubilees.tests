@@ -9,7 +9,9 @@ import ./limits
 import ./parties { Parties }
 import ./plan as plans
 import ./reparking
+import ./report
 import ./samples { street }
+import ./streets { model_total, too_many_streets }
 
 const example: [u8] = embed "../examples/jubilee.json"
 
@@ -65,4 +67,44 @@ test "the jubilee with three more streets is small enough to be dealt out" {
   parties = Parties.new(groups, streets, limits.ties(ceremony))
   var best = Proposal { assigned: List.filled(groups.size, Size(0)), total: 0 }
   expect dealing.find_best(100, groups, streets, parties, edit best, full_effort.dealing_steps)
+}
+
+// The lengths are in the file's order. Each street has its length and its junction.
+fn resized(lengths: [Int], streets: [(Int, Int)]) -> Ceremony {
+  var ceremony = jubilee()
+  for at, edit group in ceremony.groups { group.length = lengths[at] }
+  for at, (length, junction) in streets {
+    if at >= 4 { ceremony.streets.push(street("Lane {at - 3}", length)) }
+    ceremony.streets[at].length = length
+    ceremony.streets[at].junction = junction
+  }
+
+  ceremony
+}
+
+// `safest` has each group's street, in marching order.
+fn expect_least_or_told(ceremony: Ceremony, safest: [Size], least: Int) {
+  plan = plans.make(ceremony)
+  expect model_total(ceremony, plan.groups, safest) == least
+  expect model_total(ceremony, plan.groups, plan.spots.map(spot => spot.street)) == least
+    or report.render(ceremony, plan).lines().has(too_many_streets)
+}
+
+test "with limits, the plan has the safest streets or says that it may not" {
+  ceremony = resized(
+    [24, 52, 27, 29, 34, 116, 84, 43, 24, 53, 12, 16, 18, 48],
+    [(237, 270), (133, 370), (145, 110), (147, 210), (241, 850), (211, 950)],
+  )
+  expect_least_or_told(ceremony, [2, 2, 0, 0, 0, 1, 1, 2, 2, 3, 3, 3, 3, 3], 361)
+}
+
+test "with no limits, the plan has the safest streets or says that it may not" {
+  var ceremony = resized(
+    [15, 35, 29, 46, 29, 110, 98, 47, 37, 61, 19, 17, 26, 71],
+    [(230, 100), (112, 190), (121, 190), (178, 60)],
+  )
+  ceremony.rules.retain(rule => rule is not :wait_together(_, _))
+  ceremony.streets = ceremony.streets.map(each => street(each.name, each.length, each.junction))
+  ceremony.groups[12].waits_in = none
+  expect_least_or_told(ceremony, [2, 2, 0, 1, 3, 0, 0, 1, 1, 3, 3, 0, 0, 2], 0)
 }

@@ -11,6 +11,9 @@ import ./samples {
   band, ceremony_of, model_keeps_limits, nervous_horses, park_untied, street, walkers,
 }
 
+pub const too_many_streets =
+  "! These are the safest streets that were found. There were too many to try them all."
+
 // The total that README.md describes, for groups in marching order and each one's street. It's none
 // if a street is overfull.
 pub fn model_total(ceremony: Ceremony, groups: [Group], assigned: [Size]) -> Int? {
