@@ -7,6 +7,7 @@ import ./ordering
 import ./parades { parade, with_any_limits, with_fair_limits }
 import ./parking { NoRoom }
 import ./plan as plans { Plan }
+import ./report
 import ./samples {
   band, ceremony_of, model_keeps_limits, nervous_horses, park_untied, street, walkers,
 }
@@ -69,11 +70,16 @@ fn total_of(ceremony: Ceremony, plan: Plan) -> Int {
     else panic("no street is overfull")
 }
 
+fn least_for(ceremony: Ceremony, plan: Plan) -> Int? {
+  var assigned = List<Size>()
+  model_least(ceremony, plan.order, plan.groups, edit assigned)
+}
+
 fn expect_least(ceremony: Ceremony) { expect_safest(ceremony, plans.make(ceremony)) }
 
 fn expect_safest(ceremony: Ceremony, plan: Plan) {
-  var assigned = List<Size>()
-  expect model_least(ceremony, plan.order, plan.groups, edit assigned) == total_of(ceremony, plan)
+  expect least_for(ceremony, plan) == total_of(ceremony, plan)
+  expect not report.render(ceremony, plan).contains(too_many_streets)
 }
 
 // Many bands and nervous horses in a fixed order, with streets that have up to `spare` meters over.
@@ -115,6 +121,28 @@ test "no streets that keep the limits are safer for the horses" (seed: u32) {
 test "no streets that keep the limits are safer for ten groups in four streets" {
   seed = u32(each(1, 2, 3, 4))
   expect_least(with_fair_limits(seed, crowded(seed, 10, 4, 200)))
+}
+
+test "wherever the searches are cut short, the sheets say so if safer streets exist" (seed: u32) {
+  free = crowded(seed, 7, 3, 60)
+  for ceremony in [free, with_fair_limits(seed, free)] {
+    least = least_for(ceremony, plans.make(ceremony))
+    for steps in [0, 100, 1_000, 10_000] {
+      effort = Effort { reparking_steps: steps, shunting_steps: steps / 10, dealing_steps: steps }
+      plan = plans.make(ceremony, effort)
+      lines = report.render(ceremony, plan).lines()
+      if not lines.has(too_many_streets) {
+        expect total_of(ceremony, plan) == least
+        continue
+      }
+
+      // It comes once, after the last warning in the streets.
+      expect lines.count(line => line == too_many_streets) == 1
+      top = lines[..lines.find("Order of march") else panic("there's an order")]
+      expect top.find_last_where(line => line.ends_with("silent there.")) is some(last)
+        and top[last + 1] == too_many_streets
+    }
+  }
 }
 
 test "limits are refused only if no choice of streets keeps them" (seed: u32) {
