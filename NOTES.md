@@ -30,6 +30,7 @@
     across by then.
 15. `end` never changes who marches where or who waits where.
 16. Every group's card has just the warnings that name it.
+17. If safer streets exist than the plan's, the sheets say that there were too many to try.
 
 ## Other rules
 

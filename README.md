@@ -106,6 +106,10 @@ The third counts each lone group or whole chain that no other street could take,
 It warns of any pair that's still too close, in the column or the streets, and says whether a better
 order has been ruled out. It also warns if `gap` is under two seconds' march, which cues in whole
 seconds can't keep. Each warning that names two groups is repeated at the end of both their cards.
+If safer streets haven't been ruled out, which takes more than ten groups or four streets, the last
+warning in the streets is followed by:
+
+    ! These are the safest streets that were found. There were too many to try them all.
 
 A hundred groups take about a second, and a thousand about ten. Streets with next to no room to
 spare can add ten seconds more.

@@ -52,7 +52,8 @@ test "a variation on the jubilee that needs no warning has the nearest streets t
     tireless = Effort { reparking_steps: Int.max_value() }
     nearest =
       reparking.draw_nearer(100, plan.groups, ceremony.streets, parties, plan.spots, tireless)
-    expect (seed, plan.spots.map(spot => spot.street)) == (seed, nearest.map(spot => spot.street))
+    expect (seed, plan.spots.map(spot => spot.street))
+      == (seed, nearest.spots.map(spot => spot.street))
     checked += 1
   }
 

@@ -19,6 +19,7 @@ pub data Plan {
   crowding: List<Crowding>,  // in the column
   street_crowding: List<Crowding>,
   is_best_order: Bool,
+  has_safest_streets: Bool,
   order: List<Size>,  // indexes into the ceremony's groups
   groups: List<Group>,
   offsets: List<Int>,  // meters behind the head of the column
@@ -46,9 +47,12 @@ pub fn make(ceremony: Ceremony, effort: Effort = full_effort) -> Plan {
   parties = Parties.new(groups, ceremony.streets, limits.ties_by_place(ceremony, order))
   first_spots = find_room(ceremony, choice, groups, parties, effort)
   wanted = ceremony.spacing.band_to_nervous_horses
-  var spots = reparking.improve(wanted, groups, ceremony.streets, parties, first_spots, effort)
+  safer = reparking.improve(wanted, groups, ceremony.streets, parties, first_spots, effort)
+  var spots = safer.spots, has_safest_streets = safer.is_safest
   if not parties.are_free() {
-    spots = reparking.draw_nearer(wanted, groups, ceremony.streets, parties, spots, effort)
+    nearer = reparking.draw_nearer(wanted, groups, ceremony.streets, parties, spots, effort)
+    spots = nearer.spots
+    has_safest_streets = has_safest_streets or nearer.is_safest
   }
 
   if not limits.are_kept(ceremony, order, spots.map(spot => spot.street)) {
@@ -73,6 +77,7 @@ pub fn make(ceremony: Ceremony, effort: Effort = full_effort) -> Plan {
     crowding,
     street_crowding,
     is_best_order: choice.is_best,
+    has_safest_streets,
     order,
     groups,
     offsets,

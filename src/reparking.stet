@@ -10,6 +10,11 @@ import ./parties { Parties }
 import ./shunting
 import ./waiting
 
+pub data Outcome {
+  spots: List<Spot>,
+  is_safest: Bool,  // false if there were too many choices to rule out safer streets
+}
+
 // What a search does with streets that are just as safe as the best so far.
 type Ties = keep_first | take_nearest
 
@@ -21,28 +26,30 @@ pub fn improve(
   parties: Parties,
   spots: [Spot],
   effort: Effort,
-) -> List<Spot> {
+) -> Outcome {
   proved require parking.is_lined_up(groups, streets, spots)
-  claim parking.is_lined_up(groups, streets, result)
+  claim parking.is_lined_up(groups, streets, result.spots)
 
   // Nobody moves unless that's safer for the horses, so spots that need no warning are kept.
-  claim result == spots
-    or waiting.total_cost(wanted, groups, streets, result)
+  claim result.spots == spots
+    or waiting.total_cost(wanted, groups, streets, result.spots)
       < waiting.total_cost(wanted, groups, streets, spots)
 
   total = waiting.total_cost(wanted, groups, streets, spots)
-  if total == 0 { return copy spots }
+  if total == 0 { return Outcome { spots: copy spots, is_safest: true } }
 
   var best = Proposal { assigned: spots.map(spot => spot.street), total }
-  if not try_every_street(wanted, groups, streets, parties, :keep_first, edit best, effort) {
+  var is_safest = try_every_street(wanted, groups, streets, parties, :keep_first, edit best, effort)
+  if not is_safest {
     shunting.improve(wanted, groups, streets, parties, edit best, effort.shunting_steps)
 
     // A better total to beat prunes more of the search, so it may get further this time.
-    _ = try_every_street(wanted, groups, streets, parties, :keep_first, edit best, effort)
+    is_safest = try_every_street(wanted, groups, streets, parties, :keep_first, edit best, effort)
   }
 
   found = parking.line_up(groups, streets, best.assigned)
-  if waiting.total_cost(wanted, groups, streets, found) < total { found } else { copy spots }
+  is_safer = waiting.total_cost(wanted, groups, streets, found) < total
+  Outcome { spots: if is_safer { found } else { copy spots }, is_safest }
 }
 
 // Returns spots that are as safe, and as near the start line as were found.
@@ -53,10 +60,10 @@ pub fn draw_nearer(
   parties: Parties,
   spots: [Spot],
   effort: Effort,
-) -> List<Spot> {
+) -> Outcome {
   proved require parking.is_lined_up(groups, streets, spots)
-  claim parking.is_lined_up(groups, streets, result)
-  claim waiting.total_cost(wanted, groups, streets, result)
+  claim parking.is_lined_up(groups, streets, result.spots)
+  claim waiting.total_cost(wanted, groups, streets, result.spots)
     <= waiting.total_cost(wanted, groups, streets, spots)
 
   total = waiting.total_cost(wanted, groups, streets, spots)
@@ -68,7 +75,8 @@ pub fn draw_nearer(
   }
 
   found = parking.line_up(groups, streets, best.assigned)
-  if waiting.total_cost(wanted, groups, streets, found) <= total { found } else { copy spots }
+  is_as_safe = waiting.total_cost(wanted, groups, streets, found) <= total
+  Outcome { spots: if is_as_safe { found } else { copy spots }, is_safest: is_best }
 }
 
 // Improves on `best` if it can, and returns false if the steps ran out first. Earlier groups try

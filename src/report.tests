@@ -113,3 +113,15 @@ test "a card doesn't get a warning just because another group's name has its lab
   expect printed.count("! No. 3 Drums marches 10 m behind No. 2 No. 1 Guests,") == 3
   expect printed.contains("You lead the procession.\n10:00:00  Cross the start line.\n\n")
 }
+
+test "doubt about the streets comes before the warning for a small gap, and is on no card" {
+  groups = [nervous_horses("Greys"), band("Pipes")]
+  ceremony = Ceremony { ..ceremony_of(groups), spacing: Spacing { gap: 0 } }
+  printed = render(ceremony, Plan { ..plans.make(ceremony), has_safest_streets: false })
+  expect printed.count("These are the safest streets") == 1
+  expect printed.contains("""
+    ! No. 2 Pipes waits 0 m behind No. 1 Greys in Mall. Keep the band silent there.
+    ! These are the safest streets that were found. There were too many to try them all.
+    ! A gap of 0 m is under two seconds' march, so groups may have to check their step.
+    """)
+}

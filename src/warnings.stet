@@ -63,17 +63,27 @@ fn marching_warnings(plan: Plan) -> List<Warning> {
 }
 
 fn waiting_warnings(ceremony: Ceremony, plan: Plan) -> List<Warning> {
-  plan.street_crowding.sorted_by(pair => plan.spots[pair.behind].street).map(pair => {
-    (ahead, behind) = (label(plan, pair.ahead), label(plan, pair.behind))
-    street = ceremony.streets[plan.spots[pair.behind].street]
-    danger = if plan.spots[pair.ahead].street == plan.spots[pair.behind].street {
-      "{behind} waits {meters(pair.distance)} behind {ahead}"
-    } else {
-      "{ahead} comes within {meters(pair.distance)} of {behind}, which waits"
-    }
+  var warnings = plan.street_crowding
+    .sorted_by(pair => plan.spots[pair.behind].street)
+    .map(pair => {
+      (ahead, behind) = (label(plan, pair.ahead), label(plan, pair.behind))
+      street = ceremony.streets[plan.spots[pair.behind].street]
+      danger = if plan.spots[pair.ahead].street == plan.spots[pair.behind].street {
+        "{behind} waits {meters(pair.distance)} behind {ahead}"
+      } else {
+        "{ahead} comes within {meters(pair.distance)} of {behind}, which waits"
+      }
 
-    Warning { text: "{danger} in {street.name}. Keep the band silent there.", pair }
-  })
+      Warning { text: "{danger} in {street.name}. Keep the band silent there.", pair }
+    })
+
+  if not warnings.is_empty() and not plan.has_safest_streets {
+    warnings.push(Warning {
+      text: "These are the safest streets that were found. There were too many to try them all.",
+    })
+  }
+
+  warnings
 }
 
 // Cues are whole seconds, so a group that obeys its card can gain up to two on the one ahead.
