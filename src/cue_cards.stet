@@ -23,12 +23,8 @@ pub fn cards(ceremony: Ceremony, plan: Plan, due: [Warning]) -> Text {
 
   cut_line = "- ".repeat(39) + "-\n"
   own = warnings.by_place(due, plan.groups.size)
-  heading("Cue cards")
-    + plan.places()
-      .map(place => {
-        "\n{card(ceremony, plan, place)}{warnings.lines(own[place])}\n"
-      })
-      .join(cut_line)
+  all = plan.places().map(place => "\n{card(ceremony, plan, place)}{warnings.lines(own[place])}\n")
+  heading("Cue cards") + all.join(cut_line)
 }
 
 fn card(ceremony: Ceremony, plan: Plan, place: Size) -> Text {

@@ -52,7 +52,7 @@ pub fn improve(
   Outcome { spots: if is_safer { found } else { copy spots }, is_safest }
 }
 
-// Returns spots that are as safe, and as near the start line as were found.
+// Returns spots that are at least as safe, and as near the start line as were found.
 pub fn draw_nearer(
   wanted: Distance,
   groups: [Group],

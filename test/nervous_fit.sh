@@ -1,6 +1,6 @@
 #!/bin/sh
-# Marking horses as nervous mustn't cost a ceremony its plan. This one has no limits, and each street
-# holds just the next two groups, which is too tight for the search for room.
+# Marking horses as nervous mustn't cost a ceremony its plan. This one has no limits, and each
+# street holds just the next two groups, which is too tight for the search for room.
 set -eu
 
 awk 'function meters(i) { return 20 + 7 * i * i % 181 }
