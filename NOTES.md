@@ -2,11 +2,11 @@
 
 ## Open questions about the spec
 
-- **What if `end` needs a faster pace than some group has?** The ticket's pace would then break
-  rule 5, and a slower one rule 14. Taken as no plan: exit 1, with the pace that's needed, the
-  slowest group, and the first whole second by which its pace clears the start line. That can be a
-  second after the tail's time in the summary, which is rounded down. So the jubilee, whose tail is
-  shown at 10:41:55, is refused for that `end` and planned for 10:41:56.
+- **Does rule 10 also cover marking one more horse, where some are nervous already?** It's taken to
+  compare with every horse calm, as the ticket words the fault. In streets with no room to spare, a
+  file can exit 4 with calm horses, get a plan by luck with one nervous, and exit 4 with two. To
+  rule that out, the program would have to give up such lucky plans, which the ticket says to keep,
+  or plan again for every subset of the nervous horses.
 
 ## Rules that must always hold
 
@@ -50,9 +50,9 @@
   the least total for those warnings, and then the streets nearest the start line. So with limits, a
   band and nervous horses may share a near street, if they're far enough apart in it.
 - Nearness to the start line goes by marching order: the streets that are nearer for the group that
-  marches first win, then those that are nearer for the second, and so on. Streets at one
-  junction are equally near. Only if every group is equally near does the file's order of streets
-  decide, again in marching order.
+  marches first win, then those that are nearer for the second, and so on. Streets at one junction
+  are equally near. Only if every group is equally near does the file's order of streets decide,
+  again in marching order.
 - The jubilee with its limits, any junctions, up to three more streets of 200 m and every length
   changed by up to 30% gets the very nearest streets that need no warning, if its plan has none.
 - A file whose limits bar nothing, as when only its streets have widths, gets the four refusals for
@@ -62,6 +62,10 @@
 - The refusals for precedence, for a group too long for every street and for too little street in
   all come before those for limits. Those take groups and streets in the file's order, and a chain
   by its first group there.
+- An `end` that needs a faster pace than some group has is exit 1, with the soonest whole second by
+  which the tail can be across. That can be a second after the tail's time in the summary, which is
+  rounded down.
+- An `end` may make the pace very slow, with no warning.
 - An `end` that's too soon is refused after all of those that need no search for room, and before
   that search, so it never exits 4. Of equally slow groups, it names the first in the file.
 - An `end` of `null` is the same as none, as for `rank`.
@@ -72,7 +76,8 @@
   room is too tight for that, with bands and nervous horses in different streets where a move or a
   swap allows it. They only change after that if it's safer for the horses, and a tie isn't enough.
 - There's a warning if a band or nervous horses wait or pass within `band_to_nervous_horses` of
-  where the other waits. That's measured along the streets and the route.
+  where the other waits. That's measured by road, along the streets and the route, and to the
+  waiting spot even if its group has left by then. Such a warning isn't false.
 - If a slow group has to set off before a quicker one ahead of it in its street would, both leave
   together, and the quicker one's card gives it a slower pace. That pace has as many decimals as it
   takes to end the walk in the right second, as in `53.3 m/min`.

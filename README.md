@@ -40,7 +40,8 @@ With no file, or `-`, it reads standard input. Here are a street from the map, a
 }
 ```
 
-Distances are whole meters and paces are whole meters a minute, each up to 1,000,000.
+Distances are whole meters and paces are whole meters a minute, each up to 1,000,000. Times are on the
+24-hour clock, so 1 p.m. is `13:00`.
 
 | Field | Meaning |
 |-|-|
@@ -90,9 +91,9 @@ with more it gives the best that it found.
 Limits outrank all of that but the order. Of the choices of streets that keep them, it takes the
 least total, and then the streets nearest the start line. Nearness goes by marching order, and
 streets at one junction are equally near. With up to ten groups and four streets it never gives up,
-and finds the very nearest. So it does for the jubilee with its limits, in up to seven streets.
-Otherwise, past ten groups or four streets, it gives the nearest that it found, and nearer ones may
-exist.
+and finds the very nearest. It does as well for the jubilee with its limits and up to three more
+streets, whatever the lengths and junctions. Otherwise, past ten groups or four streets, it gives
+the nearest that it found, and nearer ones may exist.
 
 If the limits leave no plan, it gives the first of these that applies:
 
@@ -106,8 +107,8 @@ The third counts each lone group or whole chain that no other street could take,
 It warns of any pair that's still too close, in the column or the streets, and says whether a better
 order has been ruled out. It also warns if `gap` is under two seconds' march, which cues in whole
 seconds can't keep. Each warning that names two groups is repeated at the end of both their cards.
-If safer streets haven't been ruled out, which takes more than ten groups or four streets, the last
-warning in the streets is followed by:
+Past ten groups or four streets, if safer streets haven't been ruled out, the last warning in the
+streets is followed by:
 
     ! These are the safest streets that were found. There were too many to try them all.
 
@@ -154,6 +155,8 @@ spare can add ten seconds more.
 - A card's lines for stepping off and for turning onto the route are given its cue's times.
 - The order worked out for the cue sheet has every group once, by time, and never before one that
   waits ahead of it.
+- The warnings that are picked out for a card are just those for a pair that has its group, in the
+  same order as at the top.
 - A time's hours, minutes, seconds and days add up to the moment that's meant.
 
 The proofs begin once the file has been read, and stop short of the page. That the sheets show every
@@ -184,5 +187,10 @@ Adding up that total is only tested.
   horses come first in the order, and that no other streets are safer for them, or with limits as
   safe and nearer. Small cases are compared with trying every order and every way to park, and
   larger ones are built to have a plan.
+- That the sheets say so whenever safer streets exist, and that a file that gets a plan with every
+  horse calm gets one with any of them nervous. Small random ceremonies are planned with the
+  searches cut short, as they are for large ones.
+- That variations on the jubilee get the nearest streets. They're compared with another search,
+  which is given all the steps that it wants.
 - That a hundred groups in twenty streets get a plan if some allowed choice leaves a tenth of each
   street free. The search for it is a heuristic, and is tried on random cases that are built so.
