@@ -1,5 +1,5 @@
 // These tests run the real main on a simulated machine.
-import server/scenarios { CommandResult, run_command, start_command }
+import server/scenarios { CommandResult, run_command, start_command, write_file }
 
 const jubilee: [u8] = embed "../examples/jubilee.json"
 
@@ -107,6 +107,18 @@ test "the streets keep a band as far from nervous horses as they can" with scena
   )
 }
 
+test "a named file may put seniors last, spell names loosely and start at midnight" with scenarios {
+  with_tool(() => {
+    write_file("progress.json", case_file("midnight_progress.json"))
+    expect run_command("progress.json")
+      == CommandResult { stdout: case_file("midnight_progress.txt") }
+  })
+}
+
+test "the sheets say when there were too many orders to try" with scenarios {
+  check_case("twelve_bands")
+}
+
 test "a warning that names two groups is repeated on both their cards" with scenarios {
   check_case("warnings_on_cards")
 }
@@ -126,6 +138,11 @@ test "limits outrank keeping a band from horses, and the warning is printed" wit
 test "streets that are filled to the last meter still suit nervous horses" with scenarios {
   set_time_limit(120s)
   check_case("exact_fit_with_nerves")
+}
+
+test "when the search for room gives up, streets are filled in another order" with scenarios {
+  set_time_limit(120s)
+  check_case(each("exact_fit_in_compromise_order", "exact_fit_as_if_calm"))
 }
 
 test "streets at one junction are equally near, so the later groups decide" with scenarios {
@@ -194,6 +211,28 @@ test "a lack of room is refused before any limit is" with scenarios {
   )
 }
 
+test "limits that are too tight to search exit with 4" with scenarios {
+  set_time_limit(120s)
+  check_refusal(
+    case_file("too_tight_to_search.json"),
+    4,
+    "gave up looking for a way to fit the groups into the streets, though there may be one",
+  )
+}
+
+test "a rule that goes against the ranks is refused, with both reasons" with scenarios {
+  check_refusal(
+    case_file("rule_against_rank.json"),
+    1,
+    `the precedence contradicts itself: "Coach" goes before "Guests" by rank; `
+      + `"Guests" goes before "Coach" by rules[0]`,
+  )
+}
+
+test "a name that's used twice, in either case, exits with 2" with scenarios {
+  check_refusal(case_file("name_used_twice.json"), 2, `groups[1]: the name "PIPERS" is used twice`)
+}
+
 test "an unknown street in a group's list exits with 2" with scenarios {
   check_refusal(
     case_file("unknown_street.json"),
@@ -236,6 +275,15 @@ test "an end that's too soon for a group exits with 1, and names one that isn't"
       + `and "Veterans" can only go at 65 m/min, which clears it by 10:41:56`,
   )
   expect jubilee_summary("10:41:56")[0] == "14 groups in a column of 775 m, at 65 m/min."
+}
+
+test "an end that's too soon names the slowest group, though a quicker one leads" with scenarios {
+  check_refusal(
+    case_file("end_too_soon.json"),
+    1,
+    "end is too soon: to clear the start line by 10:33:00, a column of 240 m needs 80 m/min, "
+      + `and "Veterans" can only go at 65 m/min, which clears it by 10:33:42`,
+  )
 }
 
 test "an end that's too soon is refused after a misfit, and before the search for room" {
