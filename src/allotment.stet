@@ -1,6 +1,7 @@
 // Chooses streets that suit the marshal: near the start line, and with bands apart from nervous
 // horses. An allotment lists each group's street.
-import ./ceremony { Group, Street }
+import ./ceremony { Group, Street, nearest_first }
+import ./indexes { indexes_below }
 import ./parties { Parties, Party }
 
 data Occupancy { room: Int, bands: Int = 0, nervous: Int = 0 }
@@ -22,16 +23,11 @@ fn Occupancy.plus_party(self, groups: [Group], party: Party) -> Occupancy {
   occupancy
 }
 
-// Lists the streets from the start line back.
-pub fn nearest_first(streets: [Street]) -> List<Size> {
-  List.filled_by(streets.size, street => Size(street)).sorted_by(street => streets[street].junction)
-}
-
 // Each party in turn takes the street nearest the start line that allows it and has room. It passes
 // over one where a band and nervous horses would wait together, if it can. Returns none if one
 // doesn't fit.
 pub fn fill_in_turn(groups: [Group], streets: [Street], parties: Parties) -> List<Size>? {
-  fill_out_of_order(groups, streets, parties, List.filled_by(groups.size, place => Size(place)))
+  fill_out_of_order(groups, streets, parties, indexes_below(groups.size))
 }
 
 // Does the same, but the groups take their turns in the order that their places are listed. A party

@@ -1,3 +1,4 @@
+import ./indexes { indexes_below }
 import ./samples { Drawn, model_allows }
 import ./strain { Goal }
 
@@ -5,7 +6,7 @@ test "annealing keeps the precedence, and keeps count of the strain" (drawn: Dra
   ceremony = drawn.ceremony()
   column = blocks.build(ceremony) catch _ { return }
   var gauge = Gauge.new(ceremony, column, each(Goal.all))
-  listed = List.filled_by(column.count(), block => Size(block))
+  listed = indexes_below(column.count())
   listed_strain = gauge.measure(listed)
 
   var best = Candidate { order: listed, strain: listed_strain }

@@ -1,6 +1,6 @@
 // Draws the route and its side streets, with each group where it waits.
 import unicode
-import ./ceremony { Ceremony, Group, Kind, Street }
+import ./ceremony { Ceremony, Group, Kind, Street, nearest_first }
 import ./plan { Plan }
 import ./wording { heading, label, meters }
 
@@ -19,8 +19,7 @@ pub fn draw(ceremony: Ceremony, plan: Plan) -> Text {
 
     """
 
-  indexes = List.filled_by(ceremony.streets.size, street => Size(street))
-  for street in indexes.sorted_by(street => ceremony.streets[street].junction) {
+  for street in nearest_first(ceremony.streets) {
     map += draw_street(ceremony, plan, street, scale) + "| ^ |\n"
   }
 

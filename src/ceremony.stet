@@ -1,5 +1,6 @@
 // What the marshal supplies: the groups, the household's rules and the side streets.
 import json { Json }
+import ./indexes { indexes_below }
 
 // The upper bounds are far beyond any real ceremony. They keep the arithmetic exact.
 pub type Length = Int where 1 <= it <= 1_000_000    // meters
@@ -49,6 +50,11 @@ pub data Street {
   junction: Distance,
   width: Length? = none,
   admits: Kinds? = none,  // the only kinds that may wait there
+}
+
+// Lists the streets from the start line back.
+pub fn nearest_first(streets: [Street]) -> List<Size> {
+  indexes_below(streets.size).sorted_by(street => streets[street].junction)
 }
 
 // One of the household's rules. The numbers are indexes into the ceremony's groups.

@@ -2,6 +2,7 @@
 // that stays overfull pushes ever harder, so it can set off a long run of moves through streets
 // that are full already. This can't show that there is no packing.
 import random
+import ./indexes { indexes_below }
 
 // How often a group is moved at random when no move gives relief. Without that, a few long groups
 // can stay wedged in the wrong streets for good.
@@ -26,7 +27,7 @@ data Move { mover: Size, to: Size, partner: Size? }
 
 // Each group must have a street that it may use.
 pub fn find_packing(lengths: [Int], rooms: [Int], may_use: [List<Bool>], steps: Int) -> Outcome {
-  streets = List.filled_by(rooms.size, street => Size(street))
+  streets = indexes_below(rooms.size)
   var crowd = Crowd {
     lengths,
     may_use,
@@ -117,7 +118,7 @@ fn Crowd.jam(self) -> List<Bool> {
 }
 
 fn Crowd.streets_for(self, group: Size) -> List<Size> {
-  List.filled_by(@rooms.size, street => Size(street)).filter(street => @may_use[group][street])
+  indexes_below(@rooms.size).filter(street => @may_use[group][street])
 }
 
 fn Crowd.add(edit self, street: Size, group: Size) {

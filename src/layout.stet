@@ -1,6 +1,7 @@
 // Groups in their streets, scored by how near that puts bands to nervous horses. A search can
 // change a few streets, and score just what that touches.
 import ./ceremony { Distance, Group, Street }
+import ./indexes { indexes_below }
 import ./parking { Spot }
 import ./spacing
 import ./strain { cost }
@@ -35,7 +36,7 @@ pub type Layout {
 
 // The streets are empty at first.
 pub fn Layout.new(wanted: Distance, groups: [Group], streets: [Street]) -> Layout {
-  places = List.filled_by(groups.size, place => Size(place))
+  places = indexes_below(groups.size)
   Layout {
     wanted,
     groups,

@@ -1,5 +1,6 @@
 // Tells the marshal what to change, when it takes no search to see that the limits leave no plan.
 import ./ceremony { Ceremony, Group, Street }
+import ./indexes { indexes_below }
 import ./limits { Objection }
 import ./parties { Parties, Party }
 
@@ -49,7 +50,5 @@ fn check_group(group: Group, streets: [Street]) {
 
 // Returns the streets that could take this party, if they were empty.
 fn streets_for(party: Party, streets: [Street]) -> List<Size> {
-  List
-    .filled_by(streets.size, at => Size(at))
-    .filter(at => party.may_use[at] and party.length <= streets[at].length)
+  indexes_below(streets.size).filter(at => party.may_use[at] and party.length <= streets[at].length)
 }

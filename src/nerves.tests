@@ -3,6 +3,7 @@
 import random
 import ./ceremony { Ceremony, Group }
 import ./effort { Effort }
+import ./indexes { indexes_below }
 import ./ordering
 import ./parades { parade, with_limits_around }
 import ./plan
@@ -42,7 +43,7 @@ test "however soon the search for room gives up, nervous horses get a plan if ca
   seed: u32,
 ) {
   drawn = parade(seed, most_groups: 9)
-  for ceremony in exact_fits(seed, drawn, List.filled_by(drawn.groups.size, at => Size(at))) {
+  for ceremony in exact_fits(seed, drawn, indexes_below(drawn.groups.size)) {
     for steps in [0, 10, 30, 100, 300] {
       _ = plan.make(unafraid(ceremony), hasty(steps)) catch _ { continue }
       expect plan.make(ceremony, hasty(steps)) succeeds

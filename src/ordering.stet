@@ -2,6 +2,7 @@
 import ./annealing
 import ./blocks { Blocks }
 import ./ceremony { Ceremony, Spacing }
+import ./indexes { indexes_below }
 import ./strain { Candidate, Gauge, Strain }
 
 // About a tenth of a second's work.
@@ -59,7 +60,7 @@ fn calm_horses(ceremony: Ceremony, column: Blocks, order: [Size]) -> List<Size> 
 // to it can cost a ceremony with very tight streets its plan.
 fn find_compromise(ceremony: Ceremony, column: Blocks) -> (List<Size>, Bool) {
   var gauge = Gauge.new(ceremony, column, :compromise)
-  var best = gauge.candidate(List.filled_by(column.count(), block => Size(block)))
+  var best = gauge.candidate(indexes_below(column.count()))
   var is_best = try_every_order(column, edit gauge, edit best)
   if not is_best {
     annealing.improve(column, edit gauge, edit best)

@@ -2,6 +2,7 @@
 // in lengths: `lengths` are the groups', and `rooms` the streets'. If there are limits, `may_use`
 // says for each group which streets they allow, and a chain of tied groups counts as one.
 import ./effort { full_effort }
+import ./indexes { indexes_below }
 import ./jostling
 import ./trading
 
@@ -56,9 +57,8 @@ fn is_hopeless(
   jam: [Bool],
   steps: Int,
 ) -> Bool {
-  streets = List.filled_by(rooms.size, street => Size(street))
-  trapped = List
-    .filled_by(lengths.size, group => Size(group))
+  streets = indexes_below(rooms.size)
+  trapped = indexes_below(lengths.size)
     .filter(group => streets.all(street => jam[street] or not may_use[group][street]))
   outcome = try_every_packing(
     trapped.map(group => lengths[group]),
@@ -89,8 +89,7 @@ fn hardest_first(lengths: [Int], rooms: [Int], may_use: [List<Bool>]) -> List<Si
     group => open_to(lengths[group], rooms, may_use[group]).count(is_open => is_open),
   )
 
-  List
-    .filled_by(lengths.size, group => Size(group))
+  indexes_below(lengths.size)
     .sorted_by(group => (choices[group], -lengths[group], may_use[group][..]))
 }
 

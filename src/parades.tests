@@ -2,6 +2,7 @@
 // way to park, so a refusal is always a bug, and no test is skipped for want of a plan.
 import random { Rng }
 import ./ceremony { Ceremony, Group, Kind, Rule, Seniors, Spacing, Street }
+import ./indexes { indexes_below }
 import ./samples { park_untied }
 
 // The first two are life-size. The others make a second's march very long or very short.
@@ -19,7 +20,7 @@ pub fn parade(seed: u32, most_groups: Int = 7, most_streets: Int = 3) -> Ceremon
   scale = if rng.chance(0.3) { Scale.usual } else { pick(edit rng, Scale.all) }
   seniors = pick(edit rng, Seniors.all)
   var groups = List.filled_by(rng.between(1, most_groups), at => group(edit rng, at, scale))
-  var order = List.filled_by(groups.size, at => Size(at))
+  var order = indexes_below(groups.size)
   rng.shuffle(edit order)
 
   var rank = 1

@@ -1,6 +1,7 @@
 // A party is a whole chain of groups that are tied to wait together, or one group by itself. It's
 // parties that are given streets.
 import ./ceremony { Group, Street }
+import ./indexes { indexes_below }
 import ./limits
 
 pub data Party {
@@ -17,7 +18,7 @@ pub type Parties {
 // `ties` are pairs of indexes into `groups`.
 pub fn Parties.new(groups: [Group], streets: [Street], ties: [(Size, Size)] = []) -> Parties {
   // A group's leader is the first group in its chain.
-  var leaders = List.filled_by(groups.size, group => Size(group))
+  var leaders = indexes_below(groups.size)
   for (a, b) in ties {
     (kept, dropped) = (min(leaders[a], leaders[b]), max(leaders[a], leaders[b]))
     if kept == dropped { continue }

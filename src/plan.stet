@@ -2,6 +2,7 @@
 import ./ceremony { Ceremony, Group, Pace, meters_before, with_calm_horses }
 import ./cues { Cue }
 import ./effort { Effort, full_effort }
+import ./indexes { indexes_below }
 import ./limits
 import ./misfits
 import ./ordering { Choice }
@@ -167,7 +168,7 @@ spec fn is_warned(ceremony: Ceremony, plan: Plan) -> Bool {
 
 pub fn Plan.length(self) -> Int { spacing.length(@groups, @offsets) }
 
-pub fn Plan.places(self) -> List<Size> { List.filled_by(@groups.size, place => Size(place)) }
+pub fn Plan.places(self) -> List<Size> { indexes_below(@groups.size) }
 
 // Returns the second in which a point this far behind the head crosses the start line.
 pub fn Plan.time_to_pass(self, offset: Int) -> Int {

@@ -1,7 +1,6 @@
 // Chooses other streets when the first choice puts a band too near nervous horses, or when limits
 // have left groups further from the start line than they need be.
-import ./allotment
-import ./ceremony { Distance, Group, Street }
+import ./ceremony { Distance, Group, Street, nearest_first }
 import ./dealing
 import ./effort { Effort }
 import ./layout { Layout, Proposal }
@@ -91,16 +90,7 @@ fn try_every_street(
   effort: Effort,
 ) -> Bool {
   var layout = Layout.new(wanted, groups, streets), steps_left = effort.reparking_steps
-  park_rest(
-    edit layout,
-    parties,
-    ties,
-    allotment.nearest_first(streets),
-    0,
-    0,
-    edit steps_left,
-    edit best,
-  )
+  park_rest(edit layout, parties, ties, nearest_first(streets), 0, 0, edit steps_left, edit best)
 }
 
 // The groups before `place` are parked, at a cost of `total`.

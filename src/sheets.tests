@@ -1,6 +1,7 @@
 // Checks the rules on the printed sheets, from the marshal's file to the text.
 import ./ceremony { Ceremony }
 import ./ceremony_file
+import ./indexes { indexes_below }
 import ./pacing { TooSoon }
 import ./parades
 import ./plan
@@ -16,7 +17,7 @@ test "a file is read as it was written" (seed: u32) {
 test "the order of march has every group once, and keeps the precedence" (seed: u32) {
   for printed in printouts(seed) {
     order = printed.marchers().map(marcher => marcher.index)
-    expect order.sorted() == List.filled_by(printed.ceremony.groups.size, at => Size(at))
+    expect order.sorted() == indexes_below(printed.ceremony.groups.size)
     expect model_allows(printed.ceremony, order)
   }
 }
@@ -165,7 +166,7 @@ test "the map shows each group where its card puts it, to scale" (seed: u32) {
     }
 
     for drawing in drawings {
-      places = List.filled_by(cards.size, at => at).filter(at => cards[at].street == drawing.name)
+      places = indexes_below(cards.size).filter(at => cards[at].street == drawing.name)
       expect drawing.rows.map(row => (row.label, row.depth))
         == places.map(place => (cards[place].label, cards[place].depth()))
       expect drawing.used == places.sum(place => marchers[place].group.length)

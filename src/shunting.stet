@@ -1,9 +1,9 @@
 // Makes the streets safer for horses when there are too many choices to try, by simulated
 // annealing. No move ever overfills a street or breaks a limit.
 import random
-import ./allotment
 import ./annealing
-import ./ceremony { Distance, Group, Street }
+import ./ceremony { Distance, Group, Street, nearest_first }
+import ./indexes { indexes_below }
 import ./layout { Layout, Proposal }
 import ./parties { Parties }
 
@@ -23,8 +23,8 @@ pub fn improve(
   var layout = Layout.new(wanted, groups, streets), total: i128 = 0
   for place, street in best.assigned { total += layout.push(place, street) }
 
-  indexes = List.filled_by(streets.size, street => Size(street))
-  choices = parties.all.map(party => indexes.filter(street => party.may_use[street]))
+  choices =
+    parties.all.map(party => indexes_below(streets.size).filter(street => party.may_use[street]))
   var rng = random.new(1), drawn = List<Size>(), movers = List<Size>(), draws = 0
   budget = steps_per_group * groups.size
   hottest = F64(wanted).powi(2) / 4.0
@@ -81,7 +81,7 @@ pub fn move_nearer(
   var layout = Layout.new(wanted, groups, streets)
   for place, street in assigned { _ = layout.push(place, street) }
 
-  choices = allotment.nearest_first(streets)
+  choices = nearest_first(streets)
   budget = layout.work + steps_per_group * groups.size
   var is_moving = true
   while is_moving {

@@ -1,4 +1,5 @@
 import ./ceremony { Ceremony }
+import ./indexes { indexes_below }
 import ./limits
 import ./parades { parade, with_fair_limits }
 import ./parking
@@ -16,7 +17,7 @@ fn shunt(ceremony: Ceremony, steps_per_group: Int) -> (Int, Int) {
 
   after = model_total(ceremony, groups, best.assigned) else panic("no street is overfull")
   expect best.total == after
-  expect model_keeps_limits(ceremony, List.filled_by(groups.size, at => Size(at)), best.assigned)
+  expect model_keeps_limits(ceremony, indexes_below(groups.size), best.assigned)
   (before, after)
 }
 
@@ -48,7 +49,7 @@ test "parties move nearer the start line until none can for free" (seed: u32) {
   ceremony = with_fair_limits(seed, crowded(seed, 14, 5, 200))
   (groups, streets) = (ceremony.groups, ceremony.streets)
   parties = Parties.new(groups, streets, limits.ties(ceremony))
-  order = List.filled_by(groups.size, at => Size(at))
+  order = indexes_below(groups.size)
   var best = Proposal {
     assigned: parking.park(groups, streets, parties).map(spot => spot.street),
     total: 0,

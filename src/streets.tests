@@ -2,6 +2,7 @@
 import random
 import ./ceremony { Ceremony, Group, Kind, Street }
 import ./effort { Effort }
+import ./indexes { indexes_below }
 import ./misfits { Misfit }
 import ./ordering
 import ./parades { parade, with_any_limits, with_fair_limits }
@@ -167,8 +168,7 @@ fn model_choices(ceremony: Ceremony, plan: Plan, total: Int, assigned: [Size]) -
     return if so_far == total { [copy assigned] } else { [] }
   }
 
-  List
-    .filled_by(ceremony.streets.size, at => Size(at))
+  indexes_below(ceremony.streets.size)
     .flat_map(home => model_choices(ceremony, plan, total, assigned + [home]))
 }
 

@@ -1,6 +1,7 @@
 // Looks for a packing by trading groups between streets until none is overfull. It often finds one
 // that the exhaustive search would take years to reach, but it can't show that there is none.
 import random
+import ./indexes { indexes_below }
 
 // A street that may hold too much for now, in which case its room is negative.
 data Load { groups: List<Size> = [], room: Int }
@@ -21,7 +22,7 @@ pub fn find_packing(lengths: [Int], rooms: [Int], trades: Int) -> List<Size>? {
 // `setback` is the most that one trade may add to the overflow.
 fn attempt(lengths: [Int], rooms: [Int], trades: Int, setback: Int) -> List<Size>? {
   var loads = rooms.map(room => Load { room }), rng = random.new(1)
-  for group in List.filled_by(lengths.size, at => Size(at)).sorted_by(at => -lengths[at]) {
+  for group in indexes_below(lengths.size).sorted_by(at => -lengths[at]) {
     roomiest = loads.find_max_by(load => load.room) else panic("there are streets")
     loads[roomiest].groups.push(group)
     loads[roomiest].room -= lengths[group]
