@@ -1,6 +1,6 @@
 import ./pacing
-import ./spacing
 import ./samples { park_untied, street, walkers }
+import ./spacing
 
 fn paced(length: Int, pace: Int) -> Group { Group { ..walkers("G", length), pace } }
 

@@ -5,10 +5,9 @@
 // just the best way to have parked each set of them.
 import ./ceremony { Distance, Group, Street }
 import ./layout { Proposal }
+import ./pairs { cost }
 import ./parking { Spot }
 import ./parties { Parties }
-import ./spacing
-import ./strain { cost }
 import ./waiting
 
 // Scores add up, and the lesser is that of the preferred proposal. The last two fields have a digit
@@ -179,7 +178,7 @@ fn Deal.load(edit self, load: Load, place: Size, edit scores: Scores) {
 fn Deal.cost_of_waiting(self, behind: Size) -> i128 {
   var total: i128 = 0
   for ahead, group in @groups[..behind] {
-    if not spacing.is_frightening(group, @groups[behind]) { continue }
+    if not pairs.is_frightening(group, @groups[behind]) { continue }
     distance = waiting.closest_approach(@streets, @spots[ahead], group.length, @spots[behind])
     total += cost(@wanted, distance)
   }

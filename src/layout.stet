@@ -2,9 +2,8 @@
 // change a few streets, and score just what that touches.
 import ./ceremony { Distance, Group, Street }
 import ./indexes { indexes_below }
+import ./pairs { cost }
 import ./parking { Spot }
-import ./spacing
-import ./strain { cost }
 import ./waiting
 
 // Each group's street, with the total cost of the warnings that those need.
@@ -141,9 +140,7 @@ fn Layout.cost_of_waiting(edit self, street: Size, at: Size) -> i128 {
       work += 1
       distance = @distance(ahead, behind)
       if distance >= @wanted { break }
-      if spacing.is_frightening(@groups[ahead], @groups[behind]) {
-        total += cost(@wanted, distance)
-      }
+      if pairs.is_frightening(@groups[ahead], @groups[behind]) { total += cost(@wanted, distance) }
     }
   }
 

@@ -1,8 +1,8 @@
 // Chooses the best-spaced order among those that keep the precedence.
-import ./annealing
 import ./blocks { Blocks }
 import ./ceremony { Ceremony, Spacing }
 import ./indexes { indexes_below }
+import ./order_by_annealing
 import ./strain { Candidate, Gauge, Strain }
 
 // About a tenth of a second's work.
@@ -36,8 +36,8 @@ pub fn choose(ceremony: Ceremony) -> Choice {
   if best.strain.major > 0 {
     is_best = is_best and try_every_order(column, edit gauge, edit best)
     if not is_best {
-      best = gauge.candidate(calm_horses(ceremony, column, best.order))
-      annealing.improve(column, edit gauge, edit best, steps_for_bands)
+      best = gauge.candidate(improve_for_horses(ceremony, column, best.order))
+      order_by_annealing.improve(column, edit gauge, edit best, steps_for_bands)
       is_best = try_every_order(column, edit gauge, edit best)
     }
   }
@@ -47,11 +47,11 @@ pub fn choose(ceremony: Ceremony) -> Choice {
 
 // Returns an order that's better for the horses, or else the same one. Bands may end up side by
 // side, so that their own spacing can't hold the search back.
-fn calm_horses(ceremony: Ceremony, column: Blocks, order: [Size]) -> List<Size> {
+fn improve_for_horses(ceremony: Ceremony, column: Blocks, order: [Size]) -> List<Size> {
   horses_only = Ceremony { ..ceremony, spacing: Spacing { ..ceremony.spacing, between_bands: 0 } }
   var gauge = Gauge.new(horses_only, column, :compromise)
   var best = gauge.candidate(order)
-  annealing.improve(column, edit gauge, edit best, steps_for_horses)
+  order_by_annealing.improve(column, edit gauge, edit best, steps_for_horses)
   best.order
 }
 
@@ -63,7 +63,7 @@ fn find_compromise(ceremony: Ceremony, column: Blocks) -> (List<Size>, Bool) {
   var best = gauge.candidate(indexes_below(column.count()))
   var is_best = try_every_order(column, edit gauge, edit best)
   if not is_best {
-    annealing.improve(column, edit gauge, edit best)
+    order_by_annealing.improve(column, edit gauge, edit best)
 
     // A better order to beat prunes more of the search, so it may finish this time.
     is_best = try_every_order(column, edit gauge, edit best)

@@ -1,7 +1,7 @@
 // Gives each group a spot in a side street. The groups come in marching order, and each street is
 // filled from its junction back in that order, so nobody is ever blocked in.
-import ./ceremony { Group, Street, meters_before, with_calm_horses }
 import ./allotment
+import ./ceremony { Group, Street, meters_before, with_calm_horses }
 import ./effort { Effort, full_effort }
 import ./packing
 import ./parties { Parties }

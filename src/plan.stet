@@ -7,11 +7,12 @@ import ./limits
 import ./misfits
 import ./ordering { Choice }
 import ./pacing
+import ./pairs { Crowding }
 import ./parking { NoRoom, Spot }
 import ./parties { Parties }
 import ./precedence
 import ./reparking
-import ./spacing { Crowding }
+import ./spacing
 import ./waiting
 
 // The lists from `order` on have one item for each place in the column, from head to tail.

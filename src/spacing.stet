@@ -1,5 +1,6 @@
 // Where groups stand in the column, and which of them are too close together.
 import ./ceremony { Distance, Group, Spacing, meters_before }
+import ./pairs { Crowding }
 
 // Returns how far each group's head is behind the head of the column.
 pub fn offsets(groups: [Group], gap: Distance) -> List<Int> {
@@ -28,15 +29,8 @@ pub fn length(groups: [Group], heads: [Int]) -> Int {
 // How far apart two groups should be, whichever is ahead. It's none if it doesn't matter.
 fn wanted_between(spacing: Spacing, a: Group, b: Group) -> Distance? {
   if a.kind == :band and b.kind == :band { return spacing.between_bands }
-  if is_frightening(a, b) { spacing.band_to_nervous_horses } else { none }
+  if pairs.is_frightening(a, b) { spacing.band_to_nervous_horses } else { none }
 }
-
-pub fn is_frightening(a: Group, b: Group) -> Bool {
-  (a.kind == :band and b.is_nervous) or (a.is_nervous and b.kind == :band)
-}
-
-// Two groups that are closer than they should be, by their places in the column.
-pub data Crowding { ahead: Size, behind: Size, distance: Int, wanted: Distance }
 
 // Returns the pairs that are too close in the column, whose groups' heads are at `heads`.
 pub fn find_crowding(spacing: Spacing, groups: [Group], heads: [Int]) -> List<Crowding> {
@@ -106,7 +100,7 @@ pub spec fn lists_only_crowding(
   heads: [Int],
   found: [Crowding],
 ) -> Bool {
-  has_no_repeats(found) and every pair in found {
+  pairs.has_no_repeats(found) and every pair in found {
     pair.ahead < pair.behind < groups.size and {
       (ahead, behind) = (groups[pair.ahead], groups[pair.behind])
       are_bands = ahead.kind == :band and behind.kind == :band
@@ -114,14 +108,6 @@ pub spec fn lists_only_crowding(
         and pair.distance == heads[pair.behind] - (heads[pair.ahead] + ahead.length)
         and pair.wanted
           == if are_bands { spacing.between_bands } else { spacing.band_to_nervous_horses }
-    }
-  }
-}
-
-pub spec fn has_no_repeats(found: [Crowding]) -> Bool {
-  every later in 0..found.size {
-    every earlier in 0..later {
-      found[earlier].ahead != found[later].ahead or found[earlier].behind != found[later].behind
     }
   }
 }

@@ -1,3 +1,4 @@
+import ./pairs { Crowding }
 import ./samples { band, nervous_horses, walkers }
 
 fn crowding(groups: [Group]) -> List<Crowding> {

@@ -1,7 +1,7 @@
-// Scores an order of blocks by how badly it's spaced. Each pair that's too close adds the square of
-// the meters that it lacks, so two small shortfalls are better than one large one.
+// Scores an order of blocks by how badly it's spaced, which is what its close pairs cost.
 import ./blocks { Blocks }
 import ./ceremony { Ceremony, Distance, Spacing }
+import ./pairs { cost }
 
 // The lesser strain is the one with the lesser `major`. `minor` only decides between ties.
 pub data Strain { major: i128 = 0, minor: i128 = 0 }
@@ -139,10 +139,4 @@ pub fn Gauge.surroundings(self, order: [Size], front: Size, back: Size) -> (Int,
   }
 
   (from, to)
-}
-
-// What a pair of groups adds to its total.
-pub fn cost(wanted: Distance, distance: Int) -> Int {
-  lacking = max(wanted - distance, 0)
-  lacking * lacking
 }

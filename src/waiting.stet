@@ -1,9 +1,8 @@
 // Finds the bands and nervous horses that come too close before both have joined the column. Two
 // bands may wait side by side, but one that plays or tunes up beside nervous horses is a danger.
 import ./ceremony { Distance, Group, Street }
+import ./pairs { Crowding }
 import ./parking { Spot }
-import ./spacing { Crowding }
-import ./strain
 
 // Returns each pair whose earlier group waits or passes under `wanted` from the later one's spot,
 // by their places in the column.
@@ -19,7 +18,7 @@ pub fn find_crowding(
 
   var found = List<Crowding>()
   for behind in 0..groups.size {
-    invariant spacing.has_no_repeats(found)
+    invariant pairs.has_no_repeats(found)
 
     for ahead in 0..behind {
       invariant every pair in found {
@@ -32,7 +31,7 @@ pub fn find_crowding(
         }
       }
 
-      if not spacing.is_frightening(groups[ahead], groups[behind]) { continue }
+      if not pairs.is_frightening(groups[ahead], groups[behind]) { continue }
       distance = closest_approach(streets, spots[ahead], groups[ahead].length, spots[behind])
       if distance < wanted { found.push(Crowding { ahead, behind, distance, wanted }) }
     }
@@ -46,8 +45,7 @@ pub fn total_cost(wanted: Distance, groups: [Group], streets: [Street], spots: [
   require spots.size == groups.size
   proved require every spot in spots { spot.street < streets.size }
 
-  find_crowding(wanted, groups, streets, spots)
-    .sum(pair => i128(strain.cost(wanted, pair.distance)))
+  find_crowding(wanted, groups, streets, spots).sum(pair => i128(pairs.cost(wanted, pair.distance)))
 }
 
 // Returns the meters of road between a spot and a group of this length that leaves ahead of it.
@@ -66,7 +64,7 @@ pub spec fn lists_crowding(
   spots: [Spot],
   found: [Crowding],
 ) -> Bool {
-  spacing.has_no_repeats(found)
+  pairs.has_no_repeats(found)
     and (every pair in found {
       pair.ahead < pair.behind < groups.size
         and is_too_close(wanted, groups, streets, spots, pair.ahead, pair.behind)

@@ -1,7 +1,7 @@
 // Words the warnings, for the top of the report and for the cards.
 import ./ceremony { Ceremony }
+import ./pairs { Crowding }
 import ./plan { Plan }
-import ./spacing { Crowding }
 import ./wording { label, meters }
 
 pub data Warning {
