@@ -2,16 +2,16 @@
 import random { Rng }
 import ./ceremony { Ceremony, Street }
 import ./ceremony_file
-import ./dealing
 import ./effort { Effort, full_effort }
-import ./layout { Proposal }
 import ./limits
-import ./parties { Parties }
 import ./plan as plans
-import ./reparking
 import ./report
 import ./samples { street }
 import ./streets { model_total, too_many_streets }
+import ./streets/best_by_street
+import ./streets/layout { Proposal }
+import ./streets/parties { Parties }
+import ./streets/street_choice
 
 const example: [u8] = embed "../examples/jubilee.json"
 
@@ -51,7 +51,7 @@ test "a variation on the jubilee that needs no warning has the nearest streets t
     parties = Parties.new(plan.groups, ceremony.streets, limits.ties_by_place(ceremony, plan.order))
     tireless = Effort { reparking_steps: Int.max_value() }
     nearest =
-      reparking.draw_nearer(100, plan.groups, ceremony.streets, parties, plan.spots, tireless)
+      street_choice.draw_nearer(100, plan.groups, ceremony.streets, parties, plan.spots, tireless)
     expect (seed, plan.spots.map(spot => spot.street))
       == (seed, nearest.spots.map(spot => spot.street))
     checked += 1
@@ -67,7 +67,7 @@ test "the jubilee with three more streets is small enough to be dealt out" {
   (groups, streets) = (ceremony.groups, ceremony.streets)
   parties = Parties.new(groups, streets, limits.ties(ceremony))
   var best = Proposal { assigned: List.filled(groups.size, Size(0)), total: 0 }
-  expect dealing.find_best(100, groups, streets, parties, edit best, full_effort.dealing_steps)
+  expect best_by_street.find(100, groups, streets, parties, edit best, full_effort.dealing_steps)
 }
 
 // The lengths are in the file's order. Each street has its length and its junction.

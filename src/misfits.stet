@@ -2,7 +2,7 @@
 import ./ceremony { Ceremony, Group, Street }
 import ./indexes { indexes_below }
 import ./limits { Objection }
-import ./parties { Parties, Party }
+import ./streets/parties { Parties, Party }
 
 pub type Misfit =
   | group(name: Text, objections: List<(Text, Objection)>)  // each street's name, with its reason

@@ -1,10 +1,11 @@
 // Gives each group a spot in a side street. The groups come in marching order, and each street is
 // filled from its junction back in that order, so nobody is ever blocked in.
-import ./allotment
 import ./ceremony { Group, Street, meters_before, with_calm_horses }
 import ./effort { Effort, full_effort }
-import ./packing
-import ./parties { Parties }
+import ./streets/parties { Parties }
+import ./streets/room_by_packing
+import ./streets/room_by_turns
+import ./streets/safer_by_swaps
 
 // `depth` is how many meters the group's head is from the junction.
 pub data Spot { street: Size, depth: Int }
@@ -64,7 +65,7 @@ pub fn park_as_if_calm(
 ) -> List<Spot> {
   claim if succeeds { is_lined_up(groups, streets, result) }
 
-  assigned = allotment.fill_out_of_order(with_calm_horses(groups), streets, parties, turns)
+  assigned = room_by_turns.fill_out_of_order(with_calm_horses(groups), streets, parties, turns)
     else fail NoRoom.gave_up
   settle(groups, streets, parties, assigned)
 }
@@ -74,7 +75,7 @@ fn settle(groups: [Group], streets: [Street], parties: Parties, first: [Size]) -
 
   var assigned = copy first
   if parties.are_free() {
-    allotment.part_bands_from_horses(groups, streets, edit assigned)
+    safer_by_swaps.part_bands_from_horses(groups, streets, edit assigned)
   }
 
   line_up(groups, streets, assigned)
@@ -184,15 +185,15 @@ fn assign(
   spare_turns: [Size]?,
   effort: Effort,
 ) -> List<Size> {
-  if allotment.fill_in_turn(groups, streets, parties) is some(assigned) { return assigned }
+  if room_by_turns.fill_in_turn(groups, streets, parties) is some(assigned) { return assigned }
 
   lengths = parties.all.map(party => party.length)
   rooms = streets.map(street => Int(street.length))
   (steps, trades) = (effort.packing_steps, effort.trades)
   outcome = if parties.are_free() {
-    packing.pack(lengths, rooms, none, steps, trades)
+    room_by_packing.pack(lengths, rooms, none, steps, trades)
   } else {
-    packing.pack(lengths, rooms, parties.all.map(party => party.may_use), steps, trades)
+    room_by_packing.pack(lengths, rooms, parties.all.map(party => party.may_use), steps, trades)
   }
 
   match outcome {
@@ -200,7 +201,7 @@ fn assign(
     :impossible => fail NoRoom.no_way_to_share
     :undecided => {
       turns = spare_turns else fail NoRoom.gave_up
-      allotment.fill_out_of_order(groups, streets, parties, turns) else fail NoRoom.gave_up
+      room_by_turns.fill_out_of_order(groups, streets, parties, turns) else fail NoRoom.gave_up
     }
   }
 }

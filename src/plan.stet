@@ -9,10 +9,10 @@ import ./ordering { Choice }
 import ./pacing
 import ./pairs { Crowding }
 import ./parking { NoRoom, Spot }
-import ./parties { Parties }
 import ./precedence
-import ./reparking
 import ./spacing
+import ./streets/parties { Parties }
+import ./streets/street_choice
 import ./waiting
 
 // The lists from `order` on have one item for each place in the column, from head to tail.
@@ -49,10 +49,10 @@ pub fn make(ceremony: Ceremony, effort: Effort = full_effort) -> Plan {
   parties = Parties.new(groups, ceremony.streets, limits.ties_by_place(ceremony, order))
   first_spots = find_room(ceremony, choice, groups, parties, effort)
   wanted = ceremony.spacing.band_to_nervous_horses
-  safer = reparking.improve(wanted, groups, ceremony.streets, parties, first_spots, effort)
+  safer = street_choice.make_safer(wanted, groups, ceremony.streets, parties, first_spots, effort)
   var spots = safer.spots, has_safest_streets = safer.is_safest
   if not parties.are_free() {
-    nearer = reparking.draw_nearer(wanted, groups, ceremony.streets, parties, spots, effort)
+    nearer = street_choice.draw_nearer(wanted, groups, ceremony.streets, parties, spots, effort)
     spots = nearer.spots
     has_safest_streets = has_safest_streets or nearer.is_safest
   }

@@ -1,7 +1,7 @@
 // Small ceremonies for the other tests, and a slow model of precedence.
 import ./ceremony { Ceremony, Group, Kind, Rule, Seniors, Street }
 import ./parking { Spot }
-import ./parties { Parties }
+import ./streets/parties { Parties }
 
 pub fn walkers(name: Str, length: Int = 10, rank: Int? = none) -> Group {
   Group { name, kind: :walkers, length, pace: 60, rank }

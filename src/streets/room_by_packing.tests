@@ -66,7 +66,7 @@ test "trading never returns an overfull street" (
 ) {
   lengths = drawn.map(length => Int(length))
   rooms = [2 * a, 3 * b]
-  if trading.find_packing(lengths, rooms, 500) is some(streets) {
+  if room_by_trading.find_packing(lengths, rooms, 500) is some(streets) {
     expect fits(lengths, rooms, streets)
   }
 }
@@ -189,7 +189,8 @@ test "a hundred groups are packed in twenty streets if a tenth of each can be fr
     turns = hardest_first(lengths, rooms, may_use)
     sorted = turns.map(group => lengths[group])
     open = turns.map(group => open_to(lengths[group], rooms, may_use[group]))
-    expect jostling.find_packing(sorted, rooms, open, full_effort.packing_steps) is :packed(streets)
+    expect room_by_jostling.find_packing(sorted, rooms, open, full_effort.packing_steps)
+        is :packed(streets)
       and fits(sorted, rooms, streets)
       and keeps_to(open, streets)
   }

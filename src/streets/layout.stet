@@ -1,10 +1,10 @@
 // Groups in their streets, scored by how near that puts bands to nervous horses. A search can
 // change a few streets, and score just what that touches.
-import ./ceremony { Distance, Group, Street }
-import ./indexes { indexes_below }
-import ./pairs { cost }
-import ./parking { Spot }
-import ./waiting
+import ../ceremony { Distance, Group, Street }
+import ../indexes { indexes_below }
+import ../pairs { cost }
+import ../parking { Spot }
+import ../waiting
 
 // Each group's street, with the total cost of the warnings that those need.
 pub data Proposal { assigned: List<Size>, total: i128 }

@@ -1,5 +1,5 @@
-import ./parades { parade }
-import ./samples { band, nervous_horses, park_untied, street, walkers }
+import ../parades { parade }
+import ../samples { band, nervous_horses, park_untied, street }
 
 // Counts the pairs of a band and nervous horses that share a street.
 fn model_clashes(groups: [Group], assigned: [Size]) -> Int {
@@ -19,7 +19,7 @@ fn fits(groups: [Group], streets: [Street], assigned: [Size]) -> Bool {
   rooms.all(room => room >= 0)
 }
 
-// Returns every allotment that's one move or one swap away.
+// Returns every choice of streets that's one move or one swap away.
 fn neighbors(assigned: [Size], streets: Size) -> List<List<Size>> {
   var all = List<List<Size>>()
   for mover in 0..assigned.size {
@@ -37,22 +37,6 @@ fn neighbors(assigned: [Size], streets: Size) -> List<List<Size>> {
   }
 
   all
-}
-
-test "groups that don't fit in marching order may fit in another" {
-  groups = [walkers("A", 20), walkers("B", 30), walkers("C", 10)]
-  streets = [street("X", 40), street("Y", 20, 50)]
-  parties = Parties.new(groups, streets)
-  expect fill_in_turn(groups, streets, parties) is none
-  expect fill_out_of_order(groups, streets, parties, [1, 2, 0]) == [1, 0, 0]
-}
-
-test "tied groups take a street together, at the first of their turns" {
-  groups = [walkers("A", 10), walkers("B", 20), walkers("C", 10)]
-  streets = [street("X", 20), street("Y", 20, 50)]
-  parties = Parties.new(groups, streets, [(2, 0)])
-  expect fill_in_turn(groups, streets, parties) == [0, 1, 0]
-  expect fill_out_of_order(groups, streets, parties, [1, 2, 0]) == [1, 0, 1]
 }
 
 test "a band moves to a street that has room, with nobody to swap with" {

@@ -1,9 +1,9 @@
 // Makes the streets safer for horses when there are too many choices to try, by simulated
 // annealing. No move ever overfills a street or breaks a limit.
 import random
-import ./annealing
-import ./ceremony { Distance, Group, Street, nearest_first }
-import ./indexes { indexes_below }
+import ../annealing
+import ../ceremony { Distance, Group, Street }
+import ../indexes { indexes_below }
 import ./layout { Layout, Proposal }
 import ./parties { Parties }
 
@@ -67,42 +67,4 @@ pub fn improve(
       layout.exchange(a, b, movers)
     }
   }
-}
-
-// Moves one party at a time to a street nearer the start line, for as long as that adds no cost.
-pub fn move_nearer(
-  wanted: Distance,
-  groups: [Group],
-  streets: [Street],
-  parties: Parties,
-  edit assigned: List<Size>,
-  steps_per_group: Int = 50_000,
-) {
-  var layout = Layout.new(wanted, groups, streets)
-  for place, street in assigned { _ = layout.push(place, street) }
-
-  choices = nearest_first(streets)
-  budget = layout.work + steps_per_group * groups.size
-  var is_moving = true
-  while is_moving {
-    is_moving = false
-    for party in parties.all {
-      from = layout.spots[party.members[0]].street
-      for to in choices {
-        if streets[to].junction >= streets[from].junction or layout.work >= budget { break }
-        if not party.may_use[to] or layout.rooms[to] < party.length { continue }
-
-        cost_before = layout.cost_around(from, to, party.members)
-        layout.exchange(from, to, party.members)
-        if layout.cost_around(from, to, party.members) <= cost_before {
-          is_moving = true
-          break
-        }
-
-        layout.exchange(from, to, party.members)
-      }
-    }
-  }
-
-  assigned = layout.assigned()
 }

@@ -1,12 +1,12 @@
 // Shares the groups out among the streets when room is short. This is bin packing, so it only deals
 // in lengths: `lengths` are the groups', and `rooms` the streets'. If there are limits, `may_use`
 // says for each group which streets they allow, and a chain of tied groups counts as one.
-import ./effort { full_effort }
-import ./indexes { indexes_below }
-import ./jostling
-import ./trading
+import ../effort { full_effort }
+import ../indexes { indexes_below }
+import ./room_by_jostling
+import ./room_by_trading
 
-pub type Outcome =
+pub type Packing =
   | packed(List<Size>)  // each group's street
   | impossible
   | undecided  // The search ran out of steps.
@@ -17,7 +17,7 @@ pub fn pack(
   may_use: [List<Bool>]? = none,
   steps: Int = full_effort.packing_steps,
   trades: Int = full_effort.trades,
-) -> Outcome {
+) -> Packing {
   // Lengths are often round numbers, so the searches count in the largest unit that divides them
   // all. If that's 5 m, a street of 99 m holds 19.
   var unit = 0
@@ -29,10 +29,10 @@ pub fn pack(
 
   outcome = try_every_packing(needed, usable, steps)
   if outcome != :undecided { return outcome }
-  :packed(trading.find_packing(needed, usable, trades) else return :undecided)
+  :packed(room_by_trading.find_packing(needed, usable, trades) else return :undecided)
 }
 
-fn pack_within(lengths: [Int], rooms: [Int], allowed: [List<Bool>], steps: Int) -> Outcome {
+fn pack_within(lengths: [Int], rooms: [Int], allowed: [List<Bool>], steps: Int) -> Packing {
   // Limits often send the exhaustive search astray where jostling takes a moment, so it only gets a
   // short try at first. Ten groups in four streets need under 4,000,000 steps.
   outcome = try_every_packing(lengths, rooms, steps / 20, allowed)
@@ -41,7 +41,7 @@ fn pack_within(lengths: [Int], rooms: [Int], allowed: [List<Bool>], steps: Int) 
   turns = hardest_first(lengths, rooms, allowed)
   sorted = turns.map(group => lengths[group])
   may_use = turns.map(group => open_to(lengths[group], rooms, allowed[group]))
-  match jostling.find_packing(sorted, rooms, may_use, steps) {
+  match room_by_jostling.find_packing(sorted, rooms, may_use, steps) {
     :packed(streets) => :packed(by_group(turns, streets))
     :jammed(jam) if is_hopeless(sorted, rooms, may_use, jam, steps / 4) => :impossible
     :jammed(_) => try_every_packing(lengths, rooms, steps, allowed)
@@ -98,7 +98,7 @@ fn try_every_packing(
   rooms: [Int],
   steps: Int,
   may_use: [List<Bool>]? = none,
-) -> Outcome {
+) -> Packing {
   // If the longest few can't fit by themselves, there's no need to search.
   var total = 0
   for at, length in lengths.sorted_by(length => -length) {

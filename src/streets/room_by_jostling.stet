@@ -2,13 +2,13 @@
 // that stays overfull pushes ever harder, so it can set off a long run of moves through streets
 // that are full already. This can't show that there is no packing.
 import random
-import ./indexes { indexes_below }
+import ../indexes { indexes_below }
 
 // How often a group is moved at random when no move gives relief. Without that, a few long groups
 // can stay wedged in the wrong streets for good.
 const stirring = 0.3
 
-pub type Outcome =
+pub type Jostled =
   | packed(List<Size>)  // each group's street
   | jammed(List<Bool>)  // whether each street was among those that never found relief
 
@@ -26,7 +26,7 @@ type Crowd {
 data Move { mover: Size, to: Size, partner: Size? }
 
 // Each group must have a street that it may use.
-pub fn find_packing(lengths: [Int], rooms: [Int], may_use: [List<Bool>], steps: Int) -> Outcome {
+pub fn find_packing(lengths: [Int], rooms: [Int], may_use: [List<Bool>], steps: Int) -> Jostled {
   streets = indexes_below(rooms.size)
   var crowd = Crowd {
     lengths,

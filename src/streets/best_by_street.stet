@@ -3,12 +3,12 @@
 // the touchy ones have their streets, a street's cost only depends on which quiet ones are in it.
 // So for each choice of streets for the touchy, the quiet are dealt out a street at a time, keeping
 // just the best way to have parked each set of them.
-import ./ceremony { Distance, Group, Street }
+import ../ceremony { Distance, Group, Street }
+import ../pairs { cost }
+import ../parking { Spot }
+import ../waiting
 import ./layout { Proposal }
-import ./pairs { cost }
-import ./parking { Spot }
 import ./parties { Parties }
-import ./waiting
 
 // Scores add up, and the lesser is that of the preferred proposal. The last two fields have a digit
 // for each quiet party, with as many values as there are streets, and the first to march leads.
@@ -48,7 +48,7 @@ type Deal {
 
 // Replaces `best` by the proposal that's preferred to all others. Returns false, and leaves it as
 // it is, if that might take more than this many steps.
-pub fn find_best(
+pub fn find(
   wanted: Distance,
   groups: [Group],
   streets: [Street],
@@ -115,7 +115,7 @@ fn Deal.deal_quiet(edit self, edit best: Proposal) {
   var by_street = List<Scores>()
   for street in 0..@streets.size {
     var scores: Scores = List.filled(@sets, none)
-    @load(Load { street, most: best.total }, 0, edit scores)
+    @fill(Queue { street, most: best.total }, 0, edit scores)
     if scores.all(score => score is none) { return }
     by_street.push(scores)
   }
@@ -133,7 +133,7 @@ fn Deal.deal_quiet(edit self, edit best: Proposal) {
 }
 
 // The groups that are in a street so far.
-data Load {
+data Queue {
   street: Size,
   most: i128,
   set: Int = 0,
@@ -142,35 +142,35 @@ data Load {
   digits: Int = 0,
 }
 
-// Scores each way to finish loading a street, with the groups from `place` on.
-fn Deal.load(edit self, load: Load, place: Size, edit scores: Scores) {
-  if load.length > @streets[load.street].length or load.total > load.most { return }
+// Scores each way to finish filling a street, with the groups from `place` on.
+fn Deal.fill(edit self, queue: Queue, place: Size, edit scores: Scores) {
+  if queue.length > @streets[queue.street].length or queue.total > queue.most { return }
   if place == @groups.size {
-    scores[load.set] = Score {
-      total: load.total,
-      nearness: load.digits * @ranks[load.street],
-      homes: load.digits * load.street,
+    scores[queue.set] = Score {
+      total: queue.total,
+      nearness: queue.digits * @ranks[queue.street],
+      homes: queue.digits * queue.street,
     }
 
     return
   }
 
   party = @parties.of(place)
-  var joined = Load { ..load, length: load.length + @groups[place].length }
+  var joined = Queue { ..queue, length: queue.length + @groups[place].length }
   match @keys[@parties.indexes[place]] {
-    none if @spots[place].street == load.street => {
-      @spots[place].depth = load.length
+    none if @spots[place].street == queue.street => {
+      @spots[place].depth = queue.length
       joined.total += @cost_of_waiting(place)
-      @load(joined, place + 1, edit scores)
+      @fill(joined, place + 1, edit scores)
     }
-    some(key) if load.set & key.bit != 0 => @load(joined, place + 1, edit scores)
-    some(key) if party.members[0] == place and party.may_use[load.street] => {
+    some(key) if queue.set & key.bit != 0 => @fill(joined, place + 1, edit scores)
+    some(key) if party.members[0] == place and party.may_use[queue.street] => {
       joined.set += key.bit
       joined.digits += key.digit
-      @load(joined, place + 1, edit scores)
-      @load(load, place + 1, edit scores)
+      @fill(joined, place + 1, edit scores)
+      @fill(queue, place + 1, edit scores)
     }
-    else => @load(load, place + 1, edit scores)
+    else => @fill(queue, place + 1, edit scores)
   }
 }
 

@@ -1,8 +1,8 @@
 // A party is a whole chain of groups that are tied to wait together, or one group by itself. It's
 // parties that are given streets.
-import ./ceremony { Group, Street }
-import ./indexes { indexes_below }
-import ./limits
+import ../ceremony { Group, Street }
+import ../indexes { indexes_below }
+import ../limits
 
 pub data Party {
   members: List<Size>,  // indexes into the groups, in order

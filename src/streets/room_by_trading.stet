@@ -1,7 +1,7 @@
 // Looks for a packing by trading groups between streets until none is overfull. It often finds one
 // that the exhaustive search would take years to reach, but it can't show that there is none.
 import random
-import ./indexes { indexes_below }
+import ../indexes { indexes_below }
 
 // A street that may hold too much for now, in which case its room is negative.
 data Load { groups: List<Size> = [], room: Int }

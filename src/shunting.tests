@@ -1,93 +1,0 @@
-import ./ceremony { Ceremony }
-import ./indexes { indexes_below }
-import ./limits
-import ./parades { parade, with_fair_limits }
-import ./parking
-import ./samples { band, ceremony_of, model_keeps_limits, nervous_horses, street, walkers }
-import ./streets { crowded, model_total }
-
-// Returns the totals before and after.
-fn shunt(ceremony: Ceremony, steps_per_group: Int) -> (Int, Int) {
-  (groups, wanted) = (ceremony.groups, ceremony.spacing.band_to_nervous_horses)
-  parties = Parties.new(groups, ceremony.streets, limits.ties(ceremony))
-  assigned = parking.park(groups, ceremony.streets, parties).map(spot => spot.street)
-  before = model_total(ceremony, groups, assigned) else panic("no street is overfull")
-  var best = Proposal { assigned, total: before }
-  improve(wanted, groups, ceremony.streets, parties, edit best, steps_per_group)
-
-  after = model_total(ceremony, groups, best.assigned) else panic("no street is overfull")
-  expect best.total == after
-  expect model_keeps_limits(ceremony, indexes_below(groups.size), best.assigned)
-  (before, after)
-}
-
-test "shunting overfills no street, keeps count of the cost and never adds to it" (seed: u32) {
-  for ceremony in [parade(seed, most_groups: 16, most_streets: 5), crowded(seed, 20, 6, 60)] {
-    (before, after) = shunt(ceremony, 2_000)
-    expect after <= before
-  }
-}
-
-test "shunting keeps every limit" (seed: u32) {
-  (before, after) = shunt(with_fair_limits(seed, crowded(seed, 20, 6, 200)), 2_000)
-  expect after <= before
-}
-
-test "shunting moves a whole chain, to the one calm street that it may use" {
-  groups = [band("B"), walkers("W"), nervous_horses("H")]
-  streets = [
-    Street { ..street("X", 10), admits: [:band] },
-    street("Y", 20, 10),
-    Street { ..street("Z", 20, 500), admits: [:horses] },
-    street("Far", 20, 600),
-  ]
-  expect shunt(Ceremony { ..ceremony_of(groups, [:wait_together(1, 2)]), streets }, 2_000)
-    == (6400, 0)
-}
-
-test "parties move nearer the start line until none can for free" (seed: u32) {
-  ceremony = with_fair_limits(seed, crowded(seed, 14, 5, 200))
-  (groups, streets) = (ceremony.groups, ceremony.streets)
-  parties = Parties.new(groups, streets, limits.ties(ceremony))
-  order = indexes_below(groups.size)
-  var best = Proposal {
-    assigned: parking.park(groups, streets, parties).map(spot => spot.street),
-    total: 0,
-  }
-
-  best.total = model_total(ceremony, groups, best.assigned) else panic("no street is overfull")
-  improve(100, groups, streets, parties, edit best, 500)
-
-  var assigned = copy best.assigned
-  move_nearer(100, groups, streets, parties, edit assigned)
-  total = model_total(ceremony, groups, assigned) else panic("no street is overfull")
-  expect total <= best.total and model_keeps_limits(ceremony, order, assigned)
-  for party in parties.all {
-    for to, nearer in streets {
-      if nearer.junction >= streets[assigned[party.members[0]]].junction { continue }
-      moved = order.map(at => if party.members.has(at) { Size(to) } else { assigned[at] })
-      if model_keeps_limits(ceremony, order, moved)
-          and model_total(ceremony, groups, moved) is some(other) {
-        expect other > total
-      }
-    }
-  }
-}
-
-test "shunting parts every band from the horses in a long column, where there's a way" {
-  // There's room for 100 m of walkers at the front of each street, and behind them for the bands in
-  // the even streets and the horses in the odd ones.
-  seed = u32(each(1, 2, 3))
-  rest = crowded(seed, 54, 1, 1).groups
-  var rooms = List.filled(6, 130)
-  for at, group in rest { rooms[at % 3 * 2 + Int(group.is_nervous)] += group.length }
-
-  (before, after) = shunt(
-    Ceremony {
-      ..ceremony_of(List.filled_by(6, at => walkers("W{at}", 100)) + rest),
-      streets: List.filled_by(6, at => street("S{at}", rooms[at], 30 * at)),
-    },
-    50_000,
-  )
-  expect before > 0 and after == 0
-}

@@ -1,0 +1,37 @@
+import ../indexes { indexes_below }
+import ../limits
+import ../parades { with_fair_limits }
+import ../parking
+import ../samples { model_keeps_limits }
+import ../streets { crowded, model_total }
+import ./layout { Proposal }
+import ./safer_by_annealing
+
+test "parties move nearer the start line until none can for free" (seed: u32) {
+  ceremony = with_fair_limits(seed, crowded(seed, 14, 5, 200))
+  (groups, streets) = (ceremony.groups, ceremony.streets)
+  parties = Parties.new(groups, streets, limits.ties(ceremony))
+  order = indexes_below(groups.size)
+  var best = Proposal {
+    assigned: parking.park(groups, streets, parties).map(spot => spot.street),
+    total: 0,
+  }
+
+  best.total = model_total(ceremony, groups, best.assigned) else panic("no street is overfull")
+  safer_by_annealing.improve(100, groups, streets, parties, edit best, 500)
+
+  var assigned = copy best.assigned
+  improve(100, groups, streets, parties, edit assigned)
+  total = model_total(ceremony, groups, assigned) else panic("no street is overfull")
+  expect total <= best.total and model_keeps_limits(ceremony, order, assigned)
+  for party in parties.all {
+    for to, nearer in streets {
+      if nearer.junction >= streets[assigned[party.members[0]]].junction { continue }
+      moved = order.map(at => if party.members.has(at) { Size(to) } else { assigned[at] })
+      if model_keeps_limits(ceremony, order, moved)
+          and model_total(ceremony, groups, moved) is some(other) {
+        expect other > total
+      }
+    }
+  }
+}
