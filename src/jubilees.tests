@@ -49,7 +49,7 @@ test "a variation on the jubilee that needs no warning has the nearest streets t
     if not plan.street_crowding.is_empty() { continue }
 
     parties = Parties.new(plan.groups, ceremony.streets, limits.ties_by_place(ceremony, plan.order))
-    tireless = Effort { reparking_steps: Int.max_value() }
+    tireless = Effort { by_group_steps: Int.max_value() }
     nearest =
       street_choice.draw_nearer(100, plan.groups, ceremony.streets, parties, plan.spots, tireless)
     expect (seed, plan.spots.map(spot => spot.street))
@@ -67,7 +67,7 @@ test "the jubilee with three more streets is small enough to be dealt out" {
   (groups, streets) = (ceremony.groups, ceremony.streets)
   parties = Parties.new(groups, streets, limits.ties(ceremony))
   var best = Proposal { assigned: List.filled(groups.size, Size(0)), total: 0 }
-  expect best_by_street.find(100, groups, streets, parties, edit best, full_effort.dealing_steps)
+  expect best_by_street.find(100, groups, streets, parties, edit best, full_effort.by_street_steps)
 }
 
 // The lengths are in the file's order. Each street has its length and its junction.

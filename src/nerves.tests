@@ -10,7 +10,7 @@ import ./plan
 import ./samples { street }
 
 fn hasty(steps: Int) -> Effort {
-  Effort { packing_steps: steps, trades: steps, reparking_steps: steps, shunting_steps: 0 }
+  Effort { packing_steps: steps, trades: steps, by_group_steps: steps, safer_steps_per_group: 0 }
 }
 
 fn unafraid(ceremony: Ceremony) -> Ceremony {

@@ -8,12 +8,7 @@ import ./strain { Candidate, Gauge, Strain }
 // Rearranges a stretch of the column. A slide takes the block at one end to the other.
 type Move = swap_ends | slide_back | slide_forward
 
-pub fn improve(
-  column: Blocks,
-  edit gauge: Gauge,
-  edit best: Candidate,
-  steps_per_block: Int = 1_000_000,
-) {
+pub fn improve(column: Blocks, edit gauge: Gauge, edit best: Candidate, steps_per_block: Int) {
   if column.count() < 2 { return }
 
   var rng = random.new(1), current = copy best, spent = 0

@@ -1,16 +1,10 @@
 // Chooses the best-spaced order among those that keep the precedence.
 import ./blocks { Blocks }
 import ./ceremony { Ceremony, Spacing }
+import ./effort { Effort, full_effort }
 import ./indexes { indexes_below }
 import ./order_by_annealing
 import ./strain { Candidate, Gauge, Strain }
-
-// About a tenth of a second's work.
-const exhaustive_steps = 30_000_000
-
-// These add at most 40% to the annealing that finds the compromise.
-const steps_for_horses = 250_000  // for each block
-const steps_for_bands = 150_000
 
 pub data Choice {
   order: List<Size>,       // indexes into the ceremony's groups
@@ -25,20 +19,21 @@ pub fn Choice.places_of(self, other: [Size]) -> List<Size> {
   other.map(group => places[group])
 }
 
-pub fn choose(ceremony: Ceremony) -> Choice {
+pub fn choose(ceremony: Ceremony, effort: Effort = full_effort) -> Choice {
   column = blocks.build(ceremony)
-  (compromise, is_best_compromise) = find_compromise(ceremony, column)
+  (compromise, is_best_compromise) = find_compromise(ceremony, column, effort)
   var gauge = Gauge.new(ceremony, column, :horses_first)
   var best = gauge.candidate(compromise), is_best = is_best_compromise
 
   // If the best compromise leaves the horses alone, it's the best order too. If not, an exhaustive
   // search is only worth trying at once where the last one finished.
   if best.strain.major > 0 {
-    is_best = is_best and try_every_order(column, edit gauge, edit best)
+    is_best = is_best and try_every_order(column, edit gauge, edit best, effort.ordering_steps)
     if not is_best {
-      best = gauge.candidate(improve_for_horses(ceremony, column, best.order))
-      order_by_annealing.improve(column, edit gauge, edit best, steps_for_bands)
-      is_best = try_every_order(column, edit gauge, edit best)
+      calmer = improve_for_horses(ceremony, column, best.order, effort.horse_steps_per_block)
+      best = gauge.candidate(calmer)
+      order_by_annealing.improve(column, edit gauge, edit best, effort.band_steps_per_block)
+      is_best = try_every_order(column, edit gauge, edit best, effort.ordering_steps)
     }
   }
 
@@ -47,26 +42,31 @@ pub fn choose(ceremony: Ceremony) -> Choice {
 
 // Returns an order that's better for the horses, or else the same one. Bands may end up side by
 // side, so that their own spacing can't hold the search back.
-fn improve_for_horses(ceremony: Ceremony, column: Blocks, order: [Size]) -> List<Size> {
+fn improve_for_horses(
+  ceremony: Ceremony,
+  column: Blocks,
+  order: [Size],
+  steps_per_block: Int,
+) -> List<Size> {
   horses_only = Ceremony { ..ceremony, spacing: Spacing { ..ceremony.spacing, between_bands: 0 } }
   var gauge = Gauge.new(horses_only, column, :compromise)
   var best = gauge.candidate(order)
-  order_by_annealing.improve(column, edit gauge, edit best, steps_for_horses)
+  order_by_annealing.improve(column, edit gauge, edit best, steps_per_block)
   best.order
 }
 
 // Weighs horses and bands together, which is the surest way to an order that spaces them all. Also
 // returns whether a better compromise was ruled out. Parking falls back on this order, so a change
 // to it can cost a ceremony with very tight streets its plan.
-fn find_compromise(ceremony: Ceremony, column: Blocks) -> (List<Size>, Bool) {
+fn find_compromise(ceremony: Ceremony, column: Blocks, effort: Effort) -> (List<Size>, Bool) {
   var gauge = Gauge.new(ceremony, column, :compromise)
   var best = gauge.candidate(indexes_below(column.count()))
-  var is_best = try_every_order(column, edit gauge, edit best)
+  var is_best = try_every_order(column, edit gauge, edit best, effort.ordering_steps)
   if not is_best {
-    order_by_annealing.improve(column, edit gauge, edit best)
+    order_by_annealing.improve(column, edit gauge, edit best, effort.compromise_steps_per_block)
 
     // A better order to beat prunes more of the search, so it may finish this time.
-    is_best = try_every_order(column, edit gauge, edit best)
+    is_best = try_every_order(column, edit gauge, edit best, effort.ordering_steps)
   }
 
   (best.order, is_best)
@@ -80,8 +80,8 @@ type Prefix {
 }
 
 // Improves on `best` if it can, and returns false if the steps ran out first.
-fn try_every_order(column: Blocks, edit gauge: Gauge, edit best: Candidate) -> Bool {
-  var prefix = Prefix { waiting_for: column.predecessor_counts(), steps_left: exhaustive_steps }
+fn try_every_order(column: Blocks, edit gauge: Gauge, edit best: Candidate, steps: Int) -> Bool {
+  var prefix = Prefix { waiting_for: column.predecessor_counts(), steps_left: steps }
   prefix.extend(column, edit gauge, Strain {}, edit best) or best.strain.is_zero()
 }
 

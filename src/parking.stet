@@ -189,11 +189,10 @@ fn assign(
 
   lengths = parties.all.map(party => party.length)
   rooms = streets.map(street => Int(street.length))
-  (steps, trades) = (effort.packing_steps, effort.trades)
   outcome = if parties.are_free() {
-    room_by_packing.pack(lengths, rooms, none, steps, trades)
+    room_by_packing.pack(lengths, rooms, none, effort)
   } else {
-    room_by_packing.pack(lengths, rooms, parties.all.map(party => party.may_use), steps, trades)
+    room_by_packing.pack(lengths, rooms, parties.all.map(party => party.may_use), effort)
   }
 
   match outcome {

@@ -32,7 +32,7 @@ pub data Plan {
 pub fn make(ceremony: Ceremony, effort: Effort = full_effort) -> Plan {
   claim if succeeds { is_sound(ceremony, result) }
 
-  choice = ordering.choose(ceremony)
+  choice = ordering.choose(ceremony, effort)
   order = choice.order
   if not precedence.is_valid(ceremony, order) { panic("the chosen order keeps the precedence") }
 
@@ -109,7 +109,8 @@ fn find_room(
   spare_turns = choice.places_of(choice.compromise)
   parking.park(groups, ceremony.streets, parties, spare_turns, effort) catch :gave_up {
     if not groups.any(group => group.is_nervous) { fail NoRoom.gave_up }
-    calm = ordering.choose(Ceremony { ..ceremony, groups: with_calm_horses(ceremony.groups) })
+    calm =
+      ordering.choose(Ceremony { ..ceremony, groups: with_calm_horses(ceremony.groups) }, effort)
     parking.park_as_if_calm(groups, ceremony.streets, parties, choice.places_of(calm.order))
   }
 }

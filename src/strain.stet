@@ -22,13 +22,16 @@ pub fn Strain.is_zero(self) -> Bool { @major == 0 and @minor == 0 }
 // by `horses_first`. A compromise between the two is only ever where the search for one begins.
 pub type Goal = horses_first | compromise
 
+// Costs are squares, so in a compromise each meter that horses lack counts as two that bands lack.
+const horse_weight = 4
+
 // For the pairs of a band and nervous horses, and for the pairs of bands.
 data Totals { horses: i128 = 0, bands: i128 = 0 }
 
 fn Goal.weigh(self, totals: Totals) -> Strain {
   match self {
     :horses_first => Strain { major: totals.horses, minor: totals.bands }
-    :compromise => Strain { minor: 4 * totals.horses + totals.bands }
+    :compromise => Strain { minor: horse_weight * totals.horses + totals.bands }
   }
 }
 

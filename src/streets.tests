@@ -129,7 +129,12 @@ test "wherever the searches are cut short, the sheets say so if safer streets ex
   for ceremony in [free, with_fair_limits(seed, free)] {
     least = least_for(ceremony, plans.make(ceremony))
     for steps in [0, 100, 1_000, 10_000] {
-      effort = Effort { reparking_steps: steps, shunting_steps: steps / 10, dealing_steps: steps }
+      effort = Effort {
+        by_group_steps: steps,
+        safer_steps_per_group: steps / 10,
+        by_street_steps: steps,
+      }
+
       plan = plans.make(ceremony, effort)
       lines = report.render(ceremony, plan).lines()
       if not lines.has(too_many_streets) {
@@ -226,7 +231,7 @@ test "with no steps for the other searches, dealing finds the safest streets and
   sorts = [parade(seed, most_groups: 8, most_streets: 4), crowded(seed, 7, 4, 100)]
   for free in sorts + sorts.map(each => at_crossroads(seed, each)) {
     ceremony = with_alley(with_fair_limits(seed, free))
-    plan = plans.make(ceremony, Effort { reparking_steps: 0, shunting_steps: 0 })
+    plan = plans.make(ceremony, Effort { by_group_steps: 0, safer_steps_per_group: 0 })
     expect_safest(ceremony, plan)
     expect_nearest(ceremony, plan)
   }

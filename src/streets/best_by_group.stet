@@ -1,7 +1,6 @@
 // Finds the very best streets for a small ceremony, by trying every street for one group after
 // another. It drops a beginning as soon as that's no better than the best so far.
 import ../ceremony { Distance, Group, Street, nearest_first }
-import ../effort { Effort }
 import ./layout { Layout, Proposal }
 import ./parties { Parties }
 
@@ -17,9 +16,9 @@ pub fn find(
   parties: Parties,
   ties: Ties,
   edit best: Proposal,
-  effort: Effort,
+  steps: Int,
 ) -> Bool {
-  var layout = Layout.new(wanted, groups, streets), steps_left = effort.reparking_steps
+  var layout = Layout.new(wanted, groups, streets), steps_left = steps
   park_rest(edit layout, parties, ties, nearest_first(streets), 0, 0, edit steps_left, edit best)
 }
 

@@ -83,11 +83,14 @@ pub fn find(
 
 fn is_touchy(group: Group) -> Bool { group.kind == :band or group.is_nervous }
 
+// Adding two scores takes three sums, and keeping the lesser takes a comparison.
+const steps_per_addition = 4.0
+
 // For each street, every set of quiet parties is costed, and every two that don't overlap are
 // added.
 fn most_steps(groups: [Group], streets: [Street], parties: Parties) -> F64 {
   var choices = 1.0
-  var costing = F64(groups.size * (1 + groups.count(is_touchy))), adding = 4.0
+  var costing = F64(groups.size * (1 + groups.count(is_touchy))), adding = steps_per_addition
   for party in parties.all {
     if party.members.any(member => is_touchy(groups[member])) {
       choices *= F64(party.may_use.count(may => may))

@@ -10,7 +10,7 @@ pub fn improve(
   streets: [Street],
   parties: Parties,
   edit assigned: List<Size>,
-  steps_per_group: Int = 50_000,
+  steps_per_group: Int,
 ) {
   var layout = Layout.new(wanted, groups, streets)
   for place, street in assigned { _ = layout.push(place, street) }

@@ -1,3 +1,4 @@
+import ../effort { full_effort }
 import ../indexes { indexes_below }
 import ../limits
 import ../parades { with_fair_limits }
@@ -21,7 +22,7 @@ test "parties move nearer the start line until none can for free" (seed: u32) {
   safer_by_annealing.improve(100, groups, streets, parties, edit best, 500)
 
   var assigned = copy best.assigned
-  improve(100, groups, streets, parties, edit assigned)
+  improve(100, groups, streets, parties, edit assigned, full_effort.nearer_steps_per_group)
   total = model_total(ceremony, groups, assigned) else panic("no street is overfull")
   expect total <= best.total and model_keeps_limits(ceremony, order, assigned)
   for party in parties.all {

@@ -1,7 +1,7 @@
 // Shares the groups out among the streets when room is short. This is bin packing, so it only deals
 // in lengths: `lengths` are the groups', and `rooms` the streets'. If there are limits, `may_use`
 // says for each group which streets they allow, and a chain of tied groups counts as one.
-import ../effort { full_effort }
+import ../effort { Effort, full_effort }
 import ../indexes { indexes_below }
 import ./room_by_jostling
 import ./room_by_trading
@@ -15,8 +15,7 @@ pub fn pack(
   lengths: [Int],
   rooms: [Int],
   may_use: [List<Bool>]? = none,
-  steps: Int = full_effort.packing_steps,
-  trades: Int = full_effort.trades,
+  effort: Effort = full_effort,
 ) -> Packing {
   // Lengths are often round numbers, so the searches count in the largest unit that divides them
   // all. If that's 5 m, a street of 99 m holds 19.
@@ -25,26 +24,24 @@ pub fn pack(
   if unit == 0 { return :packed([]) }
   needed = lengths.map(length => length / unit)
   usable = rooms.map(room => room / unit)
-  if may_use is some(allowed) { return pack_within(needed, usable, allowed, steps) }
+  if may_use is some(allowed) { return pack_within(needed, usable, allowed, effort) }
 
-  outcome = try_every_packing(needed, usable, steps)
+  outcome = try_every_packing(needed, usable, effort.packing_steps)
   if outcome != :undecided { return outcome }
-  :packed(room_by_trading.find_packing(needed, usable, trades) else return :undecided)
+  :packed(room_by_trading.find_packing(needed, usable, effort.trades) else return :undecided)
 }
 
-fn pack_within(lengths: [Int], rooms: [Int], allowed: [List<Bool>], steps: Int) -> Packing {
-  // Limits often send the exhaustive search astray where jostling takes a moment, so it only gets a
-  // short try at first. Ten groups in four streets need under 4,000,000 steps.
-  outcome = try_every_packing(lengths, rooms, steps / 20, allowed)
+fn pack_within(lengths: [Int], rooms: [Int], allowed: [List<Bool>], effort: Effort) -> Packing {
+  outcome = try_every_packing(lengths, rooms, effort.first_packing_steps(), allowed)
   if outcome != :undecided { return outcome }
 
   turns = hardest_first(lengths, rooms, allowed)
   sorted = turns.map(group => lengths[group])
   may_use = turns.map(group => open_to(lengths[group], rooms, allowed[group]))
-  match room_by_jostling.find_packing(sorted, rooms, may_use, steps) {
+  match room_by_jostling.find_packing(sorted, rooms, may_use, effort.packing_steps) {
     :packed(streets) => :packed(by_group(turns, streets))
-    :jammed(jam) if is_hopeless(sorted, rooms, may_use, jam, steps / 4) => :impossible
-    :jammed(_) => try_every_packing(lengths, rooms, steps, allowed)
+    :jammed(jam) if is_hopeless(sorted, rooms, may_use, jam, effort.jam_steps()) => :impossible
+    :jammed(_) => try_every_packing(lengths, rooms, effort.packing_steps, allowed)
   }
 }
 

@@ -95,12 +95,14 @@ fn exact_fit(seed: u32, streets: Int, unit: Int) -> (List<Int>, List<Int>) {
   (loads.flat_map(load => load.map(count => unit * count)), loads.map(load => unit * load.sum()))
 }
 
-// With no steps for the exhaustive search, these two tests reach trading on small cases.
+// With no steps for the exhaustive search, a test reaches trading on small cases.
+fn only_trading(trades: Int) -> Effort { Effort { packing_steps: 0, trades } }
+
 test "the unit that lengths are measured in makes no difference" (seed: u32) {
   (lengths, rooms) = exact_fit(seed, streets: 6, unit: 1)
   (scaled_lengths, scaled_rooms) = exact_fit(seed, streets: 6, unit: 2 + Int(seed) % 49)
-  expect pack(scaled_lengths, scaled_rooms, steps: 0, trades: 20_000)
-    == pack(lengths, rooms, steps: 0, trades: 20_000)
+  expect pack(scaled_lengths, scaled_rooms, effort: only_trading(20_000))
+    == pack(lengths, rooms, effort: only_trading(20_000))
 }
 
 test "an exact fit is found however round the lengths are, even beside one that isn't" {
@@ -109,7 +111,7 @@ test "an exact fit is found however round the lengths are, even beside one that 
     (round_lengths, round_rooms) = exact_fit(u32(seed), streets: 8, unit: unit)
     lengths = round_lengths + [7]
     rooms = [round_rooms[0] + 7] + round_rooms[1..]
-    expect pack(lengths, rooms, steps: 0, trades: 1_000_000) is :packed(streets)
+    expect pack(lengths, rooms, effort: only_trading(1_000_000)) is :packed(streets)
       and fits(lengths, rooms, streets)
   }
 }
@@ -119,7 +121,7 @@ test "trading fills two hundred streets, which setbacks would keep from settling
   lengths = List.filled_by(700, _ => 5 * rng.between(2, 30))
   rooms = lengths.chunks(7).map(chunk => chunk[..2].sum())
     + lengths.chunks(7).map(chunk => chunk[2..].sum())
-  expect pack(lengths, rooms, steps: 0, trades: 5_000_000) is :packed(streets)
+  expect pack(lengths, rooms, effort: only_trading(5_000_000)) is :packed(streets)
     and fits(lengths, rooms, streets)
 }
 
@@ -196,13 +198,15 @@ test "a hundred groups are packed in twenty streets if a tenth of each can be fr
   }
 }
 
+const brief = Effort { packing_steps: 1_000_000 }
+
 test "jostling takes over where the exhaustive search is lost, whatever the order of march" {
   (lengths, rooms, may_use) = tenth_free(5, 100)
-  expect try_every_packing(lengths, rooms, 1_000_000, may_use) == :undecided
-  expect pack(lengths, rooms, may_use, steps: 1_000_000) is :packed(streets)
+  expect try_every_packing(lengths, rooms, brief.packing_steps, may_use) == :undecided
+  expect pack(lengths, rooms, may_use, brief) is :packed(streets)
     and fits(lengths, rooms, streets)
     and keeps_to(may_use, streets)
-    and pack(lengths.reversed(), rooms, may_use.reversed(), steps: 1_000_000) is :packed(_)
+    and pack(lengths.reversed(), rooms, may_use.reversed(), brief) is :packed(_)
 }
 
 test "groups that overfill the three streets that they share are refused, among many that fit" {
@@ -215,9 +219,9 @@ test "groups that overfill the three streets that they share are refused, among 
 
   rooms = [250, 255, 250] + List.filled(17, 1000)
   expect lengths[..24].sum() == 756
-  expect try_every_packing(lengths, rooms, 1_000_000, may_use) == :undecided
-  expect pack(lengths, rooms, may_use, steps: 1_000_000) == :impossible
-  expect pack(lengths, [250, 256] + rooms[2..], may_use, steps: 1_000_000) is :packed(_)
+  expect try_every_packing(lengths, rooms, brief.packing_steps, may_use) == :undecided
+  expect pack(lengths, rooms, may_use, brief) == :impossible
+  expect pack(lengths, [250, 256] + rooms[2..], may_use, brief) is :packed(_)
 }
 
 test "no choice of streets for a jam makes groups that fit look hopeless" (seed: u32) {

@@ -37,13 +37,35 @@ pub fn make_safer(
   if total == 0 { return Parked { spots: copy spots, is_safest: true } }
 
   var best = Proposal { assigned: spots.map(spot => spot.street), total }
-  var is_safest =
-    best_by_group.find(wanted, groups, streets, parties, :keep_first, edit best, effort)
+  var is_safest = best_by_group.find(
+    wanted,
+    groups,
+    streets,
+    parties,
+    :keep_first,
+    edit best,
+    effort.by_group_steps,
+  )
   if not is_safest {
-    safer_by_annealing.improve(wanted, groups, streets, parties, edit best, effort.shunting_steps)
+    safer_by_annealing.improve(
+      wanted,
+      groups,
+      streets,
+      parties,
+      edit best,
+      effort.safer_steps_per_group,
+    )
 
     // A better total to beat prunes more of the search, so it may get further this time.
-    is_safest = best_by_group.find(wanted, groups, streets, parties, :keep_first, edit best, effort)
+    is_safest = best_by_group.find(
+      wanted,
+      groups,
+      streets,
+      parties,
+      :keep_first,
+      edit best,
+      effort.by_group_steps,
+    )
   }
 
   found = parking.line_up(groups, streets, best.assigned)
@@ -67,10 +89,24 @@ pub fn draw_nearer(
 
   total = waiting.total_cost(wanted, groups, streets, spots)
   var best = Proposal { assigned: spots.map(spot => spot.street), total }
-  is_best = best_by_group.find(wanted, groups, streets, parties, :take_nearest, edit best, effort)
-    or best_by_street.find(wanted, groups, streets, parties, edit best, effort.dealing_steps)
+  is_best = best_by_group.find(
+    wanted,
+    groups,
+    streets,
+    parties,
+    :take_nearest,
+    edit best,
+    effort.by_group_steps,
+  ) or best_by_street.find(wanted, groups, streets, parties, edit best, effort.by_street_steps)
   if not is_best {
-    nearer_by_moves.improve(wanted, groups, streets, parties, edit best.assigned)
+    nearer_by_moves.improve(
+      wanted,
+      groups,
+      streets,
+      parties,
+      edit best.assigned,
+      effort.nearer_steps_per_group,
+    )
   }
 
   found = parking.line_up(groups, streets, best.assigned)
