@@ -3,14 +3,13 @@ import random { Rng }
 import ./ceremony { Ceremony, Street }
 import ./ceremony_file
 import ./effort { Effort, full_effort }
-import ./limits
 import ./plan as plans
 import ./report
-import ./samples { street }
+import ./samples { assembly_of, street }
 import ./streets { model_total, too_many_streets }
+import ./streets/assembly { Assembly }
 import ./streets/best_by_street
 import ./streets/layout { Proposal }
-import ./streets/parties { Parties }
 import ./streets/street_choice
 
 const example: [u8] = embed "../examples/jubilee.json"
@@ -48,10 +47,9 @@ test "a variation on the jubilee that needs no warning has the nearest streets t
     plan = plans.make(ceremony) catch _ { continue }
     if not plan.street_crowding.is_empty() { continue }
 
-    parties = Parties.new(plan.groups, ceremony.streets, limits.ties_by_place(ceremony, plan.order))
     tireless = Effort { by_group_steps: Int.max_value() }
     nearest =
-      street_choice.draw_nearer(100, plan.groups, ceremony.streets, parties, plan.spots, tireless)
+      street_choice.repark(Assembly.new(ceremony, plan.order), plan.spots, :nearer, tireless)
     expect (seed, plan.spots.map(spot => spot.street))
       == (seed, nearest.spots.map(spot => spot.street))
     checked += 1
@@ -64,10 +62,8 @@ test "a variation on the jubilee that needs no warning has the nearest streets t
 test "the jubilee with three more streets is small enough to be dealt out" {
   var ceremony = jubilee()
   for lane in 0..3 { ceremony.streets.push(street("Lane {lane}", 200)) }
-  (groups, streets) = (ceremony.groups, ceremony.streets)
-  parties = Parties.new(groups, streets, limits.ties(ceremony))
-  var best = Proposal { assigned: List.filled(groups.size, Size(0)), total: 0 }
-  expect best_by_street.find(100, groups, streets, parties, edit best, full_effort.by_street_steps)
+  var best = Proposal { assigned: List.filled(ceremony.groups.size, Size(0)), total: 0 }
+  expect best_by_street.find(assembly_of(ceremony), edit best, full_effort.by_street_steps)
 }
 
 // The lengths are in the file's order. Each street has its length and its junction.

@@ -11,6 +11,7 @@ import ./pairs { Crowding }
 import ./parking { NoRoom, Spot }
 import ./precedence
 import ./spacing
+import ./streets/assembly { Assembly }
 import ./streets/parties { Parties }
 import ./streets/street_choice
 import ./waiting
@@ -46,13 +47,13 @@ pub fn make(ceremony: Ceremony, effort: Effort = full_effort) -> Plan {
   // This comes before the search for room, which could give up on a ceremony that has no plan.
   pace = pacing.choose(ceremony.groups, spacing.length(groups, offsets), ceremony.slot)
 
-  parties = Parties.new(groups, ceremony.streets, limits.ties_by_place(ceremony, order))
-  first_spots = find_room(ceremony, choice, groups, parties, effort)
+  assembly = Assembly.new(ceremony, order)
+  first_spots = find_room(ceremony, choice, groups, assembly.parties, effort)
   wanted = ceremony.spacing.band_to_nervous_horses
-  safer = street_choice.make_safer(wanted, groups, ceremony.streets, parties, first_spots, effort)
+  safer = street_choice.repark(assembly, first_spots, :safer, effort)
   var spots = safer.spots, has_safest_streets = safer.is_safest
-  if not parties.are_free() {
-    nearer = street_choice.draw_nearer(wanted, groups, ceremony.streets, parties, spots, effort)
+  if not assembly.parties.are_free() {
+    nearer = street_choice.repark(assembly, spots, :nearer, effort)
     spots = nearer.spots
     has_safest_streets = has_safest_streets or nearer.is_safest
   }

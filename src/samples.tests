@@ -1,6 +1,8 @@
 // Small ceremonies for the other tests, and a slow model of precedence.
 import ./ceremony { Ceremony, Group, Kind, Rule, Seniors, Street }
+import ./indexes { indexes_below }
 import ./parking { Spot }
+import ./streets/assembly { Assembly }
 import ./streets/parties { Parties }
 
 pub fn walkers(name: Str, length: Int = 10, rank: Int? = none) -> Group {
@@ -27,6 +29,11 @@ pub fn ceremony_of(groups: [Group], rules: [Rule] = []) -> Ceremony {
     rules: copy rules,
     streets: [street("Mall", 1_000_000)],
   }
+}
+
+// The groups march as they're listed.
+pub fn assembly_of(ceremony: Ceremony) -> Assembly {
+  Assembly.new(ceremony, indexes_below(ceremony.groups.size))
 }
 
 pub fn park_untied(groups: [Group], streets: [Street]) -> List<Spot> {

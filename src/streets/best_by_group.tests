@@ -6,8 +6,8 @@ test "ten groups in four streets are searched in full, even if nothing can be ru
   groups = [band("B")] + List.filled_by(8, at => walkers("W{at}")) + [nervous_horses("H")]
   streets = List.filled_by(4, at => street("S{at}", 100, 10 * at))
   var best = Proposal { assigned: List.filled(10, Size(0)), total: 1000 * 1000 }
-  parties = Parties.new(groups, streets)
-  expect find(1000, groups, streets, parties, each(Ties.all), edit best, full_effort.by_group_steps)
+  assembly = Assembly { wanted: 1000, groups, streets, parties: Parties.new(groups, streets) }
+  expect find(assembly, each(Ties.all), edit best, full_effort.by_group_steps)
 
   // The horses wait behind all 80 m of walkers, 30 m before the band's junction.
   expect best == Proposal { assigned: [0, 3, 3, 3, 3, 3, 3, 3, 3, 3], total: 890 * 890 }

@@ -3,12 +3,12 @@
 // the touchy ones have their streets, a street's cost only depends on which quiet ones are in it.
 // So for each choice of streets for the touchy, the quiet are dealt out a street at a time, keeping
 // just the best way to have parked each set of them.
-import ../ceremony { Distance, Group, Street }
+import ../ceremony { Group }
 import ../pairs { cost }
 import ../parking { Spot }
 import ../waiting
+import ./assembly { Assembly }
 import ./layout { Proposal }
-import ./parties { Parties }
 
 // Scores add up, and the lesser is that of the preferred proposal. The last two fields have a digit
 // for each quiet party, with as many values as there are streets, and the first to march leads.
@@ -36,10 +36,7 @@ type Scores = List<Score?>
 data Key { bit: Int, digit: Int }
 
 type Deal {
-  wanted: Distance,
-  groups: [Group],
-  streets: [Street],
-  parties: read Parties,
+  assembly: read Assembly,
   keys: List<Key?>,  // for each party, or none if it's touchy
   sets: Size,
   ranks: List<Int>,   // for each street, how many are nearer
@@ -48,16 +45,10 @@ type Deal {
 
 // Replaces `best` by the proposal that's preferred to all others. Returns false, and leaves it as
 // it is, if that might take more than this many steps.
-pub fn find(
-  wanted: Distance,
-  groups: [Group],
-  streets: [Street],
-  parties: Parties,
-  edit best: Proposal,
-  steps: Int,
-) -> Bool {
-  if most_steps(groups, streets, parties) > F64(steps) { return false }
+pub fn find(assembly: Assembly, edit best: Proposal, steps: Int) -> Bool {
+  if most_steps(assembly) > F64(steps) { return false }
 
+  Assembly { groups, streets, parties, .. } = assembly
   var keys = List.filled<Key?>(parties.all.size, none), bit = 1, digit = 1
   for at, party in reverse parties.all {
     if party.members.any(member => is_touchy(groups[member])) { continue }
@@ -67,10 +58,7 @@ pub fn find(
   }
 
   var deal = Deal {
-    wanted,
-    groups,
-    streets,
-    parties,
+    assembly,
     keys,
     sets: bit,
     ranks: streets.map(own => streets.count(other => other.junction < own.junction)),
@@ -88,7 +76,8 @@ const steps_per_addition = 4.0
 
 // For each street, every set of quiet parties is costed, and every two that don't overlap are
 // added.
-fn most_steps(groups: [Group], streets: [Street], parties: Parties) -> F64 {
+fn most_steps(assembly: Assembly) -> F64 {
+  Assembly { groups, streets, parties, .. } = assembly
   var choices = 1.0
   var costing = F64(groups.size * (1 + groups.count(is_touchy))), adding = steps_per_addition
   for party in parties.all {
@@ -106,7 +95,7 @@ fn most_steps(groups: [Group], streets: [Street], parties: Parties) -> F64 {
 // Tries every street for each touchy party, from this one on.
 fn Deal.place_touchy(edit self, from: Size, edit best: Proposal) {
   skipped = @keys[from..].find_where(key => key is none) else return @deal_quiet(edit best)
-  party = @parties.all[from + skipped]
+  party = @assembly.parties.all[from + skipped]
   for street, may_use in party.may_use {
     if not may_use { continue }
     for member in party.members { @spots[member].street = street }
@@ -116,7 +105,7 @@ fn Deal.place_touchy(edit self, from: Size, edit best: Proposal) {
 
 fn Deal.deal_quiet(edit self, edit best: Proposal) {
   var by_street = List<Scores>()
-  for street in 0..@streets.size {
+  for street in 0..@assembly.streets.size {
     var scores: Scores = List.filled(@sets, none)
     @fill(Queue { street, most: best.total }, 0, edit scores)
     if scores.all(score => score is none) { return }
@@ -126,13 +115,16 @@ fn Deal.deal_quiet(edit self, edit best: Proposal) {
   var parked = by_street.pop() else panic("there are streets")
   for scores in by_street { parked = combine(parked, scores) }
   score = parked[@sets - 1] else return
-  assigned = List.filled_by(@groups.size, place => match @keys[@parties.indexes[place]] {
-    some(key) => Size(score.homes / key.digit % @streets.size)
-    none => @spots[place].street
-  })
+  assigned = List.filled_by(
+    @assembly.groups.size,
+    place => match @keys[@assembly.parties.indexes[place]] {
+      some(key) => Size(score.homes / key.digit % @assembly.streets.size)
+      none => @spots[place].street
+    },
+  )
 
   found = Proposal { assigned, total: score.total }
-  if found.is_preferred_to(best, @streets) { best = found }
+  if found.is_preferred_to(best, @assembly.streets) { best = found }
 }
 
 // The groups that are in a street so far.
@@ -147,8 +139,8 @@ data Queue {
 
 // Scores each way to finish filling a street, with the groups from `place` on.
 fn Deal.fill(edit self, queue: Queue, place: Size, edit scores: Scores) {
-  if queue.length > @streets[queue.street].length or queue.total > queue.most { return }
-  if place == @groups.size {
+  if queue.length > @assembly.streets[queue.street].length or queue.total > queue.most { return }
+  if place == @assembly.groups.size {
     scores[queue.set] = Score {
       total: queue.total,
       nearness: queue.digits * @ranks[queue.street],
@@ -158,9 +150,9 @@ fn Deal.fill(edit self, queue: Queue, place: Size, edit scores: Scores) {
     return
   }
 
-  party = @parties.of(place)
-  var joined = Queue { ..queue, length: queue.length + @groups[place].length }
-  match @keys[@parties.indexes[place]] {
+  party = @assembly.parties.of(place)
+  var joined = Queue { ..queue, length: queue.length + @assembly.groups[place].length }
+  match @keys[@assembly.parties.indexes[place]] {
     none if @spots[place].street == queue.street => {
       @spots[place].depth = queue.length
       joined.total += @cost_of_waiting(place)
@@ -180,10 +172,11 @@ fn Deal.fill(edit self, queue: Queue, place: Size, edit scores: Scores) {
 // To a group that waits in another street, an earlier one's depth makes no difference.
 fn Deal.cost_of_waiting(self, behind: Size) -> i128 {
   var total: i128 = 0
-  for ahead, group in @groups[..behind] {
-    if not pairs.is_frightening(group, @groups[behind]) { continue }
-    distance = waiting.closest_approach(@streets, @spots[ahead], group.length, @spots[behind])
-    total += cost(@wanted, distance)
+  for ahead, group in @assembly.groups[..behind] {
+    if not pairs.is_frightening(group, @assembly.groups[behind]) { continue }
+    distance =
+      waiting.closest_approach(@assembly.streets, @spots[ahead], group.length, @spots[behind])
+    total += cost(@assembly.wanted, distance)
   }
 
   total

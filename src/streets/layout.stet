@@ -5,6 +5,7 @@ import ../indexes { indexes_below }
 import ../pairs { cost }
 import ../parking { Spot }
 import ../waiting
+import ./assembly { Assembly }
 
 // Each group's street, with the total cost of the warnings that those need.
 pub data Proposal { assigned: List<Size>, total: i128 }
@@ -34,7 +35,8 @@ pub type Layout {
 }
 
 // The streets are empty at first.
-pub fn Layout.new(wanted: Distance, groups: [Group], streets: [Street]) -> Layout {
+pub fn Layout.new(assembly: Assembly) -> Layout {
+  Assembly { wanted, groups, streets, .. } = assembly
   places = indexes_below(groups.size)
   Layout {
     wanted,

@@ -1,18 +1,12 @@
 // Brings groups nearer the start line when there are too many choices to try.
-import ../ceremony { Distance, Group, Street, nearest_first }
+import ../ceremony { nearest_first }
+import ./assembly { Assembly }
 import ./layout { Layout }
-import ./parties { Parties }
 
 // Moves one party at a time to a street nearer the start line, for as long as that adds no cost.
-pub fn improve(
-  wanted: Distance,
-  groups: [Group],
-  streets: [Street],
-  parties: Parties,
-  edit assigned: List<Size>,
-  steps_per_group: Int,
-) {
-  var layout = Layout.new(wanted, groups, streets)
+pub fn improve(assembly: Assembly, edit assigned: List<Size>, steps_per_group: Int) {
+  Assembly { groups, streets, parties, .. } = assembly
+  var layout = Layout.new(assembly)
   for place, street in assigned { _ = layout.push(place, street) }
 
   choices = nearest_first(streets)

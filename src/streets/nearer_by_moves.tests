@@ -1,9 +1,8 @@
 import ../effort { full_effort }
 import ../indexes { indexes_below }
-import ../limits
 import ../parades { with_fair_limits }
 import ../parking
-import ../samples { model_keeps_limits }
+import ../samples { assembly_of, model_keeps_limits }
 import ../streets { crowded, model_total }
 import ./layout { Proposal }
 import ./safer_by_annealing
@@ -11,21 +10,21 @@ import ./safer_by_annealing
 test "parties move nearer the start line until none can for free" (seed: u32) {
   ceremony = with_fair_limits(seed, crowded(seed, 14, 5, 200))
   (groups, streets) = (ceremony.groups, ceremony.streets)
-  parties = Parties.new(groups, streets, limits.ties(ceremony))
+  assembly = assembly_of(ceremony)
   order = indexes_below(groups.size)
   var best = Proposal {
-    assigned: parking.park(groups, streets, parties).map(spot => spot.street),
+    assigned: parking.park(groups, streets, assembly.parties).map(spot => spot.street),
     total: 0,
   }
 
   best.total = model_total(ceremony, groups, best.assigned) else panic("no street is overfull")
-  safer_by_annealing.improve(100, groups, streets, parties, edit best, 500)
+  safer_by_annealing.improve(assembly, edit best, 500)
 
   var assigned = copy best.assigned
-  improve(100, groups, streets, parties, edit assigned, full_effort.nearer_steps_per_group)
+  improve(assembly, edit assigned, full_effort.nearer_steps_per_group)
   total = model_total(ceremony, groups, assigned) else panic("no street is overfull")
   expect total <= best.total and model_keeps_limits(ceremony, order, assigned)
-  for party in parties.all {
+  for party in assembly.parties.all {
     for to, nearer in streets {
       if nearer.junction >= streets[assigned[party.members[0]]].junction { continue }
       moved = order.map(at => if party.members.has(at) { Size(to) } else { assigned[at] })

@@ -2,25 +2,18 @@
 // annealing. No move ever overfills a street or breaks a limit.
 import random
 import ../annealing
-import ../ceremony { Distance, Group, Street }
 import ../indexes { indexes_below }
+import ./assembly { Assembly }
 import ./layout { Layout, Proposal }
-import ./parties { Parties }
 
 // About what it costs to draw a move.
 const steps_per_draw = 20
 
-pub fn improve(
-  wanted: Distance,
-  groups: [Group],
-  streets: [Street],
-  parties: Parties,
-  edit best: Proposal,
-  steps_per_group: Int,
-) {
+pub fn improve(assembly: Assembly, edit best: Proposal, steps_per_group: Int) {
+  Assembly { wanted, groups, streets, parties } = assembly
   if streets.size < 2 { return }
 
-  var layout = Layout.new(wanted, groups, streets), total: i128 = 0
+  var layout = Layout.new(assembly), total: i128 = 0
   for place, street in best.assigned { total += layout.push(place, street) }
 
   choices =

@@ -1,19 +1,19 @@
-import ../ceremony { Ceremony }
+import ../ceremony { Ceremony, Street }
 import ../indexes { indexes_below }
-import ../limits
 import ../parades { parade, with_fair_limits }
 import ../parking
-import ../samples { band, ceremony_of, model_keeps_limits, nervous_horses, street, walkers }
+import ../samples {
+  assembly_of, band, ceremony_of, model_keeps_limits, nervous_horses, street, walkers,
+}
 import ../streets { crowded, model_total }
 
 // Returns the totals before and after.
 fn anneal(ceremony: Ceremony, steps_per_group: Int) -> (Int, Int) {
-  (groups, wanted) = (ceremony.groups, ceremony.spacing.band_to_nervous_horses)
-  parties = Parties.new(groups, ceremony.streets, limits.ties(ceremony))
-  assigned = parking.park(groups, ceremony.streets, parties).map(spot => spot.street)
+  (groups, assembly) = (ceremony.groups, assembly_of(ceremony))
+  assigned = parking.park(groups, ceremony.streets, assembly.parties).map(spot => spot.street)
   before = model_total(ceremony, groups, assigned) else panic("no street is overfull")
   var best = Proposal { assigned, total: before }
-  improve(wanted, groups, ceremony.streets, parties, edit best, steps_per_group)
+  improve(assembly, edit best, steps_per_group)
 
   after = model_total(ceremony, groups, best.assigned) else panic("no street is overfull")
   expect best.total == after
