@@ -3,6 +3,7 @@
 // that are full already. This can't show that there is no packing.
 import random
 import ../indexes { indexes_below }
+import ./loads { Load, assigned_by, overflow }
 
 // How often a group is moved at random when no move gives relief. Without that, a few long groups
 // can stay wedged in the wrong streets for good.
@@ -15,9 +16,8 @@ pub type Jostled =
 type Crowd {
   lengths: [Int],
   may_use: [List<Bool>],
-  loads: List<List<Size>>,  // each street's groups
-  rooms: List<Int>,         // negative in a street that's overfull
-  pressures: List<F64>,     // what each street makes of a meter too many
+  loads: List<Load>,
+  pressures: List<F64>,  // what each street makes of a meter too many
   steps_left: Int,
 }
 
@@ -31,20 +31,19 @@ pub fn find_packing(lengths: [Int], rooms: [Int], may_use: [List<Bool>], steps: 
   var crowd = Crowd {
     lengths,
     may_use,
-    loads: List.filled(rooms.size, List<Size>()),
-    rooms: copy rooms,
+    loads: rooms.map(room => Load { room }),
     pressures: List.filled(rooms.size, 1.0),
     steps_left: steps,
   }
 
   for group in 0..lengths.size {
-    roomiest = crowd.streets_for(group).max_by(street => crowd.rooms[street])
+    roomiest = crowd.streets_for(group).max_by(street => crowd.loads[street].room)
       else panic("a group has a street")
     crowd.add(roomiest, group)
   }
 
   var rng = random.new(1)
-  while rng.choice(streets.filter(street => crowd.rooms[street] < 0)) is some(from) {
+  while rng.choice(streets.filter(street => crowd.loads[street].room < 0)) is some(from) {
     if crowd.steps_left <= 0 { return :jammed(crowd.jam()) }
     if crowd.best_move(from) is some(move) {
       crowd.apply(from, move)
@@ -55,29 +54,24 @@ pub fn find_packing(lengths: [Int], rooms: [Int], may_use: [List<Bool>], steps: 
     }
   }
 
-  var homes = List.filled(lengths.size, Size(0))
-  for street, load in crowd.loads {
-    for group in load { homes[group] = street }
-  }
-
-  :packed(homes)
+  :packed(assigned_by(crowd.loads))
 }
 
 // Returns the move out of this street that gives the most relief, if any gives some.
 fn Crowd.best_move(edit self, from: Size) -> Move? {
-  var best: Move? = none, most = 0.0, steps = @rooms.size
-  for mover, group in @loads[from] {
-    steps += @rooms.size
+  var best: Move? = none, most = 0.0, steps = @loads.size
+  for mover, group in @loads[from].groups {
+    steps += @loads.size
     for to, load in @loads {
       if to == from or not @may_use[group][to] { continue }
-      steps += load.size
+      steps += load.groups.size
       alone = @relief(from, to, @lengths[group])
       if alone > most {
         best = Move { mover, to, partner: none }
         most = alone
       }
 
-      for partner, other in load {
+      for partner, other in load.groups {
         relief = @relief(from, to, @lengths[group] - @lengths[other])
         if relief > most and @may_use[other][from] {
           best = Move { mover, to, partner }
@@ -93,11 +87,9 @@ fn Crowd.best_move(edit self, from: Size) -> Move? {
 
 // Returns how much easier two streets would be if these meters went from one to the other.
 fn Crowd.relief(self, from: Size, to: Size, meters: Int) -> F64 {
-  @pressures[from] * F64(overflow(@rooms[from]) - overflow(@rooms[from] + meters))
-    + @pressures[to] * F64(overflow(@rooms[to]) - overflow(@rooms[to] - meters))
+  @pressures[from] * F64(overflow(@loads[from].room) - overflow(@loads[from].room + meters))
+    + @pressures[to] * F64(overflow(@loads[to].room) - overflow(@loads[to].room - meters))
 }
-
-fn overflow(room: Int) -> Int { max(-room, 0) }
 
 fn Crowd.apply(edit self, from: Size, move: Move) {
   if move.partner is some(partner) { @add(from, @remove(move.to, partner)) }
@@ -106,8 +98,8 @@ fn Crowd.apply(edit self, from: Size, move: Move) {
 
 fn Crowd.stir(edit self, edit rng: random.Rng) {
   from = rng.below(@loads.size)
-  if @loads[from].is_empty() { return }
-  group = @remove(from, rng.below(@loads[from].size))
+  if @loads[from].groups.is_empty() { return }
+  group = @remove(from, rng.below(@loads[from].groups.size))
   @add(rng.choice(@streets_for(group)) else panic("a group has a street"), group)
 }
 
@@ -118,17 +110,17 @@ fn Crowd.jam(self) -> List<Bool> {
 }
 
 fn Crowd.streets_for(self, group: Size) -> List<Size> {
-  indexes_below(@rooms.size).filter(street => @may_use[group][street])
+  indexes_below(@loads.size).filter(street => @may_use[group][street])
 }
 
 fn Crowd.add(edit self, street: Size, group: Size) {
-  @loads[street].push(group)
-  @rooms[street] -= @lengths[group]
+  @loads[street].groups.push(group)
+  @loads[street].room -= @lengths[group]
 }
 
 fn Crowd.remove(edit self, street: Size, position: Size) -> Size {
-  group = @loads[street].swap_remove(position)
-  @rooms[street] += @lengths[group]
+  group = @loads[street].groups.swap_remove(position)
+  @loads[street].room += @lengths[group]
   group
 }
 

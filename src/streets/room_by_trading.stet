@@ -2,9 +2,7 @@
 // that the exhaustive search would take years to reach, but it can't show that there is none.
 import random
 import ../indexes { indexes_below }
-
-// A street that may hold too much for now, in which case its room is negative.
-data Load { groups: List<Size> = [], room: Int }
+import ./loads { Load, assigned_by, overflow }
 
 // Returns each group's street, or none if it finds no packing. Each attempt has this many trades.
 pub fn find_packing(lengths: [Int], rooms: [Int], trades: Int) -> List<Size>? {
@@ -38,21 +36,13 @@ fn attempt(lengths: [Int], rooms: [Int], trades: Int, setback: Int) -> List<Size
     })
   }
 
-  if excess > 0 { return none }
-  var streets = List.filled(lengths.size, Size(0))
-  for street, load in loads {
-    for group in load.groups { streets[group] = street }
-  }
-
-  streets
+  if excess > 0 { none } else { assigned_by(loads) }
 }
-
-fn overflow(room: Int) -> Int { max(-room, 0) }
 
 // Offers a few groups from each street to the other, and returns the change in their overflow.
 fn trade(edit rng: random.Rng, lengths: [Int], setback: Int, edit a: Load, edit b: Load) -> Int {
-  kept_by_a = a.offer(edit rng)
-  kept_by_b = b.offer(edit rng)
+  kept_by_a = offer(edit rng, edit a.groups)
+  kept_by_b = offer(edit rng, edit b.groups)
   shift = a.groups[kept_by_a..].sum(group => lengths[group])
     - b.groups[kept_by_b..].sum(group => lengths[group])
   change = overflow(a.room + shift) + overflow(b.room - shift) - overflow(a.room) - overflow(b.room)
@@ -69,8 +59,8 @@ fn trade(edit rng: random.Rng, lengths: [Int], setback: Int, edit a: Load, edit 
 }
 
 // Moves up to three groups, chosen at random, to the end of the list. Returns how many are not.
-fn Load.offer(edit self, edit rng: random.Rng) -> Int {
-  kept = @groups.size - rng.below(min(@groups.size, 3) + 1)
-  for at in reverse kept..@groups.size { @groups.swap(at, rng.below(at + 1)) }
+fn offer(edit rng: random.Rng, edit groups: [Size]) -> Int {
+  kept = groups.size - rng.below(min(groups.size, 3) + 1)
+  for at in reverse kept..groups.size { groups.swap(at, rng.below(at + 1)) }
   kept
 }
