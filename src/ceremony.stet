@@ -85,6 +85,9 @@ pub data Ceremony {
   streets: List<Street>,
 }
 
+// `order` lists indexes into the groups, from the head of the column to its tail.
+pub fn Ceremony.groups_in(self, order: [Size]) -> List<Group> { order.map(group => @groups[group]) }
+
 pub fn with_calm_horses(groups: [Group]) -> List<Group> {
   groups.map(group => Group { ..group, is_nervous: false })
 }

@@ -7,9 +7,10 @@ import ./order_by_annealing
 import ./strain { Candidate, Gauge, Strain }
 
 pub data Choice {
-  order: List<Size>,       // indexes into the ceremony's groups
-  is_best: Bool,           // false if there were too many orders to rule out a better one
-  compromise: List<Size>,  // the order that the search for this one began from
+  order: List<Size>,  // indexes into the ceremony's groups
+  is_best: Bool,      // false if there were too many orders to rule out a better one
+  // the order that weighs horses and bands together, where the search began
+  compromise: List<Size>,
 }
 
 // Returns the groups' places in the chosen order, listed as another order has the groups.
@@ -56,8 +57,8 @@ fn improve_for_horses(
 }
 
 // Weighs horses and bands together, which is the surest way to an order that spaces them all. Also
-// returns whether a better compromise was ruled out. Parking falls back on this order, so a change
-// to it can cost a ceremony with very tight streets its plan.
+// returns whether a better compromise was ruled out. The choice of streets falls back on this
+// order, so a change to it can cost a ceremony with very tight streets its plan.
 fn find_compromise(ceremony: Ceremony, column: Blocks, effort: Effort) -> (List<Size>, Bool) {
   var gauge = Gauge.new(ceremony, column, :compromise)
   var best = gauge.candidate(indexes_below(column.count()))

@@ -1,11 +1,6 @@
-// Gives each group a spot in a side street. The groups come in marching order, and each street is
-// filled from its junction back in that order, so nobody is ever blocked in.
-import ./ceremony { Group, Street, meters_before, with_calm_horses }
-import ./effort { Effort, full_effort }
-import ./streets/parties { Parties }
-import ./streets/room_by_packing
-import ./streets/room_by_turns
-import ./streets/safer_by_swaps
+// Gives each group a spot in the street that was chosen for it. The groups come in marching order,
+// and each street is filled from its junction back in that order, so nobody is ever blocked in.
+import ./ceremony { Group, Street, meters_before }
 
 // `depth` is how many meters the group's head is from the junction.
 pub data Spot { street: Size, depth: Int }
@@ -39,46 +34,6 @@ pub fn check_lengths(groups: [Group], streets: [Street]) {
   lengths = groups.map(group => Int(group.length))
   rooms = streets.map(street => Int(street.length))
   if lengths.sum() > rooms.sum() { fail NoRoom.streets_too_short(lengths.sum(), rooms.sum()) }
-}
-
-// `spare_turns` lists the groups' places in another order. If the search for room gives up, they
-// try taking their streets in that one.
-pub fn park(
-  groups: [Group],
-  streets: [Street],
-  parties: Parties,
-  spare_turns: [Size]? = none,
-  effort: Effort = full_effort,
-) -> List<Spot> {
-  claim if succeeds { is_lined_up(groups, streets, result) }
-
-  settle(groups, streets, parties, assign(groups, streets, parties, spare_turns, effort))
-}
-
-// Fills the streets as they would be if no horse were nervous, and the groups marched in the order
-// that `turns` lists their places.
-pub fn park_as_if_calm(
-  groups: [Group],
-  streets: [Street],
-  parties: Parties,
-  turns: [Size],
-) -> List<Spot> {
-  claim if succeeds { is_lined_up(groups, streets, result) }
-
-  assigned = room_by_turns.fill_out_of_order(with_calm_horses(groups), streets, parties, turns)
-    else fail NoRoom.gave_up
-  settle(groups, streets, parties, assigned)
-}
-
-fn settle(groups: [Group], streets: [Street], parties: Parties, first: [Size]) -> List<Spot> {
-  claim is_lined_up(groups, streets, result)
-
-  var assigned = copy first
-  if parties.are_free() {
-    safer_by_swaps.part_bands_from_horses(groups, streets, edit assigned)
-  }
-
-  line_up(groups, streets, assigned)
 }
 
 pub spec fn is_lined_up(groups: [Group], streets: [Street], spots: [Spot]) -> Bool {
@@ -175,32 +130,4 @@ pub fn line_up(groups: [Group], streets: [Street], assigned: [Size]) -> List<Spo
   }
 
   spots
-}
-
-// Returns each group's street.
-fn assign(
-  groups: [Group],
-  streets: [Street],
-  parties: Parties,
-  spare_turns: [Size]?,
-  effort: Effort,
-) -> List<Size> {
-  if room_by_turns.fill_in_turn(groups, streets, parties) is some(assigned) { return assigned }
-
-  lengths = parties.all.map(party => party.length)
-  rooms = streets.map(street => Int(street.length))
-  outcome = if parties.are_free() {
-    room_by_packing.pack(lengths, rooms, none, effort)
-  } else {
-    room_by_packing.pack(lengths, rooms, parties.all.map(party => party.may_use), effort)
-  }
-
-  match outcome {
-    :packed(homes) => parties.spread(homes)
-    :impossible => fail NoRoom.no_way_to_share
-    :undecided => {
-      turns = spare_turns else fail NoRoom.gave_up
-      room_by_turns.fill_out_of_order(groups, streets, parties, turns) else fail NoRoom.gave_up
-    }
-  }
 }

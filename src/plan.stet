@@ -1,19 +1,17 @@
 // Makes the whole plan for a ceremony.
-import ./ceremony { Ceremony, Group, Pace, meters_before, with_calm_horses }
+import ./ceremony { Ceremony, Group, Pace, meters_before }
 import ./cues { Cue }
 import ./effort { Effort, full_effort }
 import ./indexes { indexes_below }
 import ./limits
 import ./misfits
-import ./ordering { Choice }
+import ./ordering
 import ./pacing
 import ./pairs { Crowding }
-import ./parking { NoRoom, Spot }
+import ./parking { Spot }
 import ./precedence
 import ./spacing
-import ./streets/assembly { Assembly }
-import ./streets/parties { Parties }
-import ./streets/street_choice
+import ./streets/street_choice { Parked }
 import ./waiting
 
 // The lists from `order` on have one item for each place in the column, from head to tail.
@@ -37,32 +35,15 @@ pub fn make(ceremony: Ceremony, effort: Effort = full_effort) -> Plan {
   order = choice.order
   if not precedence.is_valid(ceremony, order) { panic("the chosen order keeps the precedence") }
 
-  groups = order.map(group => ceremony.groups[group])
+  groups = ceremony.groups_in(order)
   offsets = spacing.offsets(groups, ceremony.spacing.gap)
-  crowding = spacing.find_crowding(ceremony.spacing, groups, offsets)
 
+  // These come before the search for room, which could give up on a ceremony that has no plan.
   parking.check_lengths(groups, ceremony.streets)
   if limits.are_given(ceremony) { misfits.check(ceremony) }
-
-  // This comes before the search for room, which could give up on a ceremony that has no plan.
   pace = pacing.choose(ceremony.groups, spacing.length(groups, offsets), ceremony.slot)
 
-  assembly = Assembly.new(ceremony, order)
-  first_spots = find_room(ceremony, choice, groups, assembly.parties, effort)
-  wanted = ceremony.spacing.band_to_nervous_horses
-  safer = street_choice.repark(assembly, first_spots, :safer, effort)
-  var spots = safer.spots, has_safest_streets = safer.is_safest
-  if not assembly.parties.are_free() {
-    nearer = street_choice.repark(assembly, spots, :nearer, effort)
-    spots = nearer.spots
-    has_safest_streets = has_safest_streets or nearer.is_safest
-  }
-
-  if not limits.are_kept(ceremony, order, spots.map(spot => spot.street)) {
-    panic("the chosen streets keep the limits")
-  }
-
-  street_crowding = waiting.find_crowding(wanted, groups, ceremony.streets, spots)
+  Parked { spots, is_safest } = street_choice.choose(ceremony, choice, effort)
 
   // A group has at least the gap to fall back, between its street and the column.
   prove every behind in 0..groups.size {
@@ -74,18 +55,18 @@ pub fn make(ceremony: Ceremony, effort: Effort = full_effort) -> Plan {
     }
   }
 
-  timed = cues.schedule(groups, ceremony.streets, offsets, spots, pace)
+  wanted = ceremony.spacing.band_to_nervous_horses
   plan = Plan {
     pace,
-    crowding,
-    street_crowding,
+    crowding: spacing.find_crowding(ceremony.spacing, groups, offsets),
+    street_crowding: waiting.find_crowding(wanted, groups, ceremony.streets, spots),
     is_best_order: choice.is_best,
-    has_safest_streets,
+    has_safest_streets: is_safest,
+    cues: cues.schedule(groups, ceremony.streets, offsets, spots, pace),
     order,
     groups,
     offsets,
     spots,
-    cues: timed,
   }
 
   // Taken in one piece, the proof is too long for the search to find reliably.
@@ -93,27 +74,6 @@ pub fn make(ceremony: Ceremony, effort: Effort = full_effort) -> Plan {
   prove is_timed(ceremony, plan)
   prove is_warned(ceremony, plan)
   plan
-}
-
-// Tight streets may only be easy to fill in the order from before horses were put first, or just as
-// they would be with every horse calm. The search for room needn't be run again for calm horses,
-// since it goes by lengths and limits alone, in whatever order they come.
-fn find_room(
-  ceremony: Ceremony,
-  choice: Choice,
-  groups: [Group],
-  parties: Parties,
-  effort: Effort,
-) -> List<Spot> {
-  claim if succeeds { parking.is_lined_up(groups, ceremony.streets, result) }
-
-  spare_turns = choice.places_of(choice.compromise)
-  parking.park(groups, ceremony.streets, parties, spare_turns, effort) catch :gave_up {
-    if not groups.any(group => group.is_nervous) { fail NoRoom.gave_up }
-    calm =
-      ordering.choose(Ceremony { ..ceremony, groups: with_calm_horses(ceremony.groups) }, effort)
-    parking.park_as_if_calm(groups, ceremony.streets, parties, choice.places_of(calm.order))
-  }
 }
 
 // All that's proved of a plan. Nothing may be printed from a plan that isn't sound.

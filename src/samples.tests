@@ -1,9 +1,11 @@
 // Small ceremonies for the other tests, and a slow model of precedence.
 import ./ceremony { Ceremony, Group, Kind, Rule, Seniors, Street }
+import ./effort { full_effort }
 import ./indexes { indexes_below }
+import ./ordering { Choice }
 import ./parking { Spot }
 import ./streets/assembly { Assembly }
-import ./streets/parties { Parties }
+import ./streets/street_choice
 
 pub fn walkers(name: Str, length: Int = 10, rank: Int? = none) -> Group {
   Group { name, kind: :walkers, length, pace: 60, rank }
@@ -36,8 +38,15 @@ pub fn assembly_of(ceremony: Ceremony) -> Assembly {
   Assembly.new(ceremony, indexes_below(ceremony.groups.size))
 }
 
+// Returns the first choice of streets, for groups that march as they're listed.
+pub fn first_spots(ceremony: Ceremony) -> List<Spot> {
+  listed = indexes_below(ceremony.groups.size)
+  choice = Choice { order: listed, is_best: false, compromise: listed }
+  street_choice.park(ceremony, choice, assembly_of(ceremony), full_effort)
+}
+
 pub fn park_untied(groups: [Group], streets: [Street]) -> List<Spot> {
-  parking.park(groups, streets, Parties.new(groups, streets))
+  first_spots(Ceremony { ..ceremony_of(groups), streets: copy streets })
 }
 
 // Generated ceremonies use few values, so that ties and clashes are common.

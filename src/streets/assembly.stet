@@ -10,9 +10,11 @@ pub data Assembly {
   parties: Parties,
 }
 
-// `order` lists indexes into the ceremony's groups, from the head of the column to its tail.
 pub fn Assembly.new(ceremony: Ceremony, order: [Size]) -> Assembly {
-  groups = order.map(group => ceremony.groups[group])
+  claim result.groups == ceremony.groups_in(order)
+  claim result.streets == ceremony.streets
+
+  groups = ceremony.groups_in(order)
   Assembly {
     wanted: ceremony.spacing.band_to_nervous_horses,
     parties: Parties.new(groups, ceremony.streets, limits.ties_by_place(ceremony, order)),

@@ -1,8 +1,7 @@
 import ../effort { full_effort }
 import ../indexes { indexes_below }
 import ../parades { with_fair_limits }
-import ../parking
-import ../samples { assembly_of, model_keeps_limits }
+import ../samples { assembly_of, first_spots, model_keeps_limits }
 import ../streets { crowded, model_total }
 import ./layout { Proposal }
 import ./safer_by_annealing
@@ -12,10 +11,7 @@ test "parties move nearer the start line until none can for free" (seed: u32) {
   (groups, streets) = (ceremony.groups, ceremony.streets)
   assembly = assembly_of(ceremony)
   order = indexes_below(groups.size)
-  var best = Proposal {
-    assigned: parking.park(groups, streets, assembly.parties).map(spot => spot.street),
-    total: 0,
-  }
+  var best = Proposal { assigned: first_spots(ceremony).map(spot => spot.street), total: 0 }
 
   best.total = model_total(ceremony, groups, best.assigned) else panic("no street is overfull")
   safer_by_annealing.improve(assembly, edit best, 500)

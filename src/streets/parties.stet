@@ -16,7 +16,7 @@ pub type Parties {
 }
 
 // `ties` are pairs of indexes into `groups`.
-pub fn Parties.new(groups: [Group], streets: [Street], ties: [(Size, Size)] = []) -> Parties {
+pub fn Parties.new(groups: [Group], streets: [Street], ties: [(Size, Size)]) -> Parties {
   // A group's leader is the first group in its chain.
   var leaders = indexes_below(groups.size)
   for (a, b) in ties {

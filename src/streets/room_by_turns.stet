@@ -1,27 +1,17 @@
 // Finds room the quick way, and in streets that suit the marshal: near the start line, and with
 // bands apart from nervous horses.
-import ../ceremony { Group, Street, nearest_first }
-import ../indexes { indexes_below }
+import ../ceremony { nearest_first }
+import ./assembly { Assembly }
 import ./occupancy { Occupancy }
-import ./parties { Parties }
 
-// Each party in turn takes the street nearest the start line that allows it and has room. It passes
-// over one where a band and nervous horses would wait together, if it can. Returns each group's
-// street, or none if one doesn't fit.
-pub fn fill_in_turn(groups: [Group], streets: [Street], parties: Parties) -> List<Size>? {
-  fill_out_of_order(groups, streets, parties, indexes_below(groups.size))
-}
+// `turns` lists the groups' places. At the first turn that one of its groups gets, each party takes
+// the street nearest the start line that allows it and has room. It passes over one where a band
+// and nervous horses would wait together, if it can. Returns each group's street, or none if one
+// doesn't fit.
+pub fn fill(assembly: Assembly, turns: [Size]) -> List<Size>? {
+  require turns.size == assembly.groups.size
 
-// Does the same, but the groups take their turns in the order that their places are listed. A party
-// goes at the first turn that one of its groups gets.
-pub fn fill_out_of_order(
-  groups: [Group],
-  streets: [Street],
-  parties: Parties,
-  turns: [Size],
-) -> List<Size>? {
-  require turns.size == groups.size
-
+  Assembly { groups, streets, parties, .. } = assembly
   choices = nearest_first(streets)
   var occupancies = streets.map(street => Occupancy { room: street.length })
   var homes = List.filled(parties.all.size, Size(0))

@@ -1,16 +1,15 @@
 import ../ceremony { Ceremony, Street }
 import ../indexes { indexes_below }
 import ../parades { parade, with_fair_limits }
-import ../parking
 import ../samples {
-  assembly_of, band, ceremony_of, model_keeps_limits, nervous_horses, street, walkers,
+  assembly_of, band, ceremony_of, first_spots, model_keeps_limits, nervous_horses, street, walkers,
 }
 import ../streets { crowded, model_total }
 
 // Returns the totals before and after.
 fn anneal(ceremony: Ceremony, steps_per_group: Int) -> (Int, Int) {
   (groups, assembly) = (ceremony.groups, assembly_of(ceremony))
-  assigned = parking.park(groups, ceremony.streets, assembly.parties).map(spot => spot.street)
+  assigned = first_spots(ceremony).map(spot => spot.street)
   before = model_total(ceremony, groups, assigned) else panic("no street is overfull")
   var best = Proposal { assigned, total: before }
   improve(assembly, edit best, steps_per_group)

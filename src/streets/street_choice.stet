@@ -1,18 +1,103 @@
-// Chooses other streets when the first choice puts a band too near nervous horses, or when limits
-// have left groups further from the start line than they need be.
+// Chooses where each group waits. This says which search runs when, and each of the searches is
+// named for what it finds: room for every group, safer streets for the horses, streets nearer the
+// start line, or the very best.
+import ../ceremony { Ceremony, with_calm_horses }
 import ../effort { Effort }
-import ../parking { Spot }
+import ../indexes { indexes_below }
+import ../limits
+import ../ordering { Choice }
+import ../parking { NoRoom, Spot }
 import ../waiting
 import ./assembly { Assembly }
 import ./best_by_group
 import ./best_by_street
 import ./layout { Proposal }
 import ./nearer_by_moves
+import ./room_by_packing
+import ./room_by_turns
 import ./safer_by_annealing
+import ./safer_by_swaps
 
 pub data Parked {
-  spots: List<Spot>,
-  is_safest: Bool,  // false if there were too many choices to rule out safer streets
+  spots: List<Spot>,  // in marching order
+  is_safest: Bool,    // false if there were too many choices to rule out safer streets
+}
+
+pub fn choose(ceremony: Ceremony, choice: Choice, effort: Effort) -> Parked {
+  claim if succeeds {
+    parking.is_lined_up(ceremony.groups_in(choice.order), ceremony.streets, result.spots)
+      and limits.keeps_limits(ceremony, choice.order, result.spots.map(spot => spot.street))
+  }
+
+  assembly = Assembly.new(ceremony, choice.order)
+  var parked = repark(assembly, park(ceremony, choice, assembly, effort), :safer, effort)
+
+  // Limits can leave groups further from the start line than they need be.
+  if not assembly.parties.are_free() {
+    nearer = repark(assembly, parked.spots, :nearer, effort)
+    parked = Parked { spots: nearer.spots, is_safest: parked.is_safest or nearer.is_safest }
+  }
+
+  if not limits.are_kept(ceremony, choice.order, parked.spots.map(spot => spot.street)) {
+    panic("the chosen streets keep the limits")
+  }
+
+  parked
+}
+
+// Makes the first choice of streets, by the quickest search that finds room.
+pub fn park(ceremony: Ceremony, choice: Choice, assembly: Assembly, effort: Effort) -> List<Spot> {
+  claim if succeeds {
+    parking.is_lined_up(assembly.groups, assembly.streets, result)
+  }
+
+  Assembly { groups, streets, parties, .. } = assembly
+  var assigned = room_by_turns.fill(assembly, indexes_below(groups.size))
+    else pack(assembly, effort)
+    else fill_in_another_order(ceremony, choice, assembly, effort)
+    else fail NoRoom.gave_up
+  if parties.are_free() {
+    safer_by_swaps.part_bands_from_horses(groups, streets, edit assigned)
+  }
+
+  parking.line_up(groups, streets, assigned)
+}
+
+// Returns each group's street, or none if the search gives up.
+fn pack(assembly: Assembly, effort: Effort) -> List<Size>? {
+  parties = assembly.parties
+  lengths = parties.all.map(party => party.length)
+  rooms = assembly.streets.map(street => Int(street.length))
+  packing = if parties.are_free() {
+    room_by_packing.pack(lengths, rooms, none, effort)
+  } else {
+    room_by_packing.pack(lengths, rooms, parties.all.map(party => party.may_use), effort)
+  }
+
+  match packing {
+    :packed(homes) => parties.spread(homes)
+    :impossible => fail NoRoom.no_way_to_share
+    :undecided => none
+  }
+}
+
+// Streets that are too tight to search may still fill exactly in an order that the groups would
+// have marched in, had less been done for the horses. So this tries the compromise between horses
+// and bands, and then does just what would be done with every horse calm. Nervous horses therefore
+// never cost a ceremony its plan. Packing needn't be tried again for calm ones, since it goes by
+// lengths and limits alone, in whatever order they come.
+fn fill_in_another_order(
+  ceremony: Ceremony,
+  choice: Choice,
+  assembly: Assembly,
+  effort: Effort,
+) -> List<Size>? {
+  assigned = room_by_turns.fill(assembly, choice.places_of(choice.compromise))
+  if assigned is not none or not ceremony.groups.any(group => group.is_nervous) { return assigned }
+
+  calm_ceremony = Ceremony { ..ceremony, groups: with_calm_horses(ceremony.groups) }
+  calm_assembly = Assembly { ..assembly, groups: with_calm_horses(assembly.groups) }
+  room_by_turns.fill(calm_assembly, choice.places_of(ordering.choose(calm_ceremony, effort).order))
 }
 
 pub type Aim = safer | nearer
