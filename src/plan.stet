@@ -1,5 +1,5 @@
 // Makes the whole plan for a ceremony.
-import ./ceremony { Ceremony, Group, Pace, meters_before }
+import ./ceremony { Ceremony, Distance, Group, Pace, meters_before }
 import ./cues { Cue }
 import ./effort { Effort, full_effort }
 import ./indexes { indexes_below }
@@ -44,16 +44,7 @@ pub fn make(ceremony: Ceremony, effort: Effort = full_effort) -> Plan {
   pace = pacing.choose(ceremony.groups, spacing.length(groups, offsets), ceremony.slot)
 
   Parked { spots, is_safest } = street_choice.choose(ceremony, choice, effort)
-
-  // A group has at least the gap to fall back, between its street and the column.
-  prove every behind in 0..groups.size {
-    every ahead in 0..behind {
-      if spots[ahead].street == spots[behind].street {
-        spots[behind].depth - spots[ahead].depth + ceremony.spacing.gap
-          <= offsets[behind] - offsets[ahead]
-      }
-    }
-  }
+  proof leaves_room_to_fall_back(groups, ceremony.spacing.gap, offsets, spots)
 
   wanted = ceremony.spacing.band_to_nervous_horses
   plan = Plan {
@@ -74,6 +65,19 @@ pub fn make(ceremony: Ceremony, effort: Effort = full_effort) -> Plan {
   prove is_timed(ceremony, plan)
   prove is_warned(ceremony, plan)
   plan
+}
+
+// A group has at least the gap to fall back, between its street and the column.
+proof fn leaves_room_to_fall_back(groups: [Group], gap: Distance, offsets: [Int], spots: [Spot]) {
+  require spots.size == groups.size and parking.is_closed_up(groups, spots)
+  require spacing.are_offsets(groups, gap, offsets)
+  claim every behind in 0..groups.size {
+    every ahead in 0..behind {
+      if spots[ahead].street == spots[behind].street {
+        spots[behind].depth - spots[ahead].depth + gap <= offsets[behind] - offsets[ahead]
+      }
+    }
+  }
 }
 
 // All that's proved of a plan. Nothing may be printed from a plan that isn't sound.
