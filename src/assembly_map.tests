@@ -1,4 +1,4 @@
-import ./samples { band, ceremony_of, nervous_horses, street, walkers }
+import ./testing/samples { band, ceremony_of, nervous_horses, street, walkers }
 
 test "streets are drawn to scale, in the order that they lie along the route" {
   groups = [

@@ -1,6 +1,7 @@
 import ./ceremony { Rule }
-import ./parades { parade }
-import ./samples { Drawn, all_orders, ceremony_of, model_allows, walkers }
+import ./testing/models { all_orders, model_allows }
+import ./testing/parades { parade }
+import ./testing/samples { Drawn, ceremony_of, walkers }
 
 // A has rank 1, B has rank 2, C has rank 3, and D has none.
 fn ranked(rules: [Rule]) -> Ceremony {

@@ -1,5 +1,5 @@
 import ./ceremony { Group, Spacing }
-import ./samples { ceremony_of, street, walkers }
+import ./testing/samples { ceremony_of, street, walkers }
 
 // The column makes 1 m a second. A waits in Near, and the others in Far.
 fn sample() -> Ceremony {

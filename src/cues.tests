@@ -1,6 +1,6 @@
 import ./pacing
-import ./samples { park_untied, street, walkers }
 import ./spacing
+import ./testing/samples { park_untied, street, walkers }
 
 fn paced(length: Int, pace: Int) -> Group { Group { ..walkers("G", length), pace } }
 

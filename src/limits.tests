@@ -1,5 +1,5 @@
 import ./ceremony { Ceremony }
-import ./samples { ceremony_of, street, walkers }
+import ./testing/samples { ceremony_of, street, walkers }
 
 test "equal widths fit, and so does any group if either width is missing" {
   (wide, narrow) = (Group { ..walkers("A"), width: 4 }, Street { ..street("X", 10), width: 3 })

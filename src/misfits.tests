@@ -1,5 +1,6 @@
-import ./parades { parades, with_any_limits }
-import ./samples { ceremony_of, model_objections, street, walkers }
+import ./testing/models { model_objections }
+import ./testing/parades { parades, with_any_limits }
+import ./testing/samples { ceremony_of, street, walkers }
 
 // Returns the groups that are tied to this one, however indirectly, and the group itself.
 fn model_chain(ceremony: Ceremony, group: Size) -> List<Size> {

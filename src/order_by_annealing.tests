@@ -1,6 +1,7 @@
 import ./indexes { indexes_below }
-import ./samples { Drawn, model_allows }
 import ./strain { Goal }
+import ./testing/models { model_allows }
+import ./testing/samples { Drawn }
 
 test "annealing keeps the precedence, and keeps count of the strain" (drawn: Drawn) {
   ceremony = drawn.ceremony()

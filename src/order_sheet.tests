@@ -1,4 +1,4 @@
-import ./samples { band, ceremony_of, nervous_horses }
+import ./testing/samples { band, ceremony_of, nervous_horses }
 
 test "the order of march lists each group and its place" {
   ceremony = ceremony_of([nervous_horses("Greys", 1200, rank: 1), band("Pipes", 35)], [:last(1)])

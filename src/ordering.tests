@@ -1,7 +1,8 @@
 import random
 import ./ceremony { Group, Spacing }
-import ./parades { parade }
-import ./samples { Drawn, all_orders, band, ceremony_of, model_allows, nervous_horses, walkers }
+import ./testing/models { all_orders, model_allows }
+import ./testing/parades { parade }
+import ./testing/samples { Drawn, band, ceremony_of, nervous_horses, walkers }
 
 fn names(ceremony: Ceremony) -> Text {
   choose(ceremony).order.map(group => ceremony.groups[group].name).join(" ")
@@ -71,7 +72,7 @@ test "the best order is found whatever the gap and the distances that are asked 
 }
 
 // Bands, nervous horses and too few walkers to keep them all apart.
-fn crowded(seed: u32, count: Int) -> Ceremony {
+fn short_of_walkers(seed: u32, count: Int) -> Ceremony {
   var rng = random.new(seed)
   ceremony_of(List.filled_by(count, at => {
     (length, rank) = (rng.between(10, 90), if rng.chance(0.5) { rng.between(1, 4) } else { none })
@@ -84,7 +85,7 @@ fn crowded(seed: u32, count: Int) -> Ceremony {
 }
 
 test "how far apart the bands should be makes no difference to the horses" (seed: u32) {
-  ceremony = crowded(seed, 7)
+  ceremony = short_of_walkers(seed, 7)
   indifferent = Ceremony { ..ceremony, spacing: Spacing { between_bands: 0 } }
   expect model_strain(ceremony, choose(ceremony).order).0
     == model_strain(ceremony, choose(indifferent).order).0

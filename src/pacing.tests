@@ -1,4 +1,4 @@
-import ./samples { walkers }
+import ./testing/samples { walkers }
 
 fn paced(name: Str, pace: Int) -> Group { Group { ..walkers(name), pace } }
 

@@ -1,4 +1,4 @@
-import ./samples { Drawn, Small, street }
+import ./testing/samples { Drawn, Small, street }
 
 type DrawnStreets = List<(Small, Small)> where 1 <= it.size <= 3
 

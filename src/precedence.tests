@@ -1,4 +1,5 @@
-import ./samples { Drawn, all_orders, ceremony_of, model_allows, walkers }
+import ./testing/models { all_orders, model_allows }
+import ./testing/samples { Drawn, ceremony_of, walkers }
 
 test "the check agrees with the model on every order" (drawn: Drawn) {
   ceremony = drawn.ceremony()

@@ -1,7 +1,7 @@
 // Every group does just what its printed card says, and the tests watch who comes too near whom.
 import ./ceremony { Ceremony, Group, Spacing }
-import ./printout { Printout, printouts }
-import ./samples { ceremony_of, street, walkers }
+import ./testing/printout { Printout, printouts }
+import ./testing/samples { ceremony_of, street, walkers }
 
 // On its way up the street, a group can time itself to turn on the second, or keep to its card's
 // pace and turn when it gets there. Each is under this many seconds early for its place.

@@ -1,5 +1,5 @@
 import ./ceremony { Group, Spacing }
-import ./samples { band, ceremony_of, nervous_horses, street, walkers }
+import ./testing/samples { band, ceremony_of, nervous_horses, street, walkers }
 
 test "a pair that's too close is warned of" {
   ceremony = ceremony_of([nervous_horses("Greys", rank: 1), band("Pipes", rank: 2)])

@@ -3,10 +3,10 @@ import ./ceremony { Ceremony }
 import ./ceremony_file
 import ./indexes { indexes_below }
 import ./pacing { TooSoon }
-import ./parades
 import ./plan
-import ./printout { Card, Printout, fields, number, printouts }
-import ./samples { model_allows, model_keeps_limits }
+import ./testing/models { model_allows, model_keeps_limits }
+import ./testing/parades
+import ./testing/printout { Card, Printout, fields, number, printouts }
 
 test "a file is read as it was written" (seed: u32) {
   for ceremony in parades.parades_of_every_sort(seed) {

@@ -1,5 +1,5 @@
 import ./pairs { Crowding }
-import ./samples { band, nervous_horses, walkers }
+import ./testing/samples { band, nervous_horses, walkers }
 
 fn crowding(groups: [Group]) -> List<Crowding> {
   spacing = Spacing { gap: 10, between_bands: 50, band_to_nervous_horses: 30 }

@@ -1,4 +1,4 @@
-import ./samples { ceremony_of }
+import ./testing/samples { ceremony_of }
 
 test "a time on another day says so" {
   at_ten = ceremony_of([])

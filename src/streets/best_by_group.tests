@@ -1,5 +1,5 @@
 import ../effort { full_effort }
-import ../samples { band, nervous_horses, street, walkers }
+import ../testing/samples { band, nervous_horses, street, walkers }
 
 test "ten groups in four streets are searched in full, even if nothing can be ruled out early" {
   // Only the last group adds any cost, and it always does.

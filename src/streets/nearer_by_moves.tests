@@ -1,8 +1,8 @@
 import ../effort { full_effort }
 import ../indexes { indexes_below }
-import ../parades { with_fair_limits }
-import ../samples { assembly_of, first_spots, model_keeps_limits }
-import ../streets { crowded, model_total }
+import ../testing/models { model_keeps_limits, model_total }
+import ../testing/parades { crowded, with_fair_limits }
+import ../testing/samples { assembly_of, first_spots }
 import ./layout { Proposal }
 import ./safer_by_annealing
 

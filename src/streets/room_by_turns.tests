@@ -1,5 +1,5 @@
 import ../ceremony { Ceremony }
-import ../samples { assembly_of, ceremony_of, street, walkers }
+import ../testing/samples { assembly_of, ceremony_of, street, walkers }
 
 test "groups that don't fit in marching order may fit in another" {
   groups = [walkers("A", 20), walkers("B", 30), walkers("C", 10)]

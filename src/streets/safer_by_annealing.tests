@@ -1,10 +1,10 @@
 import ../ceremony { Ceremony, Street }
 import ../indexes { indexes_below }
-import ../parades { parade, with_fair_limits }
-import ../samples {
-  assembly_of, band, ceremony_of, first_spots, model_keeps_limits, nervous_horses, street, walkers,
+import ../testing/models { model_keeps_limits, model_total }
+import ../testing/parades { crowded, parade, with_fair_limits }
+import ../testing/samples {
+  assembly_of, band, ceremony_of, first_spots, nervous_horses, street, walkers,
 }
-import ../streets { crowded, model_total }
 
 // Returns the totals before and after.
 fn anneal(ceremony: Ceremony, steps_per_group: Int) -> (Int, Int) {

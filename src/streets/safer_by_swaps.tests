@@ -1,5 +1,5 @@
-import ../parades { parade }
-import ../samples { band, nervous_horses, park_untied, street }
+import ../testing/parades { parade }
+import ../testing/samples { band, nervous_horses, park_untied, street }
 
 // Counts the pairs of a band and nervous horses that share a street.
 fn model_clashes(groups: [Group], assigned: [Size]) -> Int {

@@ -1,18 +1,19 @@
 // Checks the streets for variations on the jubilee, which has too many choices for a slow model.
 import random { Rng }
-import ./ceremony { Ceremony, Street }
-import ./ceremony_file
-import ./effort { Effort, full_effort }
-import ./plan as plans
-import ./report
-import ./samples { assembly_of, street }
-import ./streets { model_total, too_many_streets }
-import ./streets/assembly { Assembly }
-import ./streets/best_by_street
-import ./streets/layout { Proposal }
-import ./streets/street_choice
+import ../ceremony { Ceremony, Street }
+import ../ceremony_file
+import ../effort { Effort, full_effort }
+import ../plan as plans
+import ../report
+import ../testing/models { model_total }
+import ../testing/printout { too_many_streets }
+import ../testing/samples { assembly_of, street }
+import ./assembly { Assembly }
+import ./best_by_street
+import ./layout { Proposal }
+import ./street_choice
 
-const example: [u8] = embed "../examples/jubilee.json"
+const example: [u8] = embed "../../examples/jubilee.json"
 
 fn jubilee() -> Ceremony {
   ceremony_file.parse(example) catch e { panic("{e.message}") }
@@ -38,7 +39,7 @@ fn variation(seed: u32) -> Ceremony {
 }
 
 // Given all the steps that it wants, the search that goes group by group can't miss any streets.
-// streets.tests compares that search with a model.
+// street_choice.tests compares that search with a model.
 test "a variation on the jubilee that needs no warning has the nearest streets that need none" {
   set_time_limit(120s)
   var checked = 0

@@ -1,13 +1,13 @@
 // Checks that marking horses as nervous never costs a ceremony its plan. That's only in doubt when
 // the search for room gives up, so it's given next to no steps.
 import random
-import ./ceremony { Ceremony, Group }
-import ./effort { Effort }
-import ./indexes { indexes_below }
-import ./ordering
-import ./parades { parade, with_limits_around }
-import ./plan
-import ./samples { street }
+import ../ceremony { Ceremony, Group }
+import ../effort { Effort }
+import ../indexes { indexes_below }
+import ../ordering
+import ../plan
+import ../testing/parades { parade, with_limits_around }
+import ../testing/samples { street }
 
 fn hasty(steps: Int) -> Effort {
   Effort { packing_steps: steps, trades: steps, by_group_steps: steps, safer_steps_per_group: 0 }

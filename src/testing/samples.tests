@@ -1,11 +1,11 @@
-// Small ceremonies for the other tests, and a slow model of precedence.
-import ./ceremony { Ceremony, Group, Kind, Rule, Seniors, Street }
-import ./effort { full_effort }
-import ./indexes { indexes_below }
-import ./ordering { Choice }
-import ./parking { Spot }
-import ./streets/assembly { Assembly }
-import ./streets/street_choice
+// Small ceremonies for the other tests, built by hand or generated.
+import ../ceremony { Ceremony, Group, Kind, Rule, Seniors, Street }
+import ../effort { full_effort }
+import ../indexes { indexes_below }
+import ../ordering { Choice }
+import ../parking { Spot }
+import ../streets/assembly { Assembly }
+import ../streets/street_choice
 
 pub fn walkers(name: Str, length: Int = 10, rank: Int? = none) -> Group {
   Group { name, kind: :walkers, length, pace: 60, rank }
@@ -90,61 +90,4 @@ pub fn Drawn.ceremony(self) -> Ceremony {
   }
 
   Ceremony { ..ceremony_of(groups, rules), seniors: @seniors }
-}
-
-pub fn all_orders(count: Size) -> List<List<Size>> {
-  if count == 0 { return [[]] }
-  var orders = List<List<Size>>()
-  for shorter in all_orders(count - 1) {
-    for at in 0..count {
-      var order = copy shorter
-      order.insert(at, count - 1)
-      orders.push(order)
-    }
-  }
-
-  orders
-}
-
-pub fn model_allows(ceremony: Ceremony, order: [Size]) -> Bool {
-  var ranks = order.filter_map(group => ceremony.groups[group].rank)
-  if ceremony.seniors == :last { ranks.reverse() }
-  ranks.is_sorted() and ceremony.rules.all(rule => match rule {
-    :first(a) => order[0] == a
-    :last(a) => order[order.size - 1] == a
-    :before(a, b) => order[position(order, a)..].has(b)
-    :directly_before(a, b) => order.get(position(order, a) + 1) == b
-    :wait_together(_, _) => true
-  })
-}
-
-fn position(order: [Size], group: Size) -> Size {
-  order.find(group) else panic("an order has every group")
-}
-
-// Returns what a street has against a group, in the order that the ticket lists the reasons.
-pub fn model_objections(group: Group, street: Street) -> List<Text> {
-  var reasons = List<Text>()
-  if group.waits_in?.has(street.name) == false { reasons.push("isn't on its list") }
-  if street.admits?.has(group.kind) == false { reasons.push("doesn't admit its kind") }
-  if (group.width else 1) > (street.width else 1_000_000) { reasons.push("is too narrow") }
-  if group.length > street.length { reasons.push("is too short") }
-  reasons
-}
-
-// `assigned` has the streets of the first groups in `order`, or of them all.
-pub fn model_keeps_limits(ceremony: Ceremony, order: [Size], assigned: [Size]) -> Bool {
-  for place, home in assigned {
-    if not model_objections(ceremony.groups[order[place]], ceremony.streets[home]).is_empty() {
-      return false
-    }
-  }
-
-  for rule in ceremony.rules {
-    :wait_together(a, b) = rule else continue
-    homes = [a, b].filter_map(group => assigned.get(position(order, group)))
-    if homes.size == 2 and homes[0] != homes[1] { return false }
-  }
-
-  true
 }

@@ -1,5 +1,8 @@
-import ./parades { parade, parades }
-import ./samples { band, nervous_horses, park_untied, street, walkers }
+// Checks the first choice of streets, before any search for safer or nearer ones.
+import ../ceremony { Group, Street }
+import ../parking { check_lengths }
+import ../testing/parades { parade, parades }
+import ../testing/samples { band, nervous_horses, park_untied, street, walkers }
 
 fn spots(groups: [Group], streets: [Street]) -> List<(Size, Int)> {
   park_untied(groups, streets).map(spot => (spot.street, spot.depth))

@@ -1,9 +1,9 @@
 // Random ceremonies that are known to have a plan. Each is built around a hidden order and a hidden
 // way to park, so a refusal is always a bug, and no test is skipped for want of a plan.
 import random { Rng }
-import ./ceremony { Ceremony, Group, Kind, Rule, Seniors, Spacing, Street }
-import ./indexes { indexes_below }
-import ./samples { park_untied }
+import ../ceremony { Ceremony, Group, Kind, Rule, Seniors, Spacing, Street }
+import ../indexes { indexes_below }
+import ./samples { band, ceremony_of, nervous_horses, park_untied, street, walkers }
 
 // The first two are life-size. The others make a second's march very long or very short.
 table Scale | meters: Int | slowest: Int | fastest: Int {
@@ -55,6 +55,23 @@ pub fn parades_of_every_sort(seed: u32) -> List<Ceremony> {
   free = parades(seed)
   untimed = free + List.filled_by(4, at => with_fair_limits(seed +% u32(at), free[at]))
   untimed + List.filled_by(6, at => with_fair_end(seed +% u32(at), untimed[6 + at]))
+}
+
+// Many bands and nervous horses in a fixed order, with streets that have up to `spare` meters over.
+pub fn crowded(seed: u32, groups: Int, streets: Int, spare: Int) -> Ceremony {
+  var rng = random.new(seed)
+  column = List.filled_by(groups, at => match rng.below(3) {
+    0 => band("G{at}", rng.between(10, 60), at + 1)
+    1 => nervous_horses("G{at}", rng.between(10, 60), at + 1)
+    else => walkers("G{at}", rng.between(10, 90), at + 1)
+  })
+
+  var rooms = List.filled_by(streets, _ => rng.between(1, spare))
+  for group in column { rooms[rng.below(streets)] += group.length }
+  Ceremony {
+    ..ceremony_of(column),
+    streets: List.filled_by(streets, at => street("S{at}", rooms[at], 20 * rng.below(4 * streets))),
+  }
 }
 
 pub fn column_length(ceremony: Ceremony) -> Int {

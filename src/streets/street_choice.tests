@@ -1,49 +1,13 @@
 // Checks that the streets keep bands as far from nervous horses as any choice of streets would.
 import random
-import ./ceremony { Ceremony, Group, Kind, Street }
-import ./effort { Effort }
-import ./indexes { indexes_below }
-import ./misfits { Misfit }
-import ./ordering
-import ./parades { parade, with_any_limits, with_fair_limits }
-import ./parking { NoRoom }
-import ./plan as plans { Plan }
-import ./report
-import ./samples {
-  band, ceremony_of, model_keeps_limits, nervous_horses, park_untied, street, walkers,
-}
-
-pub const too_many_streets =
-  "! These are the safest streets that were found. There were too many to try them all."
-
-// The total that README.md describes, for groups in marching order and each one's street. It's none
-// if a street is overfull.
-pub fn model_total(ceremony: Ceremony, groups: [Group], assigned: [Size]) -> Int? {
-  var total = 0
-  for place, behind in groups {
-    home = ceremony.streets[assigned[place]]
-    var depth = 0
-    for other in 0..place {
-      if assigned[other] == assigned[place] { depth += groups[other].length }
-    }
-
-    if depth + behind.length > home.length { return none }
-
-    var between = depth
-    for other, ahead in groups[..place] {
-      is_together = assigned[other] == assigned[place]
-      if is_together { between -= ahead.length }
-      if not (ahead.kind == :band or behind.kind == :band) { continue }
-      if not (ahead.is_nervous or behind.is_nervous) { continue }
-
-      along_route = max(home.junction - ceremony.streets[assigned[other]].junction, 0)
-      distance = if is_together { between } else { depth + along_route }
-      total += max(ceremony.spacing.band_to_nervous_horses - distance, 0).pow(2)
-    }
-  }
-
-  total
-}
+import ../ceremony { Group, Kind, Street }
+import ../misfits { Misfit }
+import ../plan as plans { Plan }
+import ../report
+import ../testing/models { model_keeps_limits, model_total }
+import ../testing/parades { crowded, parade, with_any_limits, with_fair_limits }
+import ../testing/printout { too_many_streets }
+import ../testing/samples { band, ceremony_of, nervous_horses, park_untied, street, walkers }
 
 // Tries every street for every group. It's none if there's no plan.
 fn model_least(
@@ -81,23 +45,6 @@ fn expect_least(ceremony: Ceremony) { expect_safest(ceremony, plans.make(ceremon
 fn expect_safest(ceremony: Ceremony, plan: Plan) {
   expect least_for(ceremony, plan) == total_of(ceremony, plan)
   expect not report.render(ceremony, plan).contains(too_many_streets)
-}
-
-// Many bands and nervous horses in a fixed order, with streets that have up to `spare` meters over.
-pub fn crowded(seed: u32, groups: Int, streets: Int, spare: Int) -> Ceremony {
-  var rng = random.new(seed)
-  column = List.filled_by(groups, at => match rng.below(3) {
-    0 => band("G{at}", rng.between(10, 60), at + 1)
-    1 => nervous_horses("G{at}", rng.between(10, 60), at + 1)
-    else => walkers("G{at}", rng.between(10, 90), at + 1)
-  })
-
-  var rooms = List.filled_by(streets, _ => rng.between(1, spare))
-  for group in column { rooms[rng.below(streets)] += group.length }
-  Ceremony {
-    ..ceremony_of(column),
-    streets: List.filled_by(streets, at => street("S{at}", rooms[at], 20 * rng.below(4 * streets))),
-  }
 }
 
 test "no streets are safer for the horses, whatever the lengths and distances" (seed: u32) {

@@ -1,11 +1,14 @@
 // Reads the printed sheets back, as the people on the day do. It never sees the plan, so a test
 // that uses it judges what's on paper against the marshal's file. A line that it can't read is a
 // panic.
-import ./ceremony { Ceremony, Group, Street }
-import ./ceremony_file
+import ../ceremony { Ceremony, Group, Street }
+import ../ceremony_file
+import ../plan
+import ../report
 import ./parades
-import ./plan
-import ./report
+
+pub const too_many_streets =
+  "! These are the safest streets that were found. There were too many to try them all."
 
 pub data Printout { ceremony: Ceremony, text: Text }
 
