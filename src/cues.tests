@@ -2,8 +2,6 @@ import ./pacing
 import ./spacing
 import ./testing/samples { park_untied, street, walkers }
 
-fn paced(length: Int, pace: Int) -> Group { Group { ..walkers("G", length), pace } }
-
 // The groups wait nose to tail in one street, and march 10 m apart.
 fn cues_of(groups: [Group], junction: Int) -> List<(Int, Int)> {
   streets = [street("Mews", 1000, junction)]
@@ -20,17 +18,20 @@ fn cues_of(groups: [Group], junction: Int) -> List<(Int, Int)> {
 
 test "a group walks to its junction at its own pace" {
   // The column makes 1 m a second, so the second place passes the junction 50 s after the first.
-  expect cues_of([paced(40, 60), paced(20, 120)], 30) == [(-30, -30), (0, 20)]
+  expect cues_of([walkers("G", 40, pace: 60), walkers("G", 20, pace: 120)], 30)
+    == [(-30, -30), (0, 20)]
 }
 
 test "a quick group leaves early to let out a slow one behind it" {
   // By itself the second group would leave at 160 s, but the third has to start at 20 s.
-  expect cues_of([paced(200, 60), paced(10, 240), paced(10, 60)], 0)
-    == [(0, 0), (20, 210), (20, 230)]
+  expect cues_of(
+    [walkers("G", 200, pace: 60), walkers("G", 10, pace: 240), walkers("G", 10, pace: 60)],
+    0,
+  ) == [(0, 0), (20, 210), (20, 230)]
 }
 
 test "times are rounded toward being early, before the start time too" {
-  expect cues_of([paced(10, 70), paced(10, 90)], 5) == [(-5, -5), (5, 12)]
+  expect cues_of([walkers("G", 10, pace: 70), walkers("G", 10, pace: 90)], 5) == [(-5, -5), (5, 12)]
 }
 
 test approach_pace {

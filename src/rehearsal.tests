@@ -1,5 +1,5 @@
 // Every group does just what its printed card says, and the tests watch who comes too near whom.
-import ./ceremony { Ceremony, Group, Spacing }
+import ./ceremony { Ceremony, Spacing }
 import ./testing/printout { Printout, printouts }
 import ./testing/samples { ceremony_of, street, walkers }
 
@@ -138,8 +138,7 @@ test "a band and nervous horses are warned of if they ever come too close, and o
 
 test "a long street of quick and slow groups empties in good order" {
   paces = [78, 69, 240, 69, 70, 90, 71, 69]
-  groups =
-    List.filled_by(24, at => Group { ..walkers("G{at}", 6 + 53 * at % 97), pace: paces[at % 8] })
+  groups = List.filled_by(24, at => walkers("G{at}", 6 + 53 * at % 97, pace: paces[at % 8]))
   ceremony = Ceremony {
     ..ceremony_of(groups),
     spacing: Spacing { gap: each(0, 1, 2, 3, 10, 500) },
@@ -152,8 +151,8 @@ test "a long street of quick and slow groups empties in good order" {
 // G4 walks faster than G3 does, so it gains more meters on it than the column covers in two
 // seconds.
 test "a gap far under a second's march costs under two seconds" {
-  paced = [(8688, 192_213), (5228, 895_150), (2361, 500_872), (181, 165_000), (464, 436_802)]
-  groups = List.filled_by(5, at => Group { ..walkers("G{at}", paced[at].0), pace: paced[at].1 })
+  drawn = [(8688, 192_213), (5228, 895_150), (2361, 500_872), (181, 165_000), (464, 436_802)]
+  groups = List.filled_by(5, at => walkers("G{at}", drawn[at].0, pace: drawn[at].1))
   streets = [street("S0", 16_277 + 464), street("S1", 181, 1)]
   rehearse(printout.print(Ceremony { ..ceremony_of(groups), streets }), each(Habit.all))
 }

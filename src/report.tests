@@ -1,4 +1,4 @@
-import ./ceremony { Group, Spacing }
+import ./ceremony { Spacing }
 import ./testing/samples { band, ceremony_of, nervous_horses, street, walkers }
 
 test "a pair that's too close is warned of" {
@@ -102,7 +102,7 @@ test "a small gap is warned of last, if any group has another to follow" {
 
 test "a gap is too small as soon as the column marches further in two seconds" {
   pace = each(299, 300, 301)
-  ceremony = ceremony_of([Group { ..walkers("A"), pace }, Group { ..walkers("B"), pace: 900 }])
+  ceremony = ceremony_of([walkers("A", pace: pace), walkers("B", pace: 900)])
   expect render(ceremony, plans.make(ceremony)).contains("! A gap of 10 m") == (pace == 301)
 }
 

@@ -1,8 +1,11 @@
 // Checks the first choice of streets, before any search for safer or nearer ones.
 import ../ceremony { Group, Street }
 import ../parking { check_lengths }
+import ../testing/models { model_can_pack }
 import ../testing/parades { parade, parades }
-import ../testing/samples { band, nervous_horses, park_untied, street, walkers }
+import ../testing/samples {
+  band, lengths_of, nervous_horses, park_untied, rooms_of, street, walkers,
+}
 
 fn spots(groups: [Group], streets: [Street]) -> List<(Size, Int)> {
   park_untied(groups, streets).map(spot => (spot.street, spot.depth))
@@ -48,19 +51,6 @@ test "groups that are known to fit are parked, with more of them than can be tri
   expect park_untied(ceremony.groups, ceremony.streets) succeeds
 }
 
-// Tries every street for every group.
-fn model_can_park(groups: [Group], edit rooms: [Int]) -> Bool {
-  group = groups.first() else return true
-  for at in 0..rooms.size {
-    rooms[at] -= group.length
-    fits = rooms[at] >= 0 and model_can_park(groups[1..], edit rooms)
-    rooms[at] += group.length
-    if fits { return true }
-  }
-
-  false
-}
-
 test "with a few meters of street moved, groups are refused only if they can't fit" (seed: u32) {
   for ceremony in parades(seed) {
     var streets = copy ceremony.streets
@@ -68,8 +58,7 @@ test "with a few meters of street moved, groups are refused only if they can't f
     streets[0].length -= moved
     streets[streets.size - 1].length += moved
 
-    var rooms = streets.map(each => Int(each.length))
-    if model_can_park(ceremony.groups, edit rooms) {
+    if model_can_pack(lengths_of(ceremony.groups), rooms_of(streets)) {
       expect check_lengths(ceremony.groups, streets) succeeds
       expect park_untied(ceremony.groups, streets) succeeds
     } else {

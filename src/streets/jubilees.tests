@@ -60,7 +60,7 @@ test "a variation on the jubilee that needs no warning has the nearest streets t
 }
 
 // Lengths and junctions don't come into the count of steps, so this goes for every variation.
-test "the jubilee with three more streets is small enough to be dealt out" {
+test "the jubilee with three more streets is small enough to be searched by street" {
   var ceremony = jubilee()
   for lane in 0..3 { ceremony.streets.push(street("Lane {lane}", 200)) }
   var best = Proposal { assigned: List.filled(ceremony.groups.size, Size(0)), total: 0 }
@@ -81,7 +81,7 @@ fn resized(lengths: [Int], streets: [(Int, Int)]) -> Ceremony {
 }
 
 // `safest` has each group's street, in marching order.
-fn expect_least_or_told(ceremony: Ceremony, safest: [Size], least: Int) {
+fn expect_safest_or_told(ceremony: Ceremony, safest: [Size], least: Int) {
   plan = plans.make(ceremony)
   expect model_total(ceremony, plan.groups, safest) == least
   expect model_total(ceremony, plan.groups, plan.spots.map(spot => spot.street)) == least
@@ -93,7 +93,7 @@ test "with limits, the plan has the safest streets or says that it may not" {
     [24, 52, 27, 29, 34, 116, 84, 43, 24, 53, 12, 16, 18, 48],
     [(237, 270), (133, 370), (145, 110), (147, 210), (241, 850), (211, 950)],
   )
-  expect_least_or_told(ceremony, [2, 2, 0, 0, 0, 1, 1, 2, 2, 3, 3, 3, 3, 3], 361)
+  expect_safest_or_told(ceremony, [2, 2, 0, 0, 0, 1, 1, 2, 2, 3, 3, 3, 3, 3], 361)
 }
 
 test "with no limits, the plan has the safest streets or says that it may not" {
@@ -104,5 +104,5 @@ test "with no limits, the plan has the safest streets or says that it may not" {
   ceremony.rules.retain(rule => rule is not :wait_together(_, _))
   ceremony.streets = ceremony.streets.map(each => street(each.name, each.length, each.junction))
   ceremony.groups[12].waits_in = none
-  expect_least_or_told(ceremony, [2, 2, 0, 1, 3, 0, 0, 1, 1, 3, 3, 0, 0, 2], 0)
+  expect_safest_or_told(ceremony, [2, 2, 0, 1, 3, 0, 0, 1, 1, 3, 3, 0, 0, 2], 0)
 }

@@ -1,22 +1,5 @@
 import random
-
-fn fits(lengths: [Int], rooms: [Int], streets: [Size]) -> Bool {
-  var free = copy rooms
-  for group, length in lengths { free[streets[group]] -= length }
-  streets.size == lengths.size and free.all(room => room >= 0)
-}
-
-// Tries every street for every group.
-fn model_can_pack(lengths: [Int], rooms: [Int]) -> Bool {
-  length = lengths.first() else return true
-  for street, room in rooms {
-    var rest = copy rooms
-    rest[street] -= length
-    if room >= length and model_can_pack(lengths[1..], rest) { return true }
-  }
-
-  false
-}
+import ../testing/models { model_can_pack, model_fits }
 
 type ShortLength = Int where 1 <= it <= 9
 type FewLengths = List<ShortLength> where it.size <= 8
@@ -29,7 +12,7 @@ test "it packs whatever can be packed" (drawn: FewLengths, weights: FewWeights, 
   total = lengths.sum() + spare
   rooms = weights.map(weight => (total * weight).ceil_div(weights.sum(each => Int(each))))
   if model_can_pack(lengths, rooms) {
-    expect pack(lengths, rooms) is :packed(streets) and fits(lengths, rooms, streets)
+    expect pack(lengths, rooms) is :packed(streets) and model_fits(lengths, rooms, streets)
   } else {
     expect pack(lengths, rooms) == :impossible
   }
@@ -56,7 +39,7 @@ test "trading fills thirty streets to the last meter, where the exhaustive searc
   rooms = lengths.chunks(4).map(chunk => chunk.sum())
   rng.shuffle(edit lengths)
   expect try_every_packing(lengths, rooms, full_effort.packing_steps) == :undecided
-  expect pack(lengths, rooms) is :packed(streets) and fits(lengths, rooms, streets)
+  expect pack(lengths, rooms) is :packed(streets) and model_fits(lengths, rooms, streets)
 }
 
 test "trading never returns an overfull street" (
@@ -67,7 +50,7 @@ test "trading never returns an overfull street" (
   lengths = drawn.map(length => Int(length))
   rooms = [2 * a, 3 * b]
   if room_by_trading.find_packing(lengths, rooms, 500) is some(streets) {
-    expect fits(lengths, rooms, streets)
+    expect model_fits(lengths, rooms, streets)
   }
 }
 
@@ -85,7 +68,7 @@ test "streets are filled when the lengths are multiples of 5, or all but one are
     rooms[0] += 7
   }
 
-  expect pack(lengths, rooms) is :packed(streets) and fits(lengths, rooms, streets)
+  expect pack(lengths, rooms) is :packed(streets) and model_fits(lengths, rooms, streets)
 }
 
 // Returns lengths that are multiples of `unit`, and streets that one or two of them fill exactly.
@@ -112,7 +95,7 @@ test "an exact fit is found however round the lengths are, even beside one that 
     lengths = round_lengths + [7]
     rooms = [round_rooms[0] + 7] + round_rooms[1..]
     expect pack(lengths, rooms, effort: only_trading(1_000_000)) is :packed(streets)
-      and fits(lengths, rooms, streets)
+      and model_fits(lengths, rooms, streets)
   }
 }
 
@@ -122,23 +105,11 @@ test "trading fills two hundred streets, which setbacks would keep from settling
   rooms = lengths.chunks(7).map(chunk => chunk[..2].sum())
     + lengths.chunks(7).map(chunk => chunk[2..].sum())
   expect pack(lengths, rooms, effort: only_trading(5_000_000)) is :packed(streets)
-    and fits(lengths, rooms, streets)
+    and model_fits(lengths, rooms, streets)
 }
 
 fn keeps_to(may_use: [List<Bool>], streets: [Size]) -> Bool {
   List.filled_by(streets.size, group => may_use[group][streets[group]]).all(is_kept => is_kept)
-}
-
-fn model_can_pack_within(lengths: [Int], rooms: [Int], may_use: [List<Bool>]) -> Bool {
-  length = lengths.first() else return true
-  for street, room in rooms {
-    if room < length or not may_use[0][street] { continue }
-    var rest = copy rooms
-    rest[street] -= length
-    if model_can_pack_within(lengths[1..], rest, may_use[1..]) { return true }
-  }
-
-  false
 }
 
 // There are few lengths and few kinds of limit, so that groups and streets often differ in just
@@ -151,9 +122,9 @@ test "up to ten groups in four streets are packed within their limits if they ca
     rooms = List.filled_by(count, _ => lengths.sum().ceil_div(count) + rng.below(3))
     rows = List.filled_by(rng.between(1, 4), _ => List.filled_by(count, _ => rng.chance(0.7)))
     may_use = lengths.map(_ => rows[rng.below(rows.size)])
-    if model_can_pack_within(lengths, rooms, may_use) {
+    if model_can_pack(lengths, rooms, may_use) {
       expect pack(lengths, rooms, may_use) is :packed(streets)
-        and fits(lengths, rooms, streets)
+        and model_fits(lengths, rooms, streets)
         and keeps_to(may_use, streets)
     } else {
       expect pack(lengths, rooms, may_use) == :impossible
@@ -193,7 +164,7 @@ test "a hundred groups are packed in twenty streets if a tenth of each can be fr
     open = turns.map(group => open_to(lengths[group], rooms, may_use[group]))
     expect room_by_jostling.find_packing(sorted, rooms, open, full_effort.packing_steps)
         is :packed(streets)
-      and fits(sorted, rooms, streets)
+      and model_fits(sorted, rooms, streets)
       and keeps_to(open, streets)
   }
 }
@@ -204,7 +175,7 @@ test "jostling takes over where the exhaustive search is lost, whatever the orde
   (lengths, rooms, may_use) = tenth_free(5, 100)
   expect try_every_packing(lengths, rooms, brief.packing_steps, may_use) == :undecided
   expect pack(lengths, rooms, may_use, brief) is :packed(streets)
-    and fits(lengths, rooms, streets)
+    and model_fits(lengths, rooms, streets)
     and keeps_to(may_use, streets)
     and pack(lengths.reversed(), rooms, may_use.reversed(), brief) is :packed(_)
 }

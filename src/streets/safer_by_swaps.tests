@@ -1,5 +1,6 @@
+import ../testing/models { model_fits }
 import ../testing/parades { parade }
-import ../testing/samples { band, nervous_horses, park_untied, street }
+import ../testing/samples { band, lengths_of, nervous_horses, park_untied, rooms_of, street }
 
 // Counts the pairs of a band and nervous horses that share a street.
 fn model_clashes(groups: [Group], assigned: [Size]) -> Int {
@@ -11,12 +12,6 @@ fn model_clashes(groups: [Group], assigned: [Size]) -> Int {
   }
 
   count
-}
-
-fn fits(groups: [Group], streets: [Street], assigned: [Size]) -> Bool {
-  var rooms = streets.map(each => Int(each.length))
-  for at, group in groups { rooms[assigned[at]] -= group.length }
-  rooms.all(room => room >= 0)
 }
 
 // Returns every choice of streets that's one move or one swap away.
@@ -51,7 +46,7 @@ test "once the groups are parked, no move or swap would part more bands from hor
   (groups, streets) = (ceremony.groups, ceremony.streets)
   assigned = park_untied(groups, streets).map(spot => spot.street)
   for other in neighbors(assigned, streets.size) {
-    expect not fits(groups, streets, other)
+    expect not model_fits(lengths_of(groups), rooms_of(streets), other)
       or model_clashes(groups, other) >= model_clashes(groups, assigned)
   }
 }

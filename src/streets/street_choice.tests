@@ -4,77 +4,58 @@ import ../ceremony { Group, Kind, Street }
 import ../misfits { Misfit }
 import ../plan as plans { Plan }
 import ../report
-import ../testing/models { model_keeps_limits, model_total }
+import ../testing/models { model_best, model_total }
 import ../testing/parades { crowded, parade, with_any_limits, with_fair_limits }
 import ../testing/printout { too_many_streets }
 import ../testing/samples { band, ceremony_of, nervous_horses, park_untied, street, walkers }
-
-// Tries every street for every group. It's none if there's no plan.
-fn model_least(
-  ceremony: Ceremony,
-  order: [Size],
-  groups: [Group],
-  edit assigned: List<Size>,
-) -> Int? {
-  if not model_keeps_limits(ceremony, order, assigned) { return none }
-  total = try model_total(ceremony, groups[..assigned.size], assigned)
-  if assigned.size == groups.size { return total }
-
-  var totals = List<Int>()
-  for street in 0..ceremony.streets.size {
-    assigned.push(street)
-    if model_least(ceremony, order, groups, edit assigned) is some(least) { totals.push(least) }
-    _ = assigned.pop()
-  }
-
-  totals.min()
-}
 
 fn total_of(ceremony: Ceremony, plan: Plan) -> Int {
   model_total(ceremony, plan.groups, plan.spots.map(spot => spot.street))
     else panic("no street is overfull")
 }
 
-fn least_for(ceremony: Ceremony, plan: Plan) -> Int? {
-  var assigned = List<Size>()
-  model_least(ceremony, plan.order, plan.groups, edit assigned)
+// Plans the ceremony, and compares its total with the model's. The sheets mustn't be in doubt.
+fn expect_safest(ceremony: Ceremony) {
+  plan = plans.make(ceremony)
+  expect model_best(ceremony, plan.order)?.total == total_of(ceremony, plan)
+  expect not report.render(ceremony, plan).contains(too_many_streets)
 }
 
-fn expect_least(ceremony: Ceremony) { expect_safest(ceremony, plans.make(ceremony)) }
-
-fn expect_safest(ceremony: Ceremony, plan: Plan) {
-  expect least_for(ceremony, plan) == total_of(ceremony, plan)
+// With limits, a tie is settled too, so the plan has to have the model's very streets.
+fn expect_nearest_of_safest(ceremony: Ceremony, effort: Effort = Effort {}) {
+  plan = plans.make(ceremony, effort)
+  expect model_best(ceremony, plan.order)?.assigned == plan.spots.map(spot => spot.street)
   expect not report.render(ceremony, plan).contains(too_many_streets)
 }
 
 test "no streets are safer for the horses, whatever the lengths and distances" (seed: u32) {
-  expect_least(parade(seed, most_groups: 8, most_streets: 4))
+  expect_safest(parade(seed, most_groups: 8, most_streets: 4))
 }
 
 test "no streets are safer for the horses, however much room there is" (seed: u32) {
-  for spare in [1, 40, 300] { expect_least(crowded(seed, 7, 3, spare)) }
+  for spare in [1, 40, 300] { expect_safest(crowded(seed, 7, 3, spare)) }
 }
 
 test "no streets are safer for ten groups in four streets" {
-  expect_least(crowded(each(1, 2, 3), 10, 4, 60))
+  expect_safest(crowded(each(1, 2, 3), 10, 4, 60))
 }
 
 test "no streets that keep the limits are safer for the horses" (seed: u32) {
-  expect_least(with_fair_limits(seed, parade(seed, most_groups: 8, most_streets: 4)))
+  expect_safest(with_fair_limits(seed, parade(seed, most_groups: 8, most_streets: 4)))
   for spare in [40, 300] {
-    expect_least(with_fair_limits(seed, crowded(seed, 7, 3, spare)))
+    expect_safest(with_fair_limits(seed, crowded(seed, 7, 3, spare)))
   }
 }
 
 test "no streets that keep the limits are safer for ten groups in four streets" {
   seed = u32(each(1, 2, 3, 4))
-  expect_least(with_fair_limits(seed, crowded(seed, 10, 4, 200)))
+  expect_safest(with_fair_limits(seed, crowded(seed, 10, 4, 200)))
 }
 
 test "wherever the searches are cut short, the sheets say so if safer streets exist" (seed: u32) {
   free = crowded(seed, 7, 3, 60)
   for ceremony in [free, with_fair_limits(seed, free)] {
-    least = least_for(ceremony, plans.make(ceremony))
+    least = model_best(ceremony, plans.make(ceremony).order)?.total
     for steps in [0, 100, 1_000, 10_000] {
       effort = Effort {
         by_group_steps: steps,
@@ -102,33 +83,12 @@ test "limits are refused only if no choice of streets keeps them" (seed: u32) {
   for spare in [20, 100, 300] {
     ceremony = with_any_limits(seed, crowded(seed, 7, 4, spare))
     order = ordering.choose(ceremony).order
-    var assigned = List<Size>()
-    if model_least(ceremony, order, ceremony.groups, edit assigned) is some(least) {
-      expect total_of(ceremony, plans.make(ceremony)) == least
+    if model_best(ceremony, order) is some(best) {
+      expect total_of(ceremony, plans.make(ceremony)) == best.total
     } else {
       expect plans.make(ceremony) fails Misfit(_) | NoRoom.no_way_to_share
     }
   }
-}
-
-// Returns every choice of streets that begins with `assigned`, keeps the limits and has this total.
-fn model_choices(ceremony: Ceremony, plan: Plan, total: Int, assigned: [Size]) -> List<List<Size>> {
-  if not model_keeps_limits(ceremony, plan.order, assigned) { return [] }
-  so_far = model_total(ceremony, plan.groups[..assigned.size], assigned) else return []
-  if so_far > total { return [] }
-  if assigned.size == plan.groups.size {
-    return if so_far == total { [copy assigned] } else { [] }
-  }
-
-  indexes_below(ceremony.streets.size)
-    .flat_map(home => model_choices(ceremony, plan, total, assigned + [home]))
-}
-
-// Nearness decides, in marching order. Only if all are equally near does the file's order decide.
-fn expect_nearest(ceremony: Ceremony, plan: Plan) {
-  ranked = model_choices(ceremony, plan, total_of(ceremony, plan), [])
-    .map(homes => (homes.map(home => ceremony.streets[home].junction), homes))
-  expect ranked.min()?.1 == plan.spots.map(spot => spot.street)
 }
 
 // Adds a street that's too narrow for the first group, so that some limit bars something.
@@ -144,7 +104,7 @@ test "of the safest streets that keep the limits, the nearest the start line are
 ) {
   for free in [parade(seed, most_groups: 7, most_streets: 3), crowded(seed, 7, 3, 150)] {
     ceremony = with_alley(with_fair_limits(seed, free))
-    expect_nearest(ceremony, plans.make(ceremony))
+    expect_nearest_of_safest(ceremony)
   }
 }
 
@@ -158,7 +118,7 @@ fn at_crossroads(seed: u32, ceremony: Ceremony) -> Ceremony {
 test "the nearest streets are taken when several meet the route at one junction" (seed: u32) {
   for free in [parade(seed, most_groups: 7, most_streets: 4), crowded(seed, 7, 4, 100)] {
     ceremony = with_alley(with_fair_limits(seed, at_crossroads(seed, free)))
-    expect_nearest(ceremony, plans.make(ceremony))
+    expect_nearest_of_safest(ceremony)
   }
 }
 
@@ -169,18 +129,16 @@ test "the nearest streets are taken for ten groups in four streets at crossroads
   // An alley would be a fifth street, so a list makes sure that some limit bars something.
   home = ceremony.streets[plans.make(ceremony).spots[9].street].name
   ceremony.groups[9].waits_in = [home]
-  expect_nearest(ceremony, plans.make(ceremony))
+  expect_nearest_of_safest(ceremony)
 }
 
-test "with no steps for the other searches, dealing finds the safest streets and the nearest" (
+test "with no steps for the other searches, the one by street finds the safest streets and the nearest" (
   seed: u32,
 ) {
   sorts = [parade(seed, most_groups: 8, most_streets: 4), crowded(seed, 7, 4, 100)]
   for free in sorts + sorts.map(each => at_crossroads(seed, each)) {
     ceremony = with_alley(with_fair_limits(seed, free))
-    plan = plans.make(ceremony, Effort { by_group_steps: 0, safer_steps_per_group: 0 })
-    expect_safest(ceremony, plan)
-    expect_nearest(ceremony, plan)
+    expect_nearest_of_safest(ceremony, Effort { by_group_steps: 0, safer_steps_per_group: 0 })
   }
 }
 

@@ -87,3 +87,50 @@ pub fn model_total(ceremony: Ceremony, groups: [Group], assigned: [Size]) -> Int
 
   total
 }
+
+// Whether every group has a street, and no street is overfull.
+pub fn model_fits(lengths: [Int], rooms: [Int], assigned: [Size]) -> Bool {
+  var free = copy rooms
+  for group, length in lengths { free[assigned[group]] -= length }
+  assigned.size == lengths.size and free.all(room => room >= 0)
+}
+
+// Tries every street for every group. If there are limits, `may_use` has a row for each group.
+pub fn model_can_pack(lengths: [Int], rooms: [Int], may_use: [List<Bool>] = []) -> Bool {
+  length = lengths.first() else return true
+  for street, room in rooms {
+    if room < length or (may_use.first() is some(row) and not row[street]) { continue }
+    var rest = copy rooms
+    rest[street] -= length
+    if model_can_pack(lengths[1..], rest, may_use.last_items(lengths.size - 1)) { return true }
+  }
+
+  false
+}
+
+// A choice of streets. The lesser is the safer, and then the nearer in marching order. Only if all
+// are equally near does the file's order of streets decide.
+pub data Ranking { total: Int, junctions: List<Int>, assigned: List<Size> }
+
+pub Ranking is Ordered
+
+// Tries every street for every group, and returns the best choice that keeps the limits, if any.
+pub fn model_best(ceremony: Ceremony, order: [Size]) -> Ranking? {
+  best_from(ceremony, order, order.map(group => ceremony.groups[group]), [])
+}
+
+fn best_from(ceremony: Ceremony, order: [Size], groups: [Group], assigned: [Size]) -> Ranking? {
+  if not model_keeps_limits(ceremony, order, assigned) { return none }
+  total = try model_total(ceremony, groups[..assigned.size], assigned)
+  if assigned.size == groups.size {
+    junctions = assigned.map(home => Int(ceremony.streets[home].junction))
+    return Ranking { total, junctions, assigned: copy assigned }
+  }
+
+  var found = List<Ranking>()
+  for home in 0..ceremony.streets.size {
+    if best_from(ceremony, order, groups, assigned + [home]) is some(best) { found.push(best) }
+  }
+
+  found.min()
+}

@@ -7,8 +7,8 @@ import ../parking { Spot }
 import ../streets/assembly { Assembly }
 import ../streets/street_choice
 
-pub fn walkers(name: Str, length: Int = 10, rank: Int? = none) -> Group {
-  Group { name, kind: :walkers, length, pace: 60, rank }
+pub fn walkers(name: Str, length: Int = 10, rank: Int? = none, pace: Int = 60) -> Group {
+  Group { name, kind: :walkers, length, pace, rank }
 }
 
 pub fn band(name: Str, length: Int = 10, rank: Int? = none) -> Group {
@@ -22,6 +22,10 @@ pub fn nervous_horses(name: Str, length: Int = 10, rank: Int? = none) -> Group {
 pub fn street(name: Str, length: Int, junction: Int = 0) -> Street {
   Street { name, length, junction }
 }
+
+pub fn lengths_of(groups: [Group]) -> List<Int> { groups.map(group => Int(group.length)) }
+
+pub fn rooms_of(streets: [Street]) -> List<Int> { streets.map(each => Int(each.length)) }
 
 pub fn ceremony_of(groups: [Group], rules: [Rule] = []) -> Ceremony {
   Ceremony {
