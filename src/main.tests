@@ -199,16 +199,13 @@ test "streets that can't be shared out are blamed on limits only if there are an
   check_refusal(free, 1, "the streets can't hold every group without splitting one")
 }
 
-test "a lack of room is refused before any limit is" with scenarios {
+test "a lack of room exits with 1, and is refused before any limit is" with scenarios {
+  limit = each("", `"admits": ["band"], `)
   (room, message) = each(
     (39, `no street is long enough for "Guests", which needs 40 m`),
     (59, "the groups need 60 m of street, and there is only 59 m"),
   )
-  check_refusal(
-    small.replace(`"length": 60`, `"admits": ["band"], "length": ` + "{room}"),
-    1,
-    message,
-  )
+  check_refusal(small.replace(`"length": 60`, "{limit}\"length\": {room}"), 1, message)
 }
 
 test "limits that are too tight to search exit with 4" with scenarios {
@@ -220,13 +217,18 @@ test "limits that are too tight to search exit with 4" with scenarios {
   )
 }
 
-test "a rule that goes against the ranks is refused, with both reasons" with scenarios {
-  check_refusal(
-    case_file("rule_against_rank.json"),
-    1,
-    `the precedence contradicts itself: "Coach" goes before "Guests" by rank; `
-      + `"Guests" goes before "Coach" by rules[0]`,
+test "precedence that contradicts itself exits with 1, and gives the reasons" with scenarios {
+  (input, reasons) = each(
+    (
+      case_file("rule_against_rank.json"),
+      `"Coach" goes before "Guests" by rank; "Guests" goes before "Coach" by rules[0]`,
+    ),
+    (
+      small.replace(`"groups"`, `"rules": [{"last": "Queen"}], "groups"`),
+      `"Queen" goes before "Guests" by rank; "Queen" goes last by rules[0]`,
+    ),
   )
+  check_refusal(input, 1, "the precedence contradicts itself: {reasons}")
 }
 
 test "a name that's used twice, in either case, exits with 2" with scenarios {
@@ -346,47 +348,22 @@ test "the ceremony comes from a file or from standard input" with scenarios {
   })
 }
 
-test "input that can't be read or understood exits with 2" with scenarios {
+test "a file that can't be read exits with 2" with scenarios {
   with_tool(() => {
     expect run_command("x")
       == CommandResult { exit_code: 2, stderr: "procession: \"x\": no such file or folder\n" }
-    expect run_command("", input: small.replace("10:30", "25:00")) == CommandResult {
-      exit_code: 2,
-      stderr: "procession: start: must be a time of day, such as 10:30 or 10:30:15\n",
-    }
   })
+}
+
+test "a start that isn't a time of day exits with 2" with scenarios {
+  message = "start: must be a time of day, such as 10:30 or 10:30:15"
+  check_refusal(small.replace("10:30", "25:00"), 2, message)
 }
 
 test "a wrong command line exits with 2" with scenarios {
   with_tool(() => {
     refused = run_command(each("--pace 60", "small.json small.json"))
     expect refused.exit_code == 2 and refused.stdout == "" and refused.stderr != ""
-  })
-}
-
-test "precedence that contradicts itself exits with 1" with scenarios {
-  input = small.replace(`"groups"`, `"rules": [{"last": "Queen"}], "groups"`)
-  with_tool(() => {
-    expect run_command("", input: input) == CommandResult {
-      exit_code: 1,
-      stderr: "procession: the precedence contradicts itself: "
-        + `"Queen" goes before "Guests" by rank; "Queen" goes last by rules[0]`
-        + "\n",
-    }
-  })
-}
-
-test "a lack of room exits with 1" with scenarios {
-  with_tool(() => {
-    expect run_command("", input: small.replace(`"length": 60`, `"length": 39`)) == CommandResult {
-      exit_code: 1,
-      stderr: "procession: no street is long enough for \"Guests\", which needs 40 m\n",
-    }
-
-    expect run_command("", input: small.replace(`"length": 60`, `"length": 59`)) == CommandResult {
-      exit_code: 1,
-      stderr: "procession: the groups need 60 m of street, and there is only 59 m\n",
-    }
   })
 }
 

@@ -1,6 +1,7 @@
 #!/bin/sh
-# Putting horses first mustn't cost a ceremony its plan. Here it exchanges Mayors and Guilds, and
-# then the streets can't be filled in turn. They're too tight for the search for room, too.
+# These streets are too tight for the search for room, and only fill in turn if the groups come in
+# the order that weighs horses and bands together. Putting horses first exchanges Mayors and Guilds,
+# which mustn't cost the ceremony its plan.
 set -eu
 
 awk 'function group(name, kind, meters, more) {

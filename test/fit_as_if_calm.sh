@@ -1,6 +1,7 @@
 #!/bin/sh
-# Marking horses as nervous mustn't cost a ceremony its plan. This one has no limits, and each
-# street holds just the next two groups, which is too tight for the search for room.
+# These streets are too tight for the search for room, since each holds just the next two groups.
+# The ranks leave one order, and it only fills them in turn if the band and the horses share the
+# first street, as calm ones would. Being nervous mustn't cost the ceremony its plan.
 set -eu
 
 awk 'function meters(i) { return 20 + 7 * i * i % 181 }
