@@ -56,12 +56,13 @@ fn Track.head(self, time: F64) -> F64 {
   -@depth * (@turn - time) / (@turn - @leave) - @junction
 }
 
-const rounding = 1e-6  // meters
-
 fn rehearse(printed: Printout, habit: Habit) {
   all = tracks(printed, habit)
   gap = F64(printed.ceremony.spacing.gap)
   is_warned = printed.sheet("Warnings").any(line => line.ends_with("check their step."))
+
+  // These meters allow for the rounding of floats, which is least when all times are whole seconds.
+  rounding = if habit == :by_the_clock and not is_warned { 1e-9 } else { 1e-6 }
   for place, behind in all {
     // Nobody touches unless the plan warns of its gap. If it does, whole seconds can leave a group
     // waiting on the one ahead, for no longer than the gap falls short of two seconds' march.
