@@ -22,8 +22,8 @@
 9. Whatever the limits, nobody is left unaware that a band is too close to another band in the
    column, or to nervous horses at any time from the assembly on. No warning is false, and every
    group's card has just the warnings that name it.
-10. If a better order or safer streets exist than the plan's, the sheets say that there were too many
-    to try. The best that was found is then enough for rule 5.
+10. If a better order or safer streets exist than the plan's, the sheets say that there were too
+    many to try. The best that was found is then enough for rule 5.
 11. Every refusal is true as it's worded, so the marshal is only told that something is impossible
     when it is.
 12. The cards, the cue sheet and the map all show the one plan.
@@ -42,6 +42,8 @@
 
 ### The order
 
+- Each pair that's too close costs the square of the meters that it lacks. The best order has the
+  least total for pairs of a band and nervous horses, and the total for pairs of bands settles ties.
 - A household rule doesn't overrule rank: one that contradicts the ranks is refused, with the
   reason. To exempt a group, leave out its rank.
 - If the groups are well spaced in the order listed, once sorted by precedence, that order is kept.
@@ -54,18 +56,25 @@
 - Groups wait in single file, however wide the street, and leave by the end that meets the route.
 - Two bands need only be apart once both are in the column. A band may wait beside another, or march
   past one that's waiting, with no warning.
+- The streets need a warning if, of a band and nervous horses, the one that marches first waits or
+  passes within `band_to_nervous_horses` of the other's spot. The safest streets have the least
+  total for those pairs, costed as for the order.
 - If no limit bars anything, as when only the streets have widths, they're first filled from the one
   nearest the start line, unless room is too tight for that, with bands and nervous horses in
   different streets where a move or a swap allows it. They only change after that if it's safer for
-  the horses, and a tie isn't enough.
+  the horses, and a tie isn't enough. So the two may share a street, and a near one may stay empty.
 - If a limit bars something, the plan has the nearest of the safest streets. So a band and nervous
   horses may share a near street, if they're far enough apart in it.
 - Nearness to the start line goes by marching order: the streets that are nearer for the group that
   marches first win, then those that are nearer for the second, and so on. Streets at one junction
   are equally near. Only if every group is equally near does the file's order of streets decide,
   again in marching order.
-- The jubilee with its limits, any junctions, up to three more streets of 200 m and every length
-  changed by up to 30% gets the very nearest streets that need no warning, if its plan has none.
+- With up to ten groups and four streets, the search never gives up, and finds the very safest
+  streets and, with limits, the very nearest of those. It does as well for the jubilee with its
+  limits and up to three more streets, whatever the lengths and junctions. Otherwise it gives the
+  best that it found, and nearer streets may exist with no word of that on the sheets.
+- A hundred groups in twenty streets get a plan if some allowed choice leaves a tenth of each street
+  free.
 
 ### The sheets
 
@@ -78,8 +87,10 @@
 - The front group of a street steps off in the second that its place passes, and nobody behind it
   leaves sooner. So if `gap` is under a second's march, a group that leaves with it may reach the
   junction partway through the second that its card names, though never after its place does.
-- The warning for a small `gap` comes last, and takes two groups or more. A gap of exactly two
-  seconds' march gets none.
+- The warning for a small `gap` comes last, and takes two groups or more. It goes by the column's
+  pace, even if `end` sets that, and a gap of exactly two seconds' march gets none.
+- The line that says that there were too many streets to try follows the last warning in the
+  streets, and is on no card.
 - A time on another day than the start says so, as in `23:59:10 (1 day before)`.
 - A street's line on the map ends with its width and then its kinds, where given. Kinds appear once
   each, in the order band, horses, carriage, walkers.

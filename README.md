@@ -1,38 +1,20 @@
 # procession
 
-Orders a ceremonial procession, parks its groups in side streets and times their departures, so
-that they merge into one column without stopping. It prints the order of march, an assembly map, a
-cue sheet for the marshal and a cue card for each group.
+This command helps a marshal turn bands, horses, carriages and walking guests into one column. You
+describe the groups, your rules of precedence and the side streets where groups can wait. It chooses
+an order that keeps bands apart and away from nervous horses, parks each group in a street, and
+times the departures so that everyone merges without stopping.
 
-    stet build
-    tmp/main examples/jubilee.json
+## Planning a procession
 
-With no file, or `-`, it reads standard input. Here are a street from the map, and a card:
-
-    |   | Palace Mews: 340 m before the start line, 145 of 150 m used, 6 m wide
-    |   +----------------------+
-    |   <WWWW                  |   0 m  No. 8 Judges
-    |   <    CC                |  30 m  No. 11 The Duke's Landau
-    |   <      WW              |  45 m  No. 12 Heralds
-    |   <        !!!!          |  60 m  No. 13 The State Coach
-    |   <            HHHHHHHH  |  85 m  No. 14 Sovereign's Escort
-    |   +----------------------+
-
-    No. 2 Band of the Guards
-    Wait      In Abbey Street, 20 m in, behind No. 1 Mounted Police.
-    10:29:36  Step off at your own pace, 88 m/min.
-    10:29:50  Turn onto the route, and march at 65 m/min.
-              Follow 10 m behind No. 1 Mounted Police.
-    10:30:27  Cross the start line.
-
-## The ceremony file
+Describe the ceremony in a JSON file. This one is examples/parade.json:
 
 ```json
 {
   "start": "10:30",
   "groups": [
     {"name": "Pipers", "kind": "band", "length": 35, "pace": 80},
-    {"name": "Guests", "kind": "walkers", "length": 90, "pace": 65, "rank": 2},
+    {"name": "Guests", "kind": "walkers", "length": 60, "pace": 65, "rank": 2},
     {"name": "Coach", "kind": "carriage", "length": 25, "pace": 70, "rank": 1, "nervous": true}
   ],
   "rules": [{"first": "Coach"}],
@@ -40,8 +22,80 @@ With no file, or `-`, it reads standard input. Here are a street from the map, a
 }
 ```
 
-Distances are whole meters and paces are whole meters a minute, each up to 1,000,000. Times are on the
-24-hour clock, so 1 p.m. is `13:00`.
+Build the program and give it the file. With no file, or with `-`, it reads standard input.
+
+    stet build
+    tmp/main examples/parade.json
+
+The plan begins with a summary, any warnings and the order of march:
+
+    Procession
+    3 groups in a column of 140 m, at 65 m/min.
+    Its head crosses the start line at 10:30:00, and its tail at 10:32:09.
+
+    Warnings
+    ========
+    ! No. 3 Pipers marches 80 m behind No. 1 Coach, and should be 100 m away.
+    ! No order that keeps the precedence is better spaced.
+    ! No. 3 Pipers waits 60 m behind No. 1 Coach in Abbey Street. Keep the band silent there.
+
+    Order of march
+    ==============
+    No.  Group   Kind                Rank  Length  From head  Waits in
+      1  Coach   carriage (nervous)     1    25 m        0 m  Abbey Street
+      2  Guests  walkers                2    60 m       35 m  Abbey Street
+      3  Pipers  band                   -    35 m      105 m  Abbey Street
+
+Then come a map of the streets, a cue sheet for the marshal, and a card to hand to each group:
+
+    No. 2 Guests
+    Wait      In Abbey Street, 25 m in, behind No. 1 Coach.
+    10:29:31  Step off at your own pace, 65 m/min.
+    10:29:55  Turn onto the route, and march at 65 m/min.
+              Follow 10 m behind No. 1 Coach.
+    10:30:32  Cross the start line.
+
+For a ceremony of full size, with limits on where groups may wait, try examples/jubilee.json.
+
+## What to do about a warning
+
+A plan with warnings still keeps your precedence and fits your streets. A warning that names two
+groups is repeated at the end of both their cards.
+
+| If it says | Then |
+|-|-|
+| that one group "marches" too near another | Two bands, or a band and nervous horses, are too close in the column. Ease a rank or a rule so that others can go between them, or widen `gap`. |
+| "Keep the band silent there" | A band and nervous horses come too close while one is still in its street. Tell the band, or give the program another street or looser limits. |
+| that no order is better spaced | Reordering by hand won't help, unless you change the precedence. |
+| "There were too many to try them all" | The order or the streets are the best that were found, and better ones may exist. |
+| that the gap is "under two seconds' march" | Cues in whole seconds can't keep so small a gap. Widen `gap`, or tell the groups that they may have to check their step. |
+
+Distances are measured along the road, to a group's waiting spot even if it has left by then. Two
+groups in neighboring streets may be nearer as the crow flies, so check those on the ground.
+
+## If there's no plan
+
+The program prints the reason, and exits with one of these codes in place of 0.
+
+| Exit code | Meaning |
+|-|-|
+| 1 | No plan exists. The precedence contradicts itself, the groups don't fit the streets where they may wait, or `end` is too soon for the slowest group. |
+| 2 | The file or the command line is wrong. |
+| 3 | The output couldn't be written. |
+| 4 | The streets or their limits are so tight that the search gave up, though a plan may exist. Try giving it more room. |
+
+If limits are in the way, it gives the first of these that applies. The third counts each lone group
+or whole chain of tied groups that no other street could take, even if empty.
+
+    no street can take "Coach": Bell Yard is too narrow; Mews is too short
+    no street can take these together: "Heralds", "Coach", "Escort"
+    the groups that must wait in Mews need 110 m, and it has 100 m
+    the streets can't hold every group where it may wait
+
+## The ceremony file
+
+Distances are whole meters and paces are whole meters a minute, each up to 1,000,000. Times are on
+the 24-hour clock, so 1 p.m. is `13:00`.
 
 | Field | Meaning |
 |-|-|
@@ -63,134 +117,55 @@ Four optional limits say where groups may wait. They all apply at once.
 | `"waits_in": ["Abbey Street"]` | a group | The only streets where it may wait. |
 | `{"wait_together": [A, B]}` | `rules` | The two share a street, though others may wait between them. Such rules chain, and say nothing of the order of march. |
 
-## How it plans
-
 The column moves at its slowest group's pace. With `end`, it moves at the lowest whole number of
-meters a minute that gets its tail across by then. For the jubilee's 775 m and `"end": "10:45"`,
-that's 52 m/min, and the summary says:
+meters a minute that gets its tail across by then, however slow that is, and the summary says so.
+Groups still walk up their streets at their own paces. An `end` that would need a group to go faster
+than it can is refused, with the soonest time that would do.
 
-    Its head crosses the start line at 10:30:00, and its tail at 10:44:54.
-    Its pace is set to clear the start line by 10:45:00.
+## How the plan is chosen
 
-Every time on the sheets follows from that pace, and so does the warning for a small gap. Groups
-still walk up their streets at their own paces, and the order, the streets and the other warnings
-don't change. No group is asked to go faster than its own pace, so an `end` that needs that is
-refused, with the soonest time by which the tail can be across.
+The program settles the order first, and never changes it for the sake of the streets. Of the orders
+that keep your ranks and rules, it takes the one that best keeps bands from nervous horses, and then
+from each other. Of the streets that keep your limits, it then takes those that are safest for the
+horses, and it favors those near the start line. NOTES.md has the finer rules.
 
-Of the orders that keep the ranks and rules, the program looks for the best spaced: each pair that's
-too close costs the square of the meters that it lacks. Horses come first, so the best order has the
-least total for pairs of a band and nervous horses, and the total for pairs of bands only decides
-between orders that tie on that.
-
-Then it fills the streets, and never changes the order for their sake. If a band and nervous horses
-would come too close while one of them is still in its street, it looks for the streets with the
-least total for such pairs, costed in the same way. So the two may share a street, and a street near
-the start line may stay empty. With up to ten groups and four streets it finds the very least, and
-with more it gives the best that it found.
-
-Limits outrank all of that but the order. Of the choices of streets that keep them, it takes the
-least total, and then the streets nearest the start line. Nearness goes by marching order, and
-streets at one junction are equally near. With up to ten groups and four streets it never gives up,
-and finds the very nearest. It does as well for the jubilee with its limits and up to three more
-streets, whatever the lengths and junctions. Otherwise, past ten groups or four streets, it gives
-the nearest that it found, and nearer ones may exist.
-
-If the limits leave no plan, it gives the first of these that applies:
-
-    no street can take "Coach": Bell Yard is too narrow; Mews is too short
-    no street can take these together: "Heralds", "Coach", "Escort"
-    the groups that must wait in Mews need 110 m, and it has 100 m
-    the streets can't hold every group where it may wait
-
-The third counts each lone group or whole chain that no other street could take, even if empty.
-
-It warns of any pair that's still too close, in the column or the streets, and says whether a better
-order has been ruled out. It also warns if `gap` is under two seconds' march, which cues in whole
-seconds can't keep. Each warning that names two groups is repeated at the end of both their cards.
-Past ten groups or four streets, if safer streets haven't been ruled out, the last warning in the
-streets is followed by:
-
-    ! These are the safest streets that were found. There were too many to try them all.
-
-A hundred groups take about a second, and a thousand about ten. Streets with next to no room to
+A hundred groups take about a second, and a thousand take about ten. Streets with next to no room to
 spare can add ten seconds more.
-
-| Exit code | Meaning |
-|-|-|
-| 0 | The plan was printed, with any warnings near its top. |
-| 1 | No plan exists: the precedence contradicts itself, the groups don't fit the streets where they may wait, or `end` is too soon for the slowest group. |
-| 2 | The file or the command line is wrong. |
-| 3 | The output couldn't be written. |
-| 4 | The streets or their limits are so tight that the search gave up, though a plan may exist. |
 
 ## What's proved and what's tested
 
-**Proved,** of every plan that's made:
-- Groups wait nose to tail from the junction back, with no overlap. No group waits behind one that
-  leaves after it.
-- The column goes no faster than any of its groups can. With no `end`, it goes at the slowest one's
-  pace. With `end`, its tail is across the start line by then, and at 1 m/min slower it wouldn't be.
-- Each group is cued to join in the second that its place in the column passes its junction. A group
-  that waits at the junction steps off in that very second.
-- Every cue leaves the group time to reach its junction, at its own pace, before its place has gone
-  by. If `gap` is at least a second's march, it can be there as its second to join begins.
-- No cue asks for more than the group's own pace. A group that keeps to its cue's pace is never late
-  at its junction. At that pace, or at the column's, it's less than two seconds early.
-- The plan lists just the pairs that are too close, each once and with its distance:
-  - In the column, that's a band and another band or nervous horses.
-  - In the streets, it's a band and nervous horses, where the one that marches first waits or passes
-    near the other's waiting spot, even if the other has left by then. The distance is along the
-    streets and the route, so two that wait in neighboring streets may be nearer as the crow flies.
+**The cues, the places in each street and the pairs that need a warning are proved.** Groups wait
+nose to tail, and none waits behind one that leaves after it. Each is cued to join in the second
+that its place passes its junction. No cue asks for more than the group's own pace, and a group that
+keeps to its cue is never late for its place, nor two seconds early. The column goes at its slowest
+group's pace, or at the lowest that meets `end`. The plan lists just the pairs that are too close,
+in the column or in the streets, each with its true distance.
 
-**Proved,** of refusals:
-- If a group is said to be too long for every street, or the groups too long for all the streets
-  together, that's true.
-- If the message is that no street can take a group, that's true, and each street's reason is the
-  first that applies.
-- An `end` is too soon just when some group couldn't march the column's length by then, and the
-  refusal has the true paces and soonest time. Working out that length for a refusal is only tested.
+**Some refusals are proved to be true.** These say that a group is too long for every street, that
+the streets are too short in all, that no street can take a group, or that `end` is too soon. The
+column's length in that last refusal is only tested.
 
-**Proved,** of printing:
-- A run only succeeds if all the text that it made from the plan was written out.
-- A card's lines for stepping off and for turning onto the route are given its cue's times.
-- The order worked out for the cue sheet has every group once, by time, and never before one that
-  waits ahead of it.
-- The warnings that are picked out for a card are just those for a pair that has its group, in the
-  same order as at the top.
-- A time's hours, minutes, seconds and days add up to the moment that's meant.
+**The main rules are checked on every run,** by checks that are proved to let no bad plan through.
+Every group marches once, the ranks and rules are kept, no street is overfull, and every limit is
+kept. Each run also checks that its later searches haven't made the streets less safe than its first
+choice, though adding up how safe they are is only tested.
 
-The proofs begin once the file has been read, and stop short of the page. That the sheets show every
-card, cue and warning, with the right numbers in the right places, is only tested. So are the words,
-digits and layout of the sheets and the refusals.
+**Reading the file and laying out the sheets are only tested.** It's proved that a run succeeds only
+if all its text was written, that each card is given its cue's times and just its own warnings, and
+that the cue sheet is given every group once, in order of time. To test the rest, random ceremonies
+are printed, read back and rehearsed from their cards. Unless there's a warning, nobody may collide,
+and no band may come too near nervous horses, give or take two seconds' march.
 
-**Checked on every run,** by checks that are proved to let no bad plan through:
-- Every group marches exactly once, and the ranks and rules are kept.
-- No street holds more meters of procession than it has.
-- No group waits where a limit forbids, and tied groups share a street.
+**The searches are only tested.** That covers finding a plan, the other refusals, whether the order
+and the streets are the best or the sheets say that they may not be, and that nervous horses never
+cost a plan. It also covers that `end` moves nobody. Small ceremonies are compared with trying every
+order and every way to park, and large ones are built to have a plan.
 
-Every run also checks any change to its first choice of streets. A change for the horses' sake has
-to lower the total for the warnings in the streets, and a change to nearer streets mustn't raise it.
-Adding up that total is only tested.
+## Working on the program
 
-**Only tested:**
-- Reading the file, and the printed sheets. Random ceremonies are written as files and planned, and
-  their warnings, order of march, map, cue sheet and cards are read back from the text. Those are
-  checked against the file, each other and the rules above.
-- That `end` changes neither the order, the streets nor any warning but the one for a small gap.
-  Random ceremonies are printed with and without one, and compared.
-- That groups who follow their printed cards don't run into each other, unless the plan warns that
-  `gap` is too small. The rehearsal tries such gaps too, down to 0, where a group may have to check
-  its step for the one ahead, for under two seconds.
-- That a band and nervous horses who follow their cards never come too close without a warning, give
-  or take two seconds' march.
-- That a plan is found, that the other refusals and "no order is better spaced" are true, that
-  horses come first in the order, and that no other streets are safer for them, or with limits as
-  safe and nearer. Small cases are compared with trying every order and every way to park, and
-  larger ones are built to have a plan.
-- That the sheets say so whenever safer streets exist, and that a file that gets a plan with every
-  horse calm gets one with any of them nervous. Small random ceremonies are planned with the
-  searches cut short, as they are for large ones.
-- That variations on the jubilee get the nearest streets. They're compared with another search,
-  which is given all the steps that it wants.
-- That a hundred groups in twenty streets get a plan if some allowed choice leaves a tenth of each
-  street free. The search for it is a heuristic, and is tried on random cases that are built so.
+Start at `make` in src/plan.stet. The order is chosen in src/ordering.stet and the streets in
+src/streets/street_choice.stet, and src/effort.stet says how hard each search tries. The tests share
+the helpers in src/testing. To check a change, run these:
+
+    stet prove --thorough
+    stet test --thorough --scripts

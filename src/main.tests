@@ -2,6 +2,8 @@
 import server/scenarios { CommandResult, run_command, start_command, write_file }
 
 const jubilee: [u8] = embed "../examples/jubilee.json"
+const parade: [u8] = embed "../examples/parade.json"
+const readme: [u8] = embed "../README.md"
 
 // Each NAME.json is a ceremony. If it has a plan, NAME.txt is all that the owner expects it to
 // print.
@@ -260,7 +262,7 @@ fn jubilee_summary(end: Str) -> List<Text> {
   report.render(ceremony, plan.make(ceremony)).lines()[1..4].map(line => Text(line))
 }
 
-test "the example fills a slot of a quarter of an hour" {
+test "the jubilee fills a slot of a quarter of an hour" {
   expect jubilee_summary("10:45") == [
     "14 groups in a column of 775 m, at 52 m/min.",
     "Its head crosses the start line at 10:30:00, and its tail at 10:44:54.",
@@ -296,12 +298,25 @@ test "an end that's too soon is refused after a misfit, and before the search fo
   expect plan.make(unshared) fails TooSoon { .. }
 }
 
-test "the example needs no warning" {
+test "README.md shows its example, the top of its plan and a card just as they are" {
+  ceremony = ceremony_file.parse(parade)
+  printed = report.render(ceremony, plan.make(ceremony))
+  (top, _) = printed.cut_text("Assembly map")
+  card = printed.split_text("\n\n").first_where(part => part.starts_with("No. 2 Guests"))
+    else panic("every group has a card")
+
+  expect readme.contains(parade)
+  for shown in [top, card] {
+    expect readme.utf8_lossy().replace("\n    ", "\n").contains(shown)
+  }
+}
+
+test "the jubilee needs no warning" {
   ceremony = ceremony_file.parse(jubilee)
   expect not report.render(ceremony, plan.make(ceremony)).contains("Warnings")
 }
 
-test "the example parks the State Coach and its escort in Palace Mews" {
+test "the jubilee parks the State Coach and its escort in Palace Mews" {
   ceremony = ceremony_file.parse(jubilee)
   lines = report.render(ceremony, plan.make(ceremony)).lines()
   row = each(" 13  The State Coach ", " 14  Sovereign's Escort ")
