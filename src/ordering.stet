@@ -7,10 +7,9 @@ import ./order_by_annealing
 import ./strain { Candidate, Gauge, Strain }
 
 pub data Choice {
-  order: List<Size>,  // indexes into the ceremony's groups
-  is_best: Bool,      // false if there were too many orders to rule out a better one
-  // the order that weighs horses and bands together, where the search began
-  compromise: List<Size>,
+  order: List<Size>,       // indexes into the ceremony's groups
+  is_best: Bool,           // false if there were too many orders to rule out a better one
+  compromise: List<Size>,  // the order that weighs horses and bands together
 }
 
 // Returns the groups' places in the chosen order, listed as another order has the groups.

@@ -26,7 +26,7 @@ pub fn improve(assembly: Assembly, edit best: Proposal, steps_per_group: Int) {
     if spent >= budget { break }
     draws += 1
 
-    // One party moves, and up to two more from either street, since tight ones need an even trade.
+    // One party moves, and up to three more from either street, since tight ones need even trades.
     first = rng.below(groups.size)
     a = layout.spots[first].street
     open = choices[parties.indexes[first]]
